@@ -1,0 +1,135 @@
+// Fences run along the lines between cells. So an ant is always on one side or the other, even if
+// a fence is built right over it.
+import ./grid { Cell, Segment, Spot, cell_count, cells_across, grains_per_cell, pixels_per_cell }
+
+const posts_across = cells_across + 1
+const rail_count = 2 * posts_across * posts_across
+
+type Line = Int where 0 <= it < posts_across
+
+// The post at the top left corner of the cell that has the same column and row.
+data Post { column: Line, row: Line }
+
+fn Post.nearest(spot: Spot) -> Post {
+  half = grains_per_cell / 2
+  Post { column: (spot.x + half) / grains_per_cell, row: (spot.y + half) / grains_per_cell }
+}
+
+// A rail is the length of fence from a post to the next one, either down or to the right.
+fn rail_index(column: Line, row: Line, runs_down: Bool) -> Int {
+  2 * (row * posts_across + column) + (if runs_down { 1 } else { 0 })
+}
+
+fn rail_middle(index: Int) -> Spot {
+  (x, y) = (F64(index / 2 % posts_across), F64(index / 2 / posts_across))
+  (right, down) = if index % 2 == 1 { (0.0, 0.5) } else { (0.5, 0.0) }
+  Spot.from_pixels((x + right) * F64(pixels_per_cell), (y + down) * F64(pixels_per_cell))
+}
+
+pub type Fences { rails: List<Bool> }
+  claim @rails.size == rail_count
+
+pub fn Fences.new() -> Fences { Fences { rails: List.filled(rail_count, false) } }
+
+fn Fences.is_left_of(self, column: Line, row: Line) -> Bool {
+  @rails[rail_index(column, row, true)]
+}
+
+fn Fences.is_above(self, column: Line, row: Line) -> Bool { @rails[rail_index(column, row, false)] }
+
+// Whether one stride can go from the first cell to the second. A diagonal one needs all four rails
+// at that corner to be missing, so that it can't clip the end of a fence.
+pub fn Fences.allows(self, from: Cell, to: Cell) -> Bool {
+  if (from.column - to.column).abs() > 1 or (from.row - to.row).abs() > 1 { return false }
+
+  column = max(from.column, to.column)
+  if from.column != to.column and (@is_left_of(column, from.row) or @is_left_of(column, to.row)) {
+    return false
+  }
+
+  row = max(from.row, to.row)
+  from.row == to.row or not (@is_above(from.column, row) or @is_above(to.column, row))
+}
+
+// Whether there's a rail wherever a cell of the pen lies beside a cell that isn't in it.
+pub spec fn Fences.surrounds(self, pen: Set<Cell>) -> Bool {
+  every a: Cell {
+    every b: Cell {
+      if pen.has(a) != pen.has(b) {
+        (if a.row == b.row and a.column + 1 == b.column { @is_left_of(b.column, b.row) })
+          and (if a.column == b.column and a.row + 1 == b.row { @is_above(b.column, b.row) })
+      }
+    }
+  }
+}
+
+// Whatever its shape, no stride that's allowed leads into a pen or out of it.
+pub proof fn pens_hold(fences: Fences, pen: Set<Cell>, from: Cell, to: Cell) {
+  require fences.surrounds(pen) and fences.allows(from, to)
+  claim pen.has(from) == pen.has(to)
+
+  corner = Cell { column: to.column, row: from.row }
+  prove pen.has(from) == pen.has(corner)
+  prove pen.has(corner) == pen.has(to)
+}
+
+// Builds an unbroken fence between the posts that are nearest to the segment's ends.
+pub fn Fences.build(edit self, segment: Segment) {
+  (start, end) = (Post.nearest(segment.from), Post.nearest(segment.to))
+  var post = start
+  while post != end {
+    next = next_post(post, start, end)
+    runs_down = next.column == post.column
+    @rails[rail_index(min(post.column, next.column), min(post.row, next.row), runs_down)] = true
+    post = next
+  }
+}
+
+// Goes one post toward the end, along whichever axis has fallen behind the straight line.
+fn next_post(post: Post, start: Post, end: Post) -> Post {
+  (columns, rows) = (end.column - start.column, end.row - start.row)
+  progress_across = (2 * (post.column - start.column).abs() + 1) * rows.abs()
+  progress_down = (2 * (post.row - start.row).abs() + 1) * columns.abs()
+  if progress_across < progress_down {
+    Post { ..post, column: post.column + columns.clamp(-1, 1) }
+  } else {
+    Post { ..post, row: post.row + rows.clamp(-1, 1) }
+  }
+}
+
+// Takes down the rails on all four sides of a cell.
+pub fn Fences.clear_around(edit self, cell: Cell) {
+  @rails[rail_index(cell.column, cell.row, true)] = false
+  @rails[rail_index(cell.column + 1, cell.row, true)] = false
+  @rails[rail_index(cell.column, cell.row, false)] = false
+  @rails[rail_index(cell.column, cell.row + 1, false)] = false
+}
+
+// The middle of each rail, which is where a picture shows a stake.
+pub fn Fences.stakes(self) -> List<Spot> {
+  var stakes = List<Spot>()
+  for index, is_built in @rails {
+    if is_built { stakes.push(rail_middle(index)) }
+  }
+
+  stakes
+}
+
+// For each cell, whether the fences leave no way to walk there from `start`.
+pub fn Fences.cut_off_from(self, start: Cell) -> List<Bool> {
+  var is_cut_off = List.filled(cell_count, true)
+  is_cut_off[start.index()] = false
+
+  var frontier: List<Cell> = [start]
+  while frontier.pop() is some(cell) {
+    for (columns, rows) in [(1, 0), (-1, 0), (0, 1), (0, -1)] {
+      next = cell.shifted(columns, rows) else continue
+      if is_cut_off[next.index()] and @allows(cell, next) {
+        is_cut_off[next.index()] = false
+        frontier.push(next)
+      }
+    }
+  }
+
+  is_cut_off
+}
