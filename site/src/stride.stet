@@ -1,0 +1,23 @@
+// A short move in a straight line, which is how both legs and feelers get anywhere.
+import ./fences { Fences }
+import ./grid { Grains, Spot, grains_per_cell }
+
+type Offset = Int where -grains_per_cell <= it <= grains_per_cell
+
+pub type Stride { across: Offset, down: Offset }
+
+pub fn Stride.toward(direction: F64, grains: F64) -> Stride {
+  Stride { across: to_offset(direction.cos() * grains), down: to_offset(direction.sin() * grains) }
+}
+
+fn to_offset(grains: F64) -> Offset {
+  grains.round().to_int_clamped(-grains_per_cell, grains_per_cell)
+}
+
+// Where the stride ends, or none if a fence or the edge of the paper is in its way.
+pub fn Stride.take_from(self, from: Spot, fences: Fences) -> Spot? {
+  claim if result is some(end) { fences.allows(from.cell(), end.cell()) }
+
+  to = Spot { x: try Grains.of(from.x + @across), y: try Grains.of(from.y + @down) }
+  if fences.allows(from.cell(), to.cell()) { to } else { none }
+}
