@@ -15,6 +15,8 @@ pub data Senses {
   home: F64,
 }
 
+pub fn Senses.total(self) -> F64 { @left + @ahead + @right }
+
 pub fn sense(spot: Spot, heading: F64, nest: Spot, scent: Layer, fences: Fences) -> Senses {
   Senses {
     left: sniff(spot, heading - feeler_angle, scent, fences),

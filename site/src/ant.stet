@@ -1,0 +1,118 @@
+// One ant. Its steering is given only its senses and a random whim, so it can't know where the
+// crumbs are, or what the drawing looks like. All turns are in radians a tick, clockwise.
+import math { pi, tau }
+import ./fences { Fences }
+import ./grid { Spot }
+import ./senses { Senses }
+import ./stride { Stride }
+
+pub const ticks_per_second = 60
+
+// Scent that's much fainter than this hardly turns an ant.
+const faint_scent = 0.08
+
+// An ant that has smelled nothing for this long gives up, and so does one that has found no crumb.
+const ticks_until_lost = 5 * ticks_per_second
+const ticks_until_tired = 60 * ticks_per_second
+
+pub type Errand = searching | carrying | giving_up
+
+pub data Ant {
+  spot: Spot,
+  // In radians, clockwise from the east.
+  heading: F64,
+  // In grains a tick.
+  pace: F64 = 22.0,
+  // Each ant always goes the same way round an obstacle, so that it doesn't dither.
+  veers_right: Bool = true,
+  // A scout now and then leaves its line, which is how the loose parts of a drawing are found.
+  is_scout: Bool = false,
+  errand: Errand = :searching,
+  ticks_on_errand: Int = 0,
+  ticks_off_scent: Int = 0,
+  ticks_of_straying: Int = 0,
+  ticks_of_rest: Int = 0,
+}
+
+pub fn Ant.has_crumb(self) -> Bool { @errand == :carrying }
+pub fn Ant.is_outside(self) -> Bool { @ticks_of_rest <= 0 }
+fn Ant.seconds_on_errand(self) -> F64 { F64(@ticks_on_errand) / F64(ticks_per_second) }
+
+fn Ant.veer(self, angle: F64) -> F64 {
+  if @veers_right { angle } else { -angle }
+}
+
+// Turns round, to go back the way that it came.
+pub fn Ant.begin(edit self, errand: Errand) {
+  @errand = errand
+  @heading += pi
+  @ticks_on_errand = 0
+  @ticks_off_scent = 0
+  @ticks_of_straying = 0
+}
+
+// `whim` is a random number from -1 to 1.
+pub fn Ant.steer(edit self, senses: Senses, whim: F64) {
+  claim @spot == old @spot and @has_crumb() == old @has_crumb()
+
+  is_on_line = senses.total() > faint_scent
+  turn = if @ticks_of_straying > 0 {
+    @veer(0.04)
+  } else {
+    toward_scent(senses) + @casting() + @homesickness() * senses.home.sin()
+  }
+
+  wobble = whim * (if is_on_line { 0.12 } else { 0.18 })
+  @heading = (@heading + turn + wobble).floor_mod(tau)
+  @take_stock(is_on_line, whim)
+}
+
+fn toward_scent(senses: Senses) -> F64 {
+  0.4 * (senses.right - senses.left) / (senses.total() + faint_scent)
+}
+
+// An ant that has just run off the end of a line swings half way round, to pick it up again.
+fn Ant.casting(self) -> F64 {
+  if 0 < @ticks_off_scent <= 12 and not @is_scout { @veer(pi / 12.0) } else { 0.0 }
+}
+
+// How hard home pulls. It grows on the way there, so an ant first shaves the bends of a line, and
+// leaves it altogether if it goes too far round. This is where shortcuts come from. An ant that's
+// searching is pushed gently outward instead.
+fn Ant.homesickness(self) -> F64 {
+  if @errand == :searching { -0.008 } else { min(0.025 + 0.014 * @seconds_on_errand(), 0.35) }
+}
+
+fn Ant.take_stock(edit self, is_on_line: Bool, whim: F64) {
+  @ticks_on_errand += 1
+  @ticks_off_scent = if is_on_line { 0 } else { @ticks_off_scent + 1 }
+  @ticks_of_straying = max(@ticks_of_straying - 1, 0)
+  if @errand != :searching { return }
+
+  if @ticks_off_scent > ticks_until_lost or @ticks_on_errand > ticks_until_tired {
+    @begin(:giving_up)
+  } else if @is_scout and is_on_line and whim > 0.992 {
+    @ticks_of_straying = 30
+  }
+}
+
+// Only an ant that has found food lays scent. It lays most when it faces home, and runs dry if the
+// way is long, so that a loop can't keep itself going.
+pub fn Ant.scent_to_lay(self, nest: Spot) -> F64 {
+  if not @has_crumb() { return 0.0 }
+
+  confidence = 0.6 + 0.4 * (@spot.bearing_to(nest) - @heading).cos()
+  0.016 * confidence * max(1.0 - @seconds_on_errand() / 30.0, 0.0)
+}
+
+// Takes one stride, or turns aside if something is in the way.
+pub fn Ant.walk(edit self, fences: Fences) {
+  claim fences.allows(old @spot.cell(), @spot.cell())
+  claim @errand == old @errand
+
+  if Stride.toward(@heading, @pace).take_from(@spot, fences) is some(next) {
+    @spot = next
+  } else {
+    @heading += @veer(0.8)
+  }
+}

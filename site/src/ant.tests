@@ -1,0 +1,52 @@
+import ./helpers { at, line }
+
+const nothing = Senses { left: 0.0, ahead: 0.0, right: 0.0, home: 0.0 }
+
+// How far an ant turns in one tick, when it has no whim.
+fn turn(errand: Errand, senses: Senses, seconds: Int = 0) -> F64 {
+  var ant = Ant { spot: at(50, 50), heading: pi, errand, ticks_on_errand: seconds * 60 }
+  ant.steer(senses, 0.0)
+  ant.heading - pi
+}
+
+test "an ant turns toward the stronger scent" (errand: Errand) {
+  expect turn(errand, Senses { ..nothing, left: 0.1, right: 0.4 }) > 0.1
+  expect turn(errand, Senses { ..nothing, left: 0.4, right: 0.1 }) < -0.1
+  expect turn(errand, Senses { ..nothing, left: 0.2, right: 0.2 }) == 0.0
+}
+
+test "home pulls a laden ant harder and harder, until it outweighs the scent" {
+  torn = Senses { left: 0.4, ahead: 0.1, right: 0.0, home: pi / 2.0 }
+  expect turn(:carrying, torn) < 0.0
+  expect turn(:carrying, torn, seconds: 25) > 0.0
+  expect turn(:searching, torn, seconds: 25) < 0.0
+}
+
+test "an ant that smells nothing for five seconds gives up, unless it has a crumb" {
+  (errand, expected) =
+    each((Errand.searching, Errand.giving_up), (Errand.carrying, Errand.carrying))
+  var ant = Ant { spot: at(50, 50), heading: 0.0, errand }
+  for _ in 0..300 { ant.steer(nothing, 0.0) }
+  expect ant.errand == errand
+  ant.steer(nothing, 0.0)
+  expect ant.errand == expected
+}
+
+test "only an ant with a crumb lays scent" (errand: Errand) {
+  ant = Ant { spot: at(50, 50), heading: 0.0, errand }
+  expect (ant.scent_to_lay(at(0, 0)) > 0.0) == (errand == :carrying)
+}
+
+test "an ant on its way home finds its way round a long fence" (veers_right: Bool) {
+  var fences = Fences()
+  fences.build(line(200, 300, 500, 300))
+  home = at(350, 600)
+  var ant = Ant { spot: at(350, 250), heading: pi / 2.0, errand: :carrying, veers_right }
+  for _ in 0..20 * ticks_per_second {
+    if ant.spot.distance_to(home) < 14.0 { break }
+    ant.steer(Senses { ..nothing, home: ant.spot.bearing_to(home) - ant.heading }, 0.0)
+    ant.walk(fences)
+  }
+
+  expect ant.spot.distance_to(home) < 14.0
+}
