@@ -51,6 +51,22 @@ pub fn Fences.allows(self, from: Cell, to: Cell) -> Bool {
   from.row == to.row or not (@is_above(from.column, row) or @is_above(to.column, row))
 }
 
+// Whether a walk that heads for the second cell at every stride gets there.
+pub fn Fences.has_direct_way(self, from: Cell, to: Cell) -> Bool {
+  var cell = from
+  while cell != to {
+    next = Cell {
+      column: cell.column + (to.column - cell.column).clamp(-1, 1),
+      row: cell.row + (to.row - cell.row).clamp(-1, 1),
+    }
+
+    if not @allows(cell, next) { return false }
+    cell = next
+  }
+
+  true
+}
+
 // Whether there's a rail wherever a cell of the pen lies beside a cell that isn't in it.
 pub spec fn Fences.surrounds(self, pen: Set<Cell>) -> Bool {
   every a: Cell {

@@ -1,0 +1,117 @@
+// The ants, their nest and every crumb.
+import math { tau }
+import random { Rng }
+import ./ant { Ant, ticks_per_second }
+import ./fences { Fences }
+import ./grid { Spot }
+import ./layer { Layer }
+import ./senses { sense }
+
+// In pixels.
+const nest_radius = 14.0
+pub const pile_radius = 20.0
+
+// The ants leave a few at a time, over this long.
+const ticks_to_turn_out = 8 * ticks_per_second
+
+// Most ants walk right over a crumb. Otherwise the nearest pile would stop them all, and none
+// would get to the rest of the drawing.
+const chance_of_noticing = 0.01
+
+pub data Pile { spot: Spot, crumbs: Int }
+
+pub type Colony {
+  pub readonly nest: Spot,
+  pub readonly ants: List<Ant>,
+  pub readonly piles: List<Pile> = [],
+  pub readonly in_nest: Int = 0,
+  pub readonly dropped: Int = 0,
+}
+  claim @dropped == @piles.sum(pile => pile.crumbs) + @ants.count(ant => ant.has_crumb()) + @in_nest
+  // The sum is never made to work by a debt.
+  claim @in_nest >= 0 and every pile in @piles { pile.crumbs > 0 }
+
+pub fn Colony.new(nest: Spot, size: Size, edit rng: Rng) -> Colony {
+  claim result.dropped == 0
+
+  var ants = List<Ant>()
+  for _ in 0..size {
+    ants.push(Ant {
+      spot: nest,
+      heading: tau * rng.float(),
+      pace: 18.0 + 8.0 * rng.float(),
+      veers_right: rng.chance(0.5),
+      is_scout: rng.chance(0.25),
+      ticks_of_rest: 1 + rng.below(ticks_to_turn_out),
+    })
+  }
+
+  Colony { nest, ants }
+}
+
+pub fn Colony.on_ground(self) -> Int { @piles.sum(pile => pile.crumbs) }
+pub fn Colony.in_jaws(self) -> Int { @ants.count(ant => ant.has_crumb()) }
+
+// These are the four numbers that the page shows.
+pub proof fn crumbs_add_up(colony: Colony) {
+  claim colony.on_ground() + colony.in_jaws() + colony.in_nest == colony.dropped
+}
+
+pub fn Colony.drop_crumbs(edit self, spot: Spot, crumbs: Int) {
+  require crumbs > 0
+  claim @dropped == old @dropped + crumbs and @on_ground() == old @on_ground() + crumbs
+  claim identical(@ants, old @ants)
+
+  @piles.push(Pile { spot, crumbs })
+  @dropped += crumbs
+}
+
+// Gives every ant one turn.
+pub fn Colony.tick(edit self, scent: Layer, fences: Fences, edit rng: Rng) {
+  claim @dropped == old @dropped and @in_nest >= old @in_nest
+  claim is_one_stride(old @ants, @ants, fences)
+
+  for index in 0..@ants.size {
+    var ant = @ants[index]
+    take_turn(edit ant, @nest, scent, fences, 2.0 * rng.float() - 1.0)
+    if ant.errand != :searching and is_at(ant.spot, @nest, nest_radius, fences) {
+      if ant.has_crumb() { @in_nest += 1 }
+      ant.begin(:searching)
+      ant.heading = tau * rng.float()
+    } else if not ant.has_crumb() and take_crumb(edit @piles, ant.spot, fences, edit rng) {
+      ant.begin(:carrying)
+    }
+
+    @ants[index] = ant
+  }
+}
+
+// No ant has come or gone, and each has made at most one stride, which no fence was in the way of.
+pub spec fn is_one_stride(before: [Ant], after: [Ant], fences: Fences) -> Bool {
+  after.size == before.size and every index in 0..after.size {
+    fences.allows(before[index].spot.cell(), after[index].spot.cell())
+  }
+}
+
+fn take_turn(edit ant: Ant, nest: Spot, scent: Layer, fences: Fences, whim: F64) {
+  if ant.is_outside() {
+    ant.steer(sense(ant.spot, ant.heading, nest, scent, fences), whim)
+    ant.walk(fences)
+  } else {
+    ant.ticks_of_rest -= 1
+  }
+}
+
+// Returns false if there's no pile here, or if the ant overlooks it.
+fn take_crumb(edit piles: List<Pile>, spot: Spot, fences: Fences, edit rng: Rng) -> Bool {
+  if not rng.chance(chance_of_noticing) { return false }
+
+  index = piles.find_where(pile => is_at(spot, pile.spot, pile_radius, fences)) else return false
+  if piles[index].crumbs == 1 { _ = piles.remove(index) } else { piles[index].crumbs -= 1 }
+  true
+}
+
+// Being close isn't enough, or crumbs would be passed through a fence.
+fn is_at(spot: Spot, place: Spot, radius: F64, fences: Fences) -> Bool {
+  spot.distance_to(place) < radius and fences.has_direct_way(spot.cell(), place.cell())
+}
