@@ -1,0 +1,48 @@
+// What the doodler did, mark by mark. The ants never change it, so it can be given to them again.
+import ./grid { Segment, Spot }
+
+// `spacing` is how many pixels a drag goes before it marks another point.
+pub table Tool | label: Str | spacing: F64 {
+  scent        | "Scent"    | 3.0
+  crumbs       | "Crumbs"   | 60.0
+  fence        | "Fence"    | 3.0
+  eraser       | "Eraser"   | 3.0
+}
+
+// A fence that ends within this many pixels of its start was meant to be a ring.
+const closing_gap = 36.0
+
+// One press and drag of a tool.
+pub data Mark { tool: Tool, start: Spot, points: List<Spot> = [] }
+
+pub data Sketch { nest: Spot, marks: List<Mark> = [] }
+
+pub fn Sketch.blank() -> Sketch { Sketch { nest: Spot.from_pixels(360.0, 640.0) } }
+
+fn Mark.end(self) -> Spot { @points.last() else @start }
+
+// The first has no length, so that a press without a drag leaves a dot or a pile.
+pub fn Mark.segments(self) -> List<Segment> {
+  var segments: List<Segment> = [Segment { from: @start, to: @start }]
+  for index, to in @points { segments.push(Segment { from: segments[index].to, to }) }
+
+  segments
+}
+
+// Returns the segment that was added, or none if the drag hasn't gone far enough yet.
+pub fn Mark.extend(edit self, to: Spot) -> Segment? {
+  if @end().distance_to(to) < @tool.spacing { none } else { @add(to) }
+}
+
+// If a fence has come most of the way back to its start, this adds the segment that closes it.
+pub fn Mark.close_ring(edit self) -> Segment? {
+  gap = @end().distance_to(@start)
+  has_come_back = @points.any(point => point.distance_to(@start) > 1.5 * gap)
+  if @tool == :fence and gap < closing_gap and has_come_back { @add(@start) } else { none }
+}
+
+fn Mark.add(edit self, to: Spot) -> Segment {
+  from = @end()
+  @points.push(to)
+  Segment { from, to }
+}
