@@ -68,7 +68,7 @@ pub fn Ant.steer(edit self, senses: Senses, whim: F64) {
 }
 
 fn toward_scent(senses: Senses) -> F64 {
-  0.4 * (senses.right - senses.left) / (senses.total() + faint_scent)
+  0.36 * (senses.right - senses.left) / (senses.total() + faint_scent)
 }
 
 // An ant that has just run off the end of a line swings half way round, to pick it up again.
@@ -80,7 +80,7 @@ fn Ant.casting(self) -> F64 {
 // leaves it altogether if it goes too far round. This is where shortcuts come from. An ant that's
 // searching is pushed gently outward instead.
 fn Ant.homesickness(self) -> F64 {
-  if @errand == :searching { -0.008 } else { min(0.025 + 0.014 * @seconds_on_errand(), 0.35) }
+  if @errand == :searching { -0.008 } else { min(0.06 + 0.012 * @seconds_on_errand(), 0.35) }
 }
 
 fn Ant.take_stock(edit self, is_on_line: Bool, whim: F64) {
@@ -102,7 +102,7 @@ pub fn Ant.scent_to_lay(self, nest: Spot) -> F64 {
   if not @has_crumb() { return 0.0 }
 
   confidence = 0.6 + 0.4 * (@spot.bearing_to(nest) - @heading).cos()
-  0.016 * confidence * max(1.0 - @seconds_on_errand() / 30.0, 0.0)
+  0.024 * confidence * max(1.0 - @seconds_on_errand() / 30.0, 0.0)
 }
 
 // Takes one stride, or turns aside if something is in the way.

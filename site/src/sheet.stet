@@ -1,0 +1,130 @@
+// A sheet of paper with a colony on it. The page changes it only through the methods here.
+import random { Rng }
+import ./ant { ticks_per_second }
+import ./colony { Colony, is_one_stride }
+import ./fences { Fences }
+import ./grid { Segment, cell_count }
+import ./layer { Layer }
+import ./sketch { Sketch, Tool }
+
+pub const colony_size = 700
+pub const crumbs_per_pinch = 250
+pub const eraser_radius = 18.0
+
+// A drawn line is half as strong as scent can be, which leaves the ants room to strengthen it.
+pub const drawn_strength = 0.5
+
+// Half-lives are in seconds.
+const scent_half_life = 25.0
+const footprints_half_life = 6.0
+const wetness_half_life = 1.5
+const ticks_between_fades = 10
+
+const footprint_strength = 0.006
+
+pub type Sheet {
+  pub readonly colony: Colony,
+  pub readonly scent: Layer = Layer(),
+  // The scent as the doodler drew it, before any of it faded or was refreshed.
+  pub readonly drawn: Layer = Layer(),
+  // These two are only to look at. New scent glistens until it dries, and traffic leaves a smudge.
+  pub readonly wetness: Layer = Layer(),
+  pub readonly footprints: Layer = Layer(),
+  pub readonly fences: Fences = Fences(),
+  // For each cell, whether it was fenced off from the nest when the last mark ended.
+  pub readonly is_sheltered: List<Bool> = List.filled(cell_count, false),
+  pub readonly ticks: Int = 0,
+  rng: Rng,
+}
+  claim @is_sheltered.size == cell_count
+
+pub fn Sheet.new(sketch: Sketch, seed: Int, ants: Size = colony_size) -> Sheet {
+  var rng = random.new(seed)
+  colony = Colony(sketch.nest, ants, edit rng)
+  var sheet = Sheet { colony, rng }
+  for mark in sketch.marks {
+    for segment in mark.segments() { sheet.apply(mark.tool, segment) }
+  }
+
+  sheet.find_shelter()
+  sheet
+}
+
+pub fn Sheet.seconds(self) -> Int { @ticks / ticks_per_second }
+
+pub fn Sheet.apply(edit self, tool: Tool, segment: Segment) {
+  // No tool moves an ant, and only a pinch of crumbs counts as dropped.
+  claim identical(@colony.ants, old @colony.ants)
+  claim @colony.dropped
+    == old @colony.dropped + (if tool == :crumbs { crumbs_per_pinch } else { 0 })
+
+  match tool {
+    :scent => {
+      @scent.paint(segment, drawn_strength)
+      @drawn.paint(segment, drawn_strength)
+      @wetness.paint(segment, 1.0)
+    }
+    :crumbs => @colony.drop_crumbs(segment.to, crumbs_per_pinch)
+    :fence => @fences.build(segment)
+    :eraser => @erase(segment)
+  }
+}
+
+// Crumbs are left where they lie, since each one has to stay accounted for.
+fn Sheet.erase(edit self, segment: Segment) {
+  for cell in segment.cells_within(eraser_radius) {
+    @scent.wipe(cell)
+    @drawn.wipe(cell)
+    @wetness.wipe(cell)
+    @footprints.wipe(cell)
+    @fences.clear_around(cell)
+  }
+}
+
+// This searches the whole sheet, so it's done when a mark ends, and not for each of its segments.
+pub fn Sheet.find_shelter(edit self) {
+  claim identical(@colony, old @colony)
+
+  @is_sheltered = @fences.cut_off_from(@colony.nest.cell())
+}
+
+pub fn Sheet.tick(edit self) {
+  claim @colony.dropped == old @colony.dropped and identical(@fences, old @fences)
+  claim is_one_stride(old @colony.ants, @colony.ants, @fences)
+
+  // A detail that's fenced off is neither faded nor refreshed, even by an ant that's shut in.
+  claim every index in 0..cell_count {
+    if @is_sheltered[index] { identical(@scent.levels[index], old @scent.levels[index]) }
+  }
+
+  @colony.tick(@scent, @fences, edit @rng)
+  lay_scent(edit @scent, @colony, @is_sheltered)
+  leave_footprints(edit @footprints, @colony, @is_sheltered)
+
+  @ticks += 1
+  if @ticks % ticks_between_fades == 0 {
+    @scent.fade(share_left(scent_half_life), @is_sheltered)
+    @footprints.fade(share_left(footprints_half_life), @is_sheltered)
+    @wetness.fade(share_left(wetness_half_life), @is_sheltered)
+  }
+}
+
+fn lay_scent(edit scent: Layer, colony: Colony, is_sheltered: [Bool]) {
+  for ant in colony.ants {
+    cell = ant.spot.cell()
+    if not is_sheltered[cell.index()] { scent.add(cell, ant.scent_to_lay(colony.nest)) }
+  }
+}
+
+fn leave_footprints(edit footprints: Layer, colony: Colony, is_sheltered: [Bool]) {
+  for ant in colony.ants {
+    cell = ant.spot.cell()
+    if ant.is_outside() and not is_sheltered[cell.index()] {
+      footprints.add(cell, footprint_strength)
+    }
+  }
+}
+
+fn share_left(half_life: F64) -> F64 {
+  (-F64(ticks_between_fades) / F64(ticks_per_second) / half_life).exp2()
+}

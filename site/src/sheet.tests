@@ -1,0 +1,80 @@
+import ./helpers { at, line, mark, run }
+import ./sketch { Mark }
+
+// A small colony keeps these tests quick.
+fn sheet_with(marks: [Mark], seed: Int = 1) -> Sheet {
+  Sheet(Sketch { nest: at(102, 402), marks }, seed, ants: 200)
+}
+
+fn scent_near(sheet: Sheet, x: Int, y: Int, radius: F64 = 20.0) -> F64 {
+  var strongest = 0.0
+  for cell in line(x, y, x, y).cells_within(radius) {
+    strongest = max(strongest, sheet.scent.at(cell))
+  }
+
+  strongest
+}
+
+test "the picture appears as traffic" {
+  square = mark(:scent, [(102, 402), (102, 102), (402, 102), (402, 402), (102, 402)])
+  var sheet = sheet_with([square], seed: each(1, 2, 3))
+  run(edit sheet, 20)
+  for side in square.segments()[1..] {
+    expect sheet.colony.ants.count(ant => side.distance_to(ant.spot) < 9.0) >= 8
+  }
+}
+
+test "a line that leads to crumbs grows stronger, and one that doesn't fades" {
+  var sheet = sheet_with(
+    [mark(:scent, [(102, 202), (102, 402), (302, 402)]), mark(:crumbs, [(302, 402)])],
+    seed: each(1, 2, 3),
+  )
+  run(edit sheet, 25)
+  expect scent_near(sheet, 202, 402) > 0.5
+  expect scent_near(sheet, 102, 232).is_near(0.25, 0.05)
+}
+
+test "the ants cut the corner of a line that goes the long way round" {
+  set_time_limit(120s)
+  var sheet = sheet_with(
+    [
+      mark(:scent, [(102, 402), (102, 202), (302, 202)]),
+      mark(:crumbs, [(302, 202), (302, 202), (302, 202)]),
+    ],
+    seed: each(1, 2, 3),
+  )
+  expect scent_near(sheet, 172, 272, radius: 58.0) == 0.0
+  run(edit sheet, 150)
+  expect scent_near(sheet, 102, 202, radius: 6.0) < 0.1
+  expect scent_near(sheet, 172, 272, radius: 58.0) > 0.2
+}
+
+test "a detail that's fenced off is kept as it was, until the fence is erased" {
+  var sheet = sheet_with([
+    mark(:scent, [(102, 402), (402, 402)]),
+    mark(:crumbs, [(302, 402)]),
+    mark(:fence, [(200, 350), (450, 350), (450, 450), (200, 450), (200, 350)]),
+  ])
+  run(edit sheet, 15)
+  expect scent_near(sheet, 302, 402) == 0.5 and sheet.colony.on_ground() == 250
+
+  sheet.apply(:eraser, line(200, 402, 200, 402))
+  expect scent_near(sheet, 200, 402, radius: 10.0) == 0.0
+  sheet.find_shelter()
+  run(edit sheet, 25)
+  expect scent_near(sheet, 302, 402) != 0.5 and sheet.colony.on_ground() < 250
+}
+
+test "a slanting fence that's built over the traffic keeps every ant on its own side" {
+  var sheet = sheet_with([mark(:scent, [(102, 402), (402, 402)]), mark(:crumbs, [(402, 402)])])
+  run(edit sheet, 10)
+  sheet.apply(:fence, line(each(0, 240, 500), 0, 200, 720))
+  sheet.find_shelter()
+  sides = sheet.colony.ants.map(ant => sheet.is_sheltered[ant.spot.cell().index()])
+  expect sides.has(true) and sides.has(false)
+
+  for _ in 0..20 {
+    run(edit sheet, 1)
+    expect sheet.colony.ants.map(ant => sheet.is_sheltered[ant.spot.cell().index()]) == sides
+  }
+}
