@@ -7,6 +7,4 @@
   --paper-shadow: 0 1px 2px #0008, 0 12px 32px #0007;
 }
 
-body { background: radial-gradient(circle at 50% 35%, #3a2c22, #1d1612 75%) #1d1612 }
-
 h2 { margin: 0; font-size: 1.1rem; font-weight: 600 }

@@ -5,14 +5,17 @@
     "title easel strip" auto
     "tools easel strip" auto
     "extras easel strip" 1fr
-    / 16.5rem minmax(0, max(28rem, 100dvh - 6.25rem)) minmax(15rem, 19rem);
+    / 16rem minmax(0, max(28rem, 100dvh - 6.25rem)) 15rem;
   justify-content: center;
   gap: 1.1rem 1.5rem;
   min-height: 100dvh;
   padding: 1.25rem;
+  background: radial-gradient(circle at 50% 35%, #43322a, #211915 80%);
 }
 
 header { grid-area: title }
+.toolbox { grid-area: tools }
+.extras { grid-area: extras; display: grid; gap: 1.5rem; align-content: start }
 .easel { grid-area: easel; display: grid; gap: 0.85rem; align-content: start }
 
 h1 { margin: 0; font-size: 2.2rem; font-weight: 600; line-height: 1.05 }

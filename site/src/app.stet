@@ -1,4 +1,6 @@
+import ./ledger { Ledger }
 import ./paper { Paper }
+import ./toolbox { Toolbox }
 
 view Page() {
   <main class="desk dark">
@@ -6,6 +8,8 @@ view Page() {
       <h1>"Ants " <em>"Edit"</em> " Your Drawing"</h1>
       <p>"Draw in scent. They keep the lines that feed them, and cut your corners."</p>
     </header>
+    <div class="toolbox"><Toolbox/></div>
     <div class="easel"><Paper/></div>
+    <div class="extras"><Ledger/></div>
   </main>
 }

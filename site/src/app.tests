@@ -1,10 +1,55 @@
-import test_tabs { css, open_tab }
+import test_tabs { wait }
+import ./doodling {
+  color_at, draw, ledger, looks_fenced, looks_wet, move_to, open_page, paper, wait_for_frame,
+}
 
 with test_tabs
 
 test "the page opens on a cat that the ants have already traced" {
-  tab = open_tab("/")
-  scale = tab.bounding_box(css("#paper")).width / 720.0
-  expect tab.color_at(css("#paper"), 180.0 * scale, 560.0 * scale).b < 180
-  expect tab.color_at(css("#paper"), 680.0 * scale, 40.0 * scale).b == 222
+  tab = open_page()
+  expect color_at(tab, 180, 560).b < 180
+  expect color_at(tab, 680, 40).b == 222
+}
+
+test "scent glistens where it's drawn, and then dries invisible" {
+  tab = open_page()
+  draw(tab, "Scent", [(560, 82), (680, 82)])
+  move_to(tab, 680, 200)
+  wait_for_frame()
+  expect looks_wet(tab, 620, 82) and not looks_wet(tab, 680, 150)
+  wait(8s)
+  expect not looks_wet(tab, 620, 82)
+}
+
+test "each pinch is counted, and the ledger adds up as the ants work" {
+  tab = open_page()
+  expect ledger(tab)[3] == 6 * 250
+  draw(tab, "Crumbs", [(230, 640), (240, 640), (430, 640)])
+  for _ in 0..5 {
+    in_nest_before = ledger(tab)[2]
+    wait(1s)
+    counts = ledger(tab)
+    expect counts[3] == 8 * 250 and counts[..3].sum() == 8 * 250
+    expect counts[0] > 1000 and 0 < counts[1] <= 700 and counts[2] > in_nest_before
+  }
+}
+
+test "a ring that's nearly closed shelters what's inside, until the eraser opens it" {
+  tab = open_page()
+  draw(tab, "Fence", [(560, 40), (680, 40), (680, 160), (560, 160), (560, 65)])
+  expect looks_fenced(tab, 620, 100) and not looks_fenced(tab, 620, 200)
+  draw(tab, "Eraser", [(620, 160)])
+  expect looks_fenced(tab, 622, 40) and not looks_fenced(tab, 620, 100)
+}
+
+test "a second finger is ignored, and an interrupted touch doesn't block the next" {
+  tab = open_page()
+  tab.click("Crumbs")
+  tab.finger_down(paper, 50.0, 50.0)
+  tab.finger_down(paper, 300.0, 50.0, finger: 2)
+  tab.finger_move(paper, 500.0, 50.0, finger: 2)
+  expect ledger(tab)[3] == 7 * 250
+  tab.cancel_touch()
+  tab.tap(paper)
+  expect ledger(tab)[3] == 8 * 250
 }

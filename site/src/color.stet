@@ -17,10 +17,15 @@ pub fn Color.toward(self, other: Color, amount: F64) -> Color {
   }
 }
 
-// Adds the four bytes that a canvas takes for a pixel.
-pub fn Color.add_to(self, edit pixels: List<u8>) {
-  pixels.push(u8(@red.to_int_clamped(0, 255)))
-  pixels.push(u8(@green.to_int_clamped(0, 255)))
-  pixels.push(u8(@blue.to_int_clamped(0, 255)))
-  pixels.push(255)
+// The bytes that a canvas takes for `count` opaque pixels, which is four for each.
+pub fn to_pixels(count: Size, color_at: fn(Int) -> Color) -> List<u8> {
+  var pixels = List.filled(4 * count, u8(255))
+  for index in 0..count {
+    color = color_at(index)
+    pixels[4 * index] = u8(color.red.to_int_clamped(0, 255))
+    pixels[4 * index + 1] = u8(color.green.to_int_clamped(0, 255))
+    pixels[4 * index + 2] = u8(color.blue.to_int_clamped(0, 255))
+  }
+
+  pixels
 }

@@ -1,15 +1,45 @@
 // The sheet of paper on the page.
 import browser
+import ./grid { Spot, pixels_across }
 import ./scene { Scene }
+import ./sheet { eraser_radius }
 import ./studio
 
 pub view Paper() {
-  <canvas
-    id="paper"
-    role="img"
-    aria-label="The paper, with the ants on it"
-    on.mount={await keep_drawn(element)}
-  ></canvas>
+  var pointer: Spot? = none
+
+  <div class="paper">
+    <canvas
+      id="paper"
+      role="img"
+      aria-label="The paper, with the ants on it"
+      on.mount={await keep_drawn(element)}
+      on.pointerdown={if event.button == 0 { studio.press(event.id, spot_under(event)) }}
+      on.pointermove={
+        @pointer = spot_under(event)
+        studio.drag(event.id, spot_under(event))
+      }
+      on.pointerup={studio.lift(event.id)}
+      on.pointercancel={studio.lift(event.id)}
+      on.pointerleave={@pointer = none}
+    ></canvas>
+    if studio.tool == :eraser and @pointer is some(spot) {
+      (x, y) = spot.pixels()
+      <div
+        class="eraser"
+        style.left="{percent(x)}%"
+        style.top="{percent(y)}%"
+        style.width="{percent(2.0 * eraser_radius)}%"
+      ></div>
+    }
+  </div>
+}
+
+fn percent(pixels: F64) -> F64 { 100.0 * pixels / F64(pixels_across) }
+
+fn spot_under(event: PointerEvent) -> Spot {
+  scale = F64(pixels_across) / event.width
+  Spot.from_pixels(event.x * scale, event.y * scale)
 }
 
 fn keep_drawn(canvas: HTMLCanvasElement) {

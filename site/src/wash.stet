@@ -1,5 +1,5 @@
 // The color of the paper under the ants, with one pixel for each cell.
-import ./color { Color, rgb }
+import ./color { Color, rgb, to_pixels }
 import ./grid { cell_count }
 import ./sheet { Sheet }
 
@@ -15,13 +15,9 @@ const faint_glow = rgb(176, 120, 255)
 const bright_glow = rgb(205, 255, 240)
 
 pub fn wash(sheet: Sheet, shows_scent: Bool) -> List<u8> {
-  var pixels = List<u8>()
-  for index in 0..cell_count {
-    color = if shows_scent { by_lamplight(sheet, index) } else { by_daylight(sheet, index) }
-    color.add_to(edit pixels)
-  }
-
-  pixels
+  to_pixels(cell_count, index => {
+    if shows_scent { by_lamplight(sheet, index) } else { by_daylight(sheet, index) }
+  })
 }
 
 // Dry scent is invisible, except behind a fence, where no traffic could show it.

@@ -1,0 +1,36 @@
+// The four tools, and what the chosen one does.
+import icons { Icon }
+import ./sheet { crumbs_per_pinch }
+import ./sketch { Tool }
+import ./studio
+
+pub view Toolbox() {
+  <div class="tools" role="group" aria-label="Tools">
+    for tool in Tool.all {
+      <button
+        class="tool-{tool.name}"
+        aria-pressed={studio.tool == tool}
+        on.click={studio.pick_up(tool)}
+      >
+        match tool {
+          :scent => <Icon name={icons.brush}/>
+          :crumbs => <Icon name={icons.cookie}/>
+          :fence => <Icon name={icons.fence}/>
+          :eraser => <Icon name={icons.eraser}/>
+        }
+        {tool.label}
+      </button>
+    }
+  </div>
+  <p class="muted">{explain(studio.tool)}</p>
+}
+
+fn explain(tool: Tool) -> Text {
+  match tool {
+    :scent =>
+      "Drag to draw. The scent dries invisible, and the ants bring your picture back as traffic."
+    :crumbs => "Drop {crumbs_per_pinch} crumbs on a part that matters. The ants refresh the lines that feed them."
+    :fence => "Ring a favorite detail. No ant can get in or out, and what's inside never fades."
+    :eraser => "Rub out scent and fences. Only the ants can clear away crumbs."
+  }
+}
