@@ -1,5 +1,6 @@
 import ./ledger { Ledger }
 import ./paper { Paper }
+import ./playback { Playback }
 import ./toolbox { Toolbox }
 
 view Page() {
@@ -9,7 +10,7 @@ view Page() {
       <p>"Draw in scent. They keep the lines that feed them, and cut your corners."</p>
     </header>
     <div class="toolbox"><Toolbox/></div>
-    <div class="easel"><Paper/></div>
+    <div class="easel"><Paper/><Playback/></div>
     <div class="extras"><Ledger/></div>
   </main>
 }

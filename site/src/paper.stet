@@ -44,18 +44,24 @@ fn spot_under(event: PointerEvent) -> Spot {
 
 fn keep_drawn(canvas: HTMLCanvasElement) {
   scene = Scene(canvas)
+  var changes_drawn: Int? = none
   loop {
-    match_screen(canvas)
-    scene.draw(studio.sheet, false)
+    if match_screen(canvas) or changes_drawn != studio.changes {
+      scene.draw(studio.sheet, studio.shows_scent)
+      changes_drawn = studio.changes
+    }
+
     _ = await Window.next_frame()
   }
 }
 
 // Gives the canvas as many pixels as it has on the screen, so that the ants' legs are sharp.
-fn match_screen(canvas: HTMLCanvasElement) {
+// Returns true if that wiped it.
+fn match_screen(canvas: HTMLCanvasElement) -> Bool {
   side = (F64(canvas.client_width) * window.device_pixel_ratio).to_int_clamped(360, 1600)
-  if canvas.width != side {
-    canvas.width = side
-    canvas.height = side
-  }
+  if canvas.width == side { return false }
+
+  canvas.width = side
+  canvas.height = side
+  true
 }

@@ -1,0 +1,46 @@
+import test_tabs { open_blank_tab, role, wait }
+import ./doodling { color_at, draw, ledger, open_page, wait_for_frame }
+
+with test_tabs
+
+test "the colony's clock follows the speed, and stands still while it's paused" {
+  tab = open_page()
+  wait(2500ms)
+  expect tab.texts(role(:timer)) == ["0:16"]
+  tab.click("5×")
+  wait(2s)
+  expect tab.texts(role(:timer)) == ["0:26"]
+
+  tab.click("Pause")
+  counts = ledger(tab)
+  wait(3s)
+  expect tab.texts(role(:timer)) == ["0:26"] and ledger(tab) == counts
+  tab.click("Resume")
+  wait(1s)
+  expect ledger(tab) != counts
+}
+
+test "rewinding puts back every crumb, including those dropped along the way" {
+  tab = open_page()
+  draw(tab, "Crumbs", [(230, 640)])
+  tab.click("Rewind")
+  wait(2s)
+  expect ledger(tab) == [1750, 0, 0, 1750] and tab.texts(role(:timer)) == ["0:00"]
+  expect tab.is_visible("Release the ants") and tab.is_disabled("Rewind")
+}
+
+test "the lamp shows where the scent is, even while the colony is paused" {
+  tab = open_page()
+  tab.click("Rewind")
+  wait_for_frame()
+  tab.click("Show scent")
+  wait_for_frame()
+  expect color_at(tab, 180, 560).b > 230 and color_at(tab, 330, 500).b == 108
+}
+
+test "the page opens paused for someone who prefers less motion" {
+  tab = open_blank_tab()
+  tab.set_reduced_motion(true)
+  tab.visit("/")
+  expect tab.is_visible("Resume")
+}
