@@ -1,6 +1,8 @@
+import widgets/dialog
 import ./ledger { Ledger }
 import ./paper { Paper }
 import ./playback { Playback }
+import ./starters { Starters }
 import ./toolbox { Toolbox }
 
 view Page() {
@@ -11,6 +13,7 @@ view Page() {
     </header>
     <div class="toolbox"><Toolbox/></div>
     <div class="easel"><Paper/><Playback/></div>
-    <div class="extras"><Ledger/></div>
+    <div class="extras"><Starters/><Ledger/></div>
+    <dialog.ConfirmDialog/>
   </main>
 }

@@ -49,3 +49,9 @@ pub fn looks_fenced(tab: BrowserTab, x: Int, y: Int) -> Bool {
 pub fn ledger(tab: BrowserTab) -> List<Int> {
   tab.texts(css("#ledger dd")).map(text => text.replace(",", "").to_int() else panic("not a count"))
 }
+
+pub fn open_blank_sheet() -> BrowserTab {
+  tab = open_page()
+  tab.click("Draw your own")
+  tab
+}

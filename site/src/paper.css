@@ -19,3 +19,16 @@ canvas {
   background: #f2aaa466;
   pointer-events: none;
 }
+
+#advice { position: absolute; inset: 0.75rem 0.75rem auto; pointer-events: none }
+
+#advice p {
+  width: fit-content;
+  margin: 0 auto;
+  padding: 0.3rem 0.9rem;
+  border-radius: 1rem;
+  background: #f7efdecc;
+  color: #a5321c;
+  font: italic clamp(0.85rem, 2.5vw, 1.1rem) var(--font-heading);
+  text-align: center;
+}

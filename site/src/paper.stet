@@ -4,9 +4,11 @@ import ./grid { Spot, pixels_across }
 import ./scene { Scene }
 import ./sheet { eraser_radius }
 import ./studio
+import ./words
 
 pub view Paper() {
   var pointer: Spot? = none
+  live advice = words.advice(studio.sheet, studio.has_lines)
 
   <div class="paper">
     <canvas
@@ -23,6 +25,9 @@ pub view Paper() {
       on.pointercancel={studio.lift(event.id)}
       on.pointerleave={@pointer = none}
     ></canvas>
+    <div id="advice" role="status">
+      if @advice is some(advice) { <p>{advice}</p> }
+    </div>
     if studio.tool == :eraser and @pointer is some(spot) {
       (x, y) = spot.pixels()
       <div

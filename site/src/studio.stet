@@ -1,4 +1,6 @@
 // The page's state, and everything that a doodler can do to it.
+import extra/undo { History }
+import widgets/dialog
 import ./ant { ticks_per_second }
 import ./grid { Segment, Spot }
 import ./samples { Sample }
@@ -21,6 +23,7 @@ pub table Speed | times: Int {
 data Stroke { pointer: Int, mark: Mark }
 
 var sketch = Sample.cat.sketch()
+var history = History<Sketch>.new(max_steps: 100)
 pub var sheet = opening_sheet()
 pub var tool = Tool.scent
 var stroke: Stroke? = none
@@ -33,6 +36,12 @@ pub var shows_scent = false
 pub var changes = 0
 
 pub live is_released = @is_running or @sheet.ticks > 0
+pub live has_lines = @sketch.marks.any(mark => mark.tool == :scent)
+pub live is_own_work = not @sketch.marks.is_empty() and Sample.all.all(it => it.sketch() != @sketch)
+
+// Once the ants are out, a pinch can't be taken back, since they may have carried some of it off.
+pub live can_undo = not @is_released and @history.can_undo()
+pub live can_redo = not @is_released and @history.can_redo()
 
 fn opening_sheet() -> Sheet {
   var opening = Sheet(Sample.cat.sketch(), 1)
@@ -78,6 +87,34 @@ pub fn rewind() {
   @changes += 1
 }
 
+// With no sample, the sheet is blank, and the ants wait for the doodler.
+pub action start_from(sample: Sample?) {
+  skip if running
+
+  finish_stroke()
+  if @is_own_work and not await may_discard("your drawing") { return }
+
+  @sketch = sample?.sketch() else Sketch.blank()
+  @history.clear()
+  @tool = :scent
+  rewind()
+  @is_running = sample is not none
+}
+
+fn may_discard(what: Str) -> Bool {
+  await dialog.confirm("Discard {what}?", accept: "Discard", decline: "Keep", is_destructive: true)
+}
+
+pub fn undo() {
+  finish_stroke()
+  if @can_undo and @history.undo(edit @sketch) { rewind() }
+}
+
+pub fn redo() {
+  finish_stroke()
+  if @can_redo and @history.redo(edit @sketch) { rewind() }
+}
+
 pub fn pick_up(chosen: Tool) { @tool = chosen }
 
 // While one finger is drawing, any other is ignored, such as the side of a hand.
@@ -105,6 +142,7 @@ fn finish_stroke() {
   var mark = @stroke.take()?.mark else return
   if mark.close_ring() is some(segment) { apply(mark.tool, segment) }
   @sheet.find_shelter()
+  @history.record(@sketch)
   @sketch.marks.push(mark)
   @changes += 1
 }

@@ -23,6 +23,25 @@ pub view Toolbox() {
     }
   </div>
   <p class="muted">{explain(studio.tool)}</p>
+  <div class="row">
+    <button
+      class="icon small"
+      aria-label="Undo"
+      disabled={not studio.can_undo}
+      on.click={studio.undo()}
+    >
+      <Icon name={icons.undo_2}/>
+    </button>
+    <button
+      class="icon small"
+      aria-label="Redo"
+      disabled={not studio.can_redo}
+      on.click={studio.redo()}
+    >
+      <Icon name={icons.redo_2}/>
+    </button>
+    if studio.is_released { <small class="muted">"Rewind to undo a mark."</small> }
+  </div>
 }
 
 fn explain(tool: Tool) -> Text {

@@ -1,0 +1,67 @@
+import test_tabs { css, wait }
+import ./doodling { draw, ledger, looks_wet, move_to, open_blank_sheet, open_page, wait_for_frame }
+
+with test_tabs
+
+test "a blank sheet talks the doodler through a first drawing" {
+  tab = open_blank_sheet()
+  advice = css("#advice")
+  expect ledger(tab) == [0, 0, 0, 0] and tab.has_text(advice, "Draw anything")
+  draw(tab, "Scent", [(360, 640), (360, 500)])
+  expect tab.has_text(advice, "drop crumbs")
+  draw(tab, "Crumbs", [(360, 520)])
+  expect tab.has_text(advice, "release the ants")
+  draw(tab, "Fence", [(300, 460), (420, 460), (420, 580), (300, 580), (300, 460)])
+  expect tab.has_text(advice, "Every pile is fenced off")
+
+  tab.click("Undo")
+  tab.click("Release the ants")
+  wait(1s)
+  expect tab.count(css("#advice p")) == 0
+  tab.click("5×")
+  wait(5s)
+  expect tab.has_text(advice, "The crumbs have run out") and ledger(tab)[0] == 0
+}
+
+test "marks can be undone and redone, but not while the ants are out" {
+  tab = open_blank_sheet()
+  expect tab.is_disabled("Undo") and tab.is_disabled("Redo")
+  draw(tab, "Crumbs", [(100, 300)])
+  draw(tab, "Scent", [(100, 202), (300, 202)])
+  tab.click("Undo")
+  wait_for_frame()
+  expect not looks_wet(tab, 200, 202) and ledger(tab) == [250, 0, 0, 250]
+  tab.click("Redo")
+  wait_for_frame()
+  expect looks_wet(tab, 200, 202)
+
+  tab.click("Release the ants")
+  expect tab.is_disabled("Undo")
+  tab.click("Rewind")
+  for _ in 0..2 { tab.click("Undo") }
+  expect ledger(tab) == [0, 0, 0, 0]
+}
+
+test "the page asks before it discards a doodler's own drawing, and not before a sample" {
+  tab = open_page()
+  tab.click("Castle")
+  expect ledger(tab)[3] == 5 * 250 and tab.is_visible("Pause")
+  draw(tab, "Crumbs", [(50, 50)])
+  tab.click("Draw your own")
+  tab.click("Keep")
+  expect ledger(tab)[3] == 6 * 250
+  tab.click("Draw your own")
+  tab.click("Discard")
+  expect ledger(tab)[3] == 0 and tab.is_disabled("Undo")
+}
+
+test "rewinding in the middle of a drag keeps what's been drawn, and ends the drag" {
+  tab = open_page()
+  tab.click("Crumbs")
+  move_to(tab, 50, 50)
+  tab.pointer_down()
+  tab.press_in("Rewind", "enter")
+  move_to(tab, 300, 50)
+  tab.pointer_up()
+  expect ledger(tab) == [1750, 0, 0, 1750]
+}
