@@ -5,7 +5,7 @@
     "title easel strip" auto
     "tools easel strip" auto
     "extras easel strip" 1fr
-    / 16rem minmax(0, max(28rem, 100dvh - 6.25rem)) 15rem;
+    / 16rem minmax(0, max(28rem, 100dvh - 6.25rem)) 17.5rem;
   justify-content: center;
   gap: 1.1rem 1.5rem;
   min-height: 100dvh;
@@ -16,6 +16,7 @@
 header { grid-area: title }
 .toolbox { grid-area: tools }
 .extras { grid-area: extras; display: grid; gap: 1.5rem; align-content: start }
+.gallery { grid-area: strip }
 .easel { grid-area: easel; display: grid; gap: 0.85rem; align-content: start }
 
 h1 { margin: 0; font-size: 2.2rem; font-weight: 600; line-height: 1.05 }
@@ -25,7 +26,7 @@ header p { margin: 0.5rem 0 0; color: var(--muted-foreground) }
 
 @media (width < 68rem) {
   .desk {
-    grid-template: "title" "tools" "easel" "extras" "strip" / minmax(0, 42rem);
+    grid-template: "title" "tools" "easel" "strip" "extras" / minmax(0, 42rem);
     align-content: start;
     padding: 0.85rem;
   }

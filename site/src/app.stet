@@ -1,4 +1,5 @@
 import widgets/dialog
+import ./gallery { Gallery }
 import ./ledger { Ledger }
 import ./paper { Paper }
 import ./playback { Playback }
@@ -14,6 +15,7 @@ view Page() {
     <div class="toolbox"><Toolbox/></div>
     <div class="easel"><Paper/><Playback/></div>
     <div class="extras"><Starters/><Ledger/></div>
+    <div class="gallery"><Gallery/></div>
     <dialog.ConfirmDialog/>
   </main>
 }

@@ -1,8 +1,10 @@
 // The page's state, and everything that a doodler can do to it.
 import extra/undo { History }
 import widgets/dialog
+import ./album { Album, is_sitting_time }
 import ./ant { ticks_per_second }
 import ./grid { Segment, Spot }
+import ./portrait { Portrait }
 import ./samples { Sample }
 import ./sheet { Sheet }
 import ./sketch { Mark, Sketch, Tool }
@@ -28,12 +30,19 @@ pub var sheet = opening_sheet()
 pub var tool = Tool.scent
 var stroke: Stroke? = none
 
+pub var original = Frozen.of(Portrait.of_original(@sheet))
+pub var album = Album()
+
+// Portraits that were taken of a sample without being asked for aren't worth a question.
+var has_unsaved_portraits = false
+
 pub var is_running = not Window.matches_media("(prefers-reduced-motion: reduce)")
 pub var speed = Speed.stroll
 pub var shows_scent = false
 
-// Counts the changes to how the paper looks, so that it isn't drawn again while it's still.
+// These count the changes to the paper and to the original, so that each is drawn only when needed.
 pub var changes = 0
+pub var sketch_changes = 0
 
 pub live is_released = @is_running or @sheet.ticks > 0
 pub live has_lines = @sketch.marks.any(mark => mark.tool == :scent)
@@ -69,6 +78,18 @@ task keep_time {
 fn tick() {
   @sheet.tick()
   @changes += 1
+  if is_sitting_time(@sheet.ticks) and @album.add(@sheet) and @is_own_work {
+    @has_unsaved_portraits = true
+  }
+}
+
+pub fn take_portrait() {
+  if @album.add(@sheet) { @has_unsaved_portraits = true }
+}
+
+pub fn remove_portrait(ticks: Int) {
+  @album.remove(ticks)
+  if @album.drafts.is_empty() { @has_unsaved_portraits = false }
 }
 
 pub fn toggle_running() { @is_running = not @is_running }
@@ -79,11 +100,25 @@ pub fn toggle_lamp() {
   @changes += 1
 }
 
-// Lays the sketch out afresh, for a new colony that's waiting to be released.
-pub fn rewind() {
+pub action rewind() {
+  skip if running
+
   finish_stroke()
+  if not @has_unsaved_portraits or await may_discard("the unsaved portraits") { lay_out() }
+}
+
+// Lays the sketch out afresh, for a new colony that's waiting to be released.
+fn lay_out() {
   @sheet = Sheet(@sketch, Random.below(1_000_000))
   @is_running = false
+  @album = Album()
+  @has_unsaved_portraits = false
+  show_sketch()
+}
+
+fn show_sketch() {
+  @original = Frozen.of(Portrait.of_original(@sheet))
+  @sketch_changes += 1
   @changes += 1
 }
 
@@ -92,12 +127,13 @@ pub action start_from(sample: Sample?) {
   skip if running
 
   finish_stroke()
-  if @is_own_work and not await may_discard("your drawing") { return }
+  has_work = @is_own_work or @has_unsaved_portraits
+  if has_work and not await may_discard("this drawing and its portraits") { return }
 
   @sketch = sample?.sketch() else Sketch.blank()
   @history.clear()
   @tool = :scent
-  rewind()
+  lay_out()
   @is_running = sample is not none
 }
 
@@ -107,12 +143,12 @@ fn may_discard(what: Str) -> Bool {
 
 pub fn undo() {
   finish_stroke()
-  if @can_undo and @history.undo(edit @sketch) { rewind() }
+  if @can_undo and @history.undo(edit @sketch) { lay_out() }
 }
 
 pub fn redo() {
   finish_stroke()
-  if @can_redo and @history.redo(edit @sketch) { rewind() }
+  if @can_redo and @history.redo(edit @sketch) { lay_out() }
 }
 
 pub fn pick_up(chosen: Tool) { @tool = chosen }
@@ -144,7 +180,7 @@ fn finish_stroke() {
   @sheet.find_shelter()
   @history.record(@sketch)
   @sketch.marks.push(mark)
-  @changes += 1
+  show_sketch()
 }
 
 fn apply(used: Tool, segment: Segment) {

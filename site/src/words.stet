@@ -1,4 +1,5 @@
 // What the page says about a sheet.
+import ./portrait { Revision }
 import ./sheet { Sheet }
 
 pub fn clock(seconds: Int) -> Text { "{seconds / 60}:{(seconds % 60).zero_pad(2)}" }
@@ -26,3 +27,22 @@ pub fn advice(sheet: Sheet, has_lines: Bool) -> Text? {
 
   if sheet.ticks == 0 { "Fence off anything precious, and then release the ants." } else { none }
 }
+
+pub fn tally(revision: Revision) -> Text { "{revision.kept}% kept · {revision.added}% new" }
+
+// The editors' note in the margin.
+pub fn remark(revision: Revision) -> Text { "“{verdict(revision.kept, revision.added)}”" }
+
+table verdict(kept: Int, added: Int) -> Str {
+  0..=9   | 0..=9    => "We felt it could all go."
+  _       | 60..=100 => "We went in another direction."
+  _       | 35..=59  => "We'd like a co-author credit."
+  0..=54  | _        => "Kill your darlings."
+  55..=84 | _        => "Trimmed for length."
+  _       | 15..=34  => "Have you considered a shortcut?"
+  _       | 3..=14   => "Just a few small notes."
+  _       | _        => "We wouldn't change a thing. Yet."
+}
+
+expect tally(Revision { kept: 70, added: 5 }) == "70% kept · 5% new"
+expect remark(Revision { kept: 70, added: 5 }) == "“Trimmed for length.”"

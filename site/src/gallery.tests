@@ -1,0 +1,63 @@
+import test_tabs { BrowserTab, TestColor, css, role, wait }
+import ./doodling { draw, open_blank_sheet, open_page, wait_for_frame }
+
+with test_tabs
+
+const captions = css("#portraits b")
+
+fn portrait_color(tab: BrowserTab, label: Str, x: Int, y: Int) -> TestColor {
+  scale = tab.bounding_box(role(:img, label)).width / 720.0
+  tab.color_at(role(:img, label), F64(x) * scale, F64(y) * scale)
+}
+
+test "portraits are taken on time, and show a neglected line cut and a fenced one kept" {
+  set_time_limit(120s)
+  tab = open_blank_sheet()
+  draw(tab, "Scent", [(202, 202), (502, 202)])
+  draw(tab, "Scent", [(202, 402), (502, 402)])
+  draw(tab, "Fence", [(150, 150), (550, 150), (550, 250), (150, 250), (150, 150)])
+  expect tab.is_disabled("Take portrait")
+  tab.click("5×")
+  tab.click("Release the ants")
+  wait(19s)
+
+  expect tab.texts(captions) == ["Original", "0:30", "1:00", "1:30"]
+  expect tab.texts(css(".coming")) == ["Due at 2:00", "Due at 3:00"]
+  expect tab.texts(css("#portraits small"))[1..] == ["100% kept · 0% new", "50% kept · 0% new"]
+  expect tab.texts(css("#remark")) == ["“Kill your darlings.”"]
+  expect portrait_color(tab, "The original drawing", 350, 402).b < 60
+  expect portrait_color(tab, "The drawing at 1:30", 350, 202).b < 60
+  expect portrait_color(tab, "The drawing at 1:30", 350, 402).r == 184
+}
+
+test "one moment gets one portrait, and a full strip takes another once one is removed" {
+  tab = open_page()
+  tab.click("Pause")
+  tab.click("Take portrait")
+  expect tab.texts(captions) == ["Original", "0:14"] and tab.is_disabled("Take portrait")
+
+  tab.click("Resume")
+  wait(500ms)
+  for _ in 0..6 {
+    wait(1s)
+    tab.click("Take portrait")
+  }
+
+  wait_for_frame()
+  expect tab.is_disabled("Take portrait") and tab.count(css(".coming")) == 0
+  tab.click("Remove the portrait at 0:16")
+  expect tab.texts(captions) == ["Original", "0:14", "0:15", "0:17", "0:18", "0:19", "0:20"]
+  expect tab.is_enabled("Take portrait") and tab.texts(css(".coming")) == ["Due at 0:30"]
+}
+
+test "the page asks before it discards a portrait that the doodler took" {
+  button = each("Rewind", "Snail")
+  tab = open_page()
+  tab.click("Take portrait")
+  tab.click(button)
+  tab.press("escape")
+  expect tab.count(captions) == 2
+  tab.click(button)
+  tab.click("Discard")
+  expect tab.texts(captions) == ["Original"]
+}
