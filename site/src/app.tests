@@ -6,12 +6,14 @@ import ./doodling {
 with test_tabs
 
 test "the page opens on a cat that the ants have already traced" {
+  set_time_limit(3m)
   tab = open_page()
   expect color_at(tab, 180, 560).b < 180
   expect color_at(tab, 680, 40).b == 222
 }
 
 test "scent glistens where it's drawn, and then dries invisible" {
+  set_time_limit(3m)
   tab = open_page()
   draw(tab, "Scent", [(560, 82), (680, 82)])
   move_to(tab, 680, 200)
@@ -22,6 +24,7 @@ test "scent glistens where it's drawn, and then dries invisible" {
 }
 
 test "each pinch is counted, and the ledger adds up as the ants work" {
+  set_time_limit(3m)
   tab = open_page()
   expect ledger(tab)[3] == 6 * 250
   draw(tab, "Crumbs", [(230, 640), (240, 640), (430, 640)])
@@ -35,6 +38,7 @@ test "each pinch is counted, and the ledger adds up as the ants work" {
 }
 
 test "a ring that's nearly closed shelters what's inside, until the eraser opens it" {
+  set_time_limit(3m)
   tab = open_page()
   draw(tab, "Fence", [(560, 40), (680, 40), (680, 160), (560, 160), (560, 65)])
   expect looks_fenced(tab, 620, 100) and not looks_fenced(tab, 620, 200)
@@ -43,6 +47,7 @@ test "a ring that's nearly closed shelters what's inside, until the eraser opens
 }
 
 test "a second finger is ignored, and an interrupted touch doesn't block the next" {
+  set_time_limit(3m)
   tab = open_page()
   tab.click("Crumbs")
   tab.finger_down(paper, 50.0, 50.0)

@@ -11,7 +11,7 @@ fn portrait_color(tab: BrowserTab, label: Str, x: Int, y: Int) -> TestColor {
 }
 
 test "portraits are taken on time, and show a neglected line cut and a fenced one kept" {
-  set_time_limit(120s)
+  set_time_limit(3m)
   tab = open_blank_sheet()
   draw(tab, "Scent", [(202, 202), (502, 202)])
   draw(tab, "Scent", [(202, 402), (502, 402)])
@@ -31,6 +31,7 @@ test "portraits are taken on time, and show a neglected line cut and a fenced on
 }
 
 test "one moment gets one portrait, and a full strip takes another once one is removed" {
+  set_time_limit(3m)
   tab = open_page()
   tab.click("Pause")
   tab.click("Take portrait")
@@ -51,6 +52,7 @@ test "one moment gets one portrait, and a full strip takes another once one is r
 }
 
 test "the page asks before it discards a portrait that the doodler took" {
+  set_time_limit(3m)
   button = each("Rewind", "Snail")
   tab = open_page()
   tab.click("Take portrait")

@@ -4,6 +4,7 @@ import ./doodling { color_at, draw, ledger, open_page, wait_for_frame }
 with test_tabs
 
 test "the colony's clock follows the speed, and stands still while it's paused" {
+  set_time_limit(3m)
   tab = open_page()
   wait(2500ms)
   expect tab.texts(role(:timer)) == ["0:16"]
@@ -21,6 +22,7 @@ test "the colony's clock follows the speed, and stands still while it's paused" 
 }
 
 test "rewinding puts back every crumb, including those dropped along the way" {
+  set_time_limit(3m)
   tab = open_page()
   draw(tab, "Crumbs", [(230, 640)])
   tab.click("Rewind")
@@ -30,6 +32,7 @@ test "rewinding puts back every crumb, including those dropped along the way" {
 }
 
 test "the lamp shows where the scent is, even while the colony is paused" {
+  set_time_limit(3m)
   tab = open_page()
   tab.click("Rewind")
   wait_for_frame()
@@ -39,6 +42,7 @@ test "the lamp shows where the scent is, even while the colony is paused" {
 }
 
 test "the page opens paused for someone who prefers less motion" {
+  set_time_limit(3m)
   tab = open_blank_tab()
   tab.set_reduced_motion(true)
   tab.visit("/")

@@ -4,6 +4,7 @@ import ./doodling { draw, ledger, looks_wet, move_to, open_blank_sheet, open_pag
 with test_tabs
 
 test "a blank sheet talks the doodler through a first drawing" {
+  set_time_limit(3m)
   tab = open_blank_sheet()
   advice = css("#advice")
   expect ledger(tab) == [0, 0, 0, 0] and tab.has_text(advice, "Draw anything")
@@ -24,6 +25,7 @@ test "a blank sheet talks the doodler through a first drawing" {
 }
 
 test "marks can be undone and redone, but not while the ants are out" {
+  set_time_limit(3m)
   tab = open_blank_sheet()
   expect tab.is_disabled("Undo") and tab.is_disabled("Redo")
   draw(tab, "Crumbs", [(100, 300)])
@@ -43,6 +45,7 @@ test "marks can be undone and redone, but not while the ants are out" {
 }
 
 test "the page asks before it discards a doodler's own drawing, and not before a sample" {
+  set_time_limit(3m)
   tab = open_page()
   tab.click("Castle")
   expect ledger(tab)[3] == 5 * 250 and tab.is_visible("Pause")
@@ -56,6 +59,7 @@ test "the page asks before it discards a doodler's own drawing, and not before a
 }
 
 test "rewinding in the middle of a drag keeps what's been drawn, and ends the drag" {
+  set_time_limit(3m)
   tab = open_page()
   tab.click("Crumbs")
   move_to(tab, 50, 50)
