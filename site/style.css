@@ -8,3 +8,6 @@
 }
 
 h2 { margin: 0; font-size: 1.1rem; font-weight: 600 }
+
+/* At the bottom, a toast would cover the gallery's buttons. */
+.toasts { --toasts-inset: 1rem 1rem auto auto }

@@ -1,4 +1,5 @@
 import widgets/dialog
+import widgets/toasts
 import ./gallery { Gallery }
 import ./ledger { Ledger }
 import ./paper { Paper }
@@ -17,5 +18,6 @@ view Page() {
     <div class="extras"><Starters/><Ledger/></div>
     <div class="gallery"><Gallery/></div>
     <dialog.ConfirmDialog/>
+    <toasts.ToastList/>
   </main>
 }

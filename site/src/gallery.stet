@@ -4,10 +4,12 @@ import icons { Icon }
 import ./album { Draft }
 import ./portrait { Portrait }
 import ./prints { print_portrait }
+import ./saving { SaveDialog }
 import ./studio
 import ./words { clock, remark, tally }
 
 pub view Gallery() {
+  var is_saving = false
   live seconds = studio.sheet.seconds()
   live can_take = studio.album.can_add(studio.sheet.ticks)
 
@@ -40,11 +42,16 @@ pub view Gallery() {
         <Icon name={icons.camera}/>
         "Take portrait"
       </button>
+      <button disabled={studio.album.drafts.is_empty()} on.click={@is_saving = true}>
+        <Icon name={icons.download}/>
+        "Save strip"
+      </button>
     </div>
     if studio.album.is_full() {
       <small class="muted">"The strip is full. Remove one to take another."</small>
     }
   </section>
+  if @is_saving { <SaveDialog on.close={@is_saving = false}/> }
 }
 
 view DraftCard(draft: Draft) {

@@ -7,9 +7,9 @@ import ./portrait { Portrait, line_depths }
 pub const portrait_size = 420
 
 const paper = rgb(255, 251, 242)
-pub const kept_ink = rgb(42, 23, 14)
-pub const added_ink = rgb(214, 58, 32)
-pub const cut_ink = rgb(184, 211, 232)
+const kept_ink = rgb(42, 23, 14)
+const added_ink = rgb(214, 58, 32)
+const cut_ink = rgb(184, 211, 232)
 
 pub fn ink(portrait: Portrait) -> List<u8> {
   (drawn, present) = (line_depths(portrait.drawn), line_depths(portrait.scent))

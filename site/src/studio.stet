@@ -1,7 +1,7 @@
 // The page's state, and everything that a doodler can do to it.
 import extra/undo { History }
 import widgets/dialog
-import ./album { Album, is_sitting_time }
+import ./album { Album, Draft, is_sitting_time }
 import ./ant { ticks_per_second }
 import ./grid { Segment, Spot }
 import ./portrait { Portrait }
@@ -90,6 +90,11 @@ pub fn take_portrait() {
 pub fn remove_portrait(ticks: Int) {
   @album.remove(ticks)
   if @album.drafts.is_empty() { @has_unsaved_portraits = false }
+}
+
+// Another portrait may have been taken while the strip was being looked at.
+pub fn note_saved(drafts: [Draft]) {
+  if drafts.last()?.ticks == @album.drafts.last()?.ticks { @has_unsaved_portraits = false }
 }
 
 pub fn toggle_running() { @is_running = not @is_running }

@@ -1,0 +1,49 @@
+import test_tabs { BrowserTab, TestColor, css, wait }
+import ./doodling { draw, open_page }
+
+with test_tabs
+
+// The position is in the saved picture's pixels.
+fn strip_color(tab: BrowserTab, x: Int, y: Int) -> TestColor {
+  scale = tab.bounding_box(css("#strip")).height / 662.0
+  tab.color_at(css("#strip"), F64(x) * scale, F64(y) * scale)
+}
+
+test "the saved strip has the original and then each portrait" {
+  set_time_limit(3m)
+  tab = open_page()
+  expect tab.is_disabled("Save strip")
+  tab.click("Take portrait")
+
+  // This line comes after the portrait, so only the original has it.
+  draw(tab, "Scent", [(560, 60), (680, 60)])
+  tab.click("Save strip")
+  expect strip_color(tab, 28 + 350, 130 + 35).b < 60
+  expect strip_color(tab, 476 + 350, 130 + 35).b == 242
+
+  tab.click("Download")
+  wait(1s)
+  [file] = tab.downloads() else panic("there should be one download")
+  expect file.name == "ants-edit-your-drawing.png" and file.body[1..4] == "PNG".bytes
+  expect file.body.be32(16) == 2 * 420 + 3 * 28 and file.body.be32(20) == 662
+
+  // Nothing is unsaved now, so there's no question.
+  tab.click("Rewind")
+  expect tab.is_visible("Release the ants")
+}
+
+test "a title is printed on the strip, and a blank one gives the default" {
+  set_time_limit(3m)
+  tab = open_page()
+  tab.click("Pause")
+  tab.click("Take portrait")
+  for title in ["Mittens", "  ", "Ants edited my drawing"] {
+    tab.click("Save strip")
+    tab.type("Title", title)
+    tab.press("enter")
+    wait(1s)
+  }
+
+  files = tab.downloads()
+  expect files[0].body != files[1].body and files[1].body == files[2].body
+}
