@@ -20,13 +20,13 @@ pub fn ink(portrait: Portrait) -> List<u8> {
     if inked == 0.0 { return pencilled }
 
     color = added_ink.toward(kept_ink, 12.0 * blend(portrait.drawn.levels, x, y))
-    boldness = min(0.35 + 2.2 * blend(portrait.scent.levels, x, y), 1.0)
+    boldness = min(0.4 + 2.6 * blend(portrait.scent.levels, x, y), 1.0)
     pencilled.toward(color, inked * boldness)
   })
 }
 
 // This ramp is about a pixel wide, which makes a line's edge crisp and not jagged.
-fn coverage(depth: F64) -> F64 { (3.0 * (depth - 0.8)).clamp(0.0, 1.0) }
+fn coverage(depth: F64) -> F64 { (3.0 * (depth - 0.85)).clamp(0.0, 1.0) }
 
 // How many cells a pixel's center is from the center of the first cell.
 fn to_cells(pixel: Int) -> F64 {

@@ -4,10 +4,12 @@ import ./layer { Layer }
 import ./sheet { Sheet }
 
 // Scent that's fainter than this no longer counts as a line.
-const faintest_line = 0.07
+const faintest_line = 0.05
 
-// A line's edge is where its scent falls to this share of what's at its middle.
+// A line's edge is where its scent falls to this share of what's at its middle, though
+// scent that's as strong as `bold_line` is always inside it.
 const edge_share = 0.6
+const bold_line = 0.17
 
 pub data Portrait { seconds: Int, nest: Spot, drawn: Layer, scent: Layer, stakes: List<Spot> }
 
@@ -41,13 +43,14 @@ fn percent(part: Int, whole: Int) -> Int {
 }
 
 // For each cell, a number that's 1 at the edge of a line, more inside it and less outside. Judging
-// a cell against its neighbors gives strong lines and weak ones about the same width.
+// a cell against its neighbors keeps a weak line from breaking up.
 pub fn line_depths(layer: Layer) -> List<F64> {
   List.filled_by(cell_count, index => {
     level = layer.levels[index]
     if level == 0.0 { return 0.0 }
 
-    level / max(faintest_line, edge_share * strongest_around(layer, Cell.at_index(index)))
+    edge = edge_share * strongest_around(layer, Cell.at_index(index))
+    level / edge.clamp(faintest_line, bold_line)
   })
 }
 
