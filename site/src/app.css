@@ -4,7 +4,8 @@
   grid-template:
     "title easel strip" auto
     "tools easel strip" auto
-    "extras easel strip" 1fr
+    "starters easel strip" auto
+    "ledger easel strip" 1fr
     / 16rem minmax(0, max(28rem, 100dvh - 6.25rem)) 17.5rem;
   justify-content: center;
   gap: 1.1rem 1.5rem;
@@ -15,7 +16,8 @@
 
 header { grid-area: title }
 .toolbox { grid-area: tools }
-.extras { grid-area: extras; display: grid; gap: 1.5rem; align-content: start }
+.starters { grid-area: starters }
+.ledger { grid-area: ledger; display: grid; gap: 1rem; align-content: start }
 .gallery { grid-area: strip }
 .easel { grid-area: easel; display: grid; gap: 0.85rem; align-content: start }
 
@@ -26,7 +28,7 @@ header p { margin: 0.5rem 0 0; color: var(--muted-foreground) }
 
 @media (width < 68rem) {
   .desk {
-    grid-template: "title" "tools" "easel" "strip" "extras" / minmax(0, 42rem);
+    grid-template: "title" "tools" "easel" "starters" "strip" "ledger" / minmax(0, 42rem);
     align-content: start;
     padding: 0.85rem;
   }

@@ -15,7 +15,8 @@ view Page() {
     </header>
     <div class="toolbox"><Toolbox/></div>
     <div class="easel"><Paper/><Playback/></div>
-    <div class="extras"><Starters/><Ledger/></div>
+    <div class="starters"><Starters/></div>
+    <div class="ledger"><Ledger/></div>
     <div class="gallery"><Gallery/></div>
     <dialog.ConfirmDialog/>
     <toasts.ToastList/>

@@ -1,4 +1,4 @@
-import test_tabs { wait }
+import test_tabs { css, wait }
 import ./doodling {
   color_at, draw, ledger, looks_fenced, looks_wet, move_to, open_page, paper, wait_for_frame,
 }
@@ -57,4 +57,19 @@ test "a second finger is ignored, and an interrupted touch doesn't block the nex
   tab.cancel_touch()
   tab.tap(paper)
   expect ledger(tab)[3] == 8 * 250
+}
+
+test "the page fits its window, and choosing a tool doesn't move the paper" {
+  set_time_limit(3m)
+  tab = open_page()
+  tab.click("Pause")
+  for width in [340, 390, 820, 1100, 1600] {
+    tab.resize(width, 800)
+    expect not tab.overflows_horizontally(css("html"))
+    place = tab.bounding_box(paper)
+    for tool in ["Crumbs", "Fence", "Eraser", "Scent"] {
+      tab.click(tool)
+      expect tab.bounding_box(paper) == place
+    }
+  }
 }

@@ -24,6 +24,7 @@ pub view Gallery() {
             label="The original drawing"
           />
           <b>"Original"</b>
+          <small>"As submitted"</small>
         </li>
         for draft in studio.album.drafts { <DraftCard draft={draft}/> }
         for sitting in studio.album.sittings_after(@seconds) {

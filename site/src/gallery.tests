@@ -23,7 +23,7 @@ test "portraits are taken on time, and show a neglected line cut and a fenced on
 
   expect tab.texts(captions) == ["Original", "0:30", "1:00", "1:30"]
   expect tab.texts(css(".coming")) == ["Due at 2:00", "Due at 3:00"]
-  expect tab.texts(css("#portraits small"))[1..] == ["100% kept · 0% new", "50% kept · 0% new"]
+  expect tab.texts(css("#portraits small"))[2..] == ["100% kept · 0% new", "50% kept · 0% new"]
   expect tab.texts(css("#remark")) == ["“Kill your darlings.”"]
   expect portrait_color(tab, "The original drawing", 350, 402).b < 60
   expect portrait_color(tab, "The drawing at 1:30", 350, 202).b < 60

@@ -1,9 +1,9 @@
 .tools { display: grid; grid-template-columns: repeat(4, 1fr); gap: 0.35rem }
 
-button { flex-direction: column; gap: 0.3rem; height: auto; padding: 0.6rem 0; font-size: 0.8rem }
-button :global(svg) { width: 1.4rem; height: 1.4rem; color: var(--tool) }
-button[aria-pressed="true"] { border-color: var(--tool); background: var(--tool); color: #20150e }
-button[aria-pressed="true"] :global(svg) { color: inherit }
+.tools button { flex-direction: column; gap: 0.3rem; height: auto; padding: 0.6rem 0; font-size: 0.8rem }
+.tools button :global(svg) { width: 1.4rem; height: 1.4rem; color: var(--tool) }
+.tools button[aria-pressed="true"] { border-color: var(--tool); background: var(--tool); color: #20150e }
+.tools button[aria-pressed="true"] :global(svg) { color: inherit }
 
 .tool-scent { --tool: #a5cbe8 }
 .tool-crumbs { --tool: #f7c65c }
@@ -11,7 +11,7 @@ button[aria-pressed="true"] :global(svg) { color: inherit }
 .tool-eraser { --tool: #f2aaa4 }
 
 /* There's room for the longest explanation, so that choosing a tool doesn't move the paper. */
-p { min-height: 3lh; margin: 0.6rem 0 0 }
+p { min-height: 3lh; margin: 0.6rem 0 0.5rem }
 
 @media (23rem <= width < 68rem) {
   p { min-height: 2lh }
