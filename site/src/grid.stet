@@ -1,5 +1,6 @@
 // The paper is a square of cells. Places on it are whole numbers, so that the rules about fences
 // are exact.
+import json { Json }
 
 pub const cells_across = 180
 pub const cell_count = cells_across * cells_across
@@ -16,6 +17,7 @@ pub type Grains = Int where 0 <= it < grains_across
 
 pub data Cell { column: Lane, row: Lane }
 pub data Spot { x: Grains, y: Grains }
+Spot is Json
 
 // The cell's position in a list that has one item for each cell, row by row.
 pub fn Cell.index(self) -> Int { @row * cells_across + @column }

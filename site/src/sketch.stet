@@ -1,4 +1,5 @@
 // What the doodler did, mark by mark. The ants never change it, so it can be given to them again.
+import json { Json }
 import ./grid { Segment, Spot }
 
 // `spacing` is how many pixels a drag goes before it marks another point.
@@ -16,6 +17,10 @@ const closing_gap = 36.0
 pub data Mark { tool: Tool, start: Spot, points: List<Spot> = [] }
 
 pub data Sketch { nest: Spot, marks: List<Mark> = [] }
+
+Tool is Json
+Mark is Json
+Sketch is Json
 
 pub fn Sketch.blank() -> Sketch { Sketch { nest: Spot.from_pixels(360.0, 640.0) } }
 

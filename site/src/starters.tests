@@ -69,3 +69,29 @@ test "rewinding in the middle of a drag keeps what's been drawn, and ends the dr
   tab.pointer_up()
   expect ledger(tab) == [1750, 0, 0, 1750]
 }
+
+test "a drawing is still there after a reload, until it's discarded" {
+  set_time_limit(3m)
+  tab = open_blank_sheet()
+  draw(tab, "Scent", [(100, 202), (300, 202)])
+  for y in [300, 400] { draw(tab, "Crumbs", [(100, y)]) }
+  tab.click("Undo")
+  tab.reload()
+  wait_for_frame()
+  expect looks_wet(tab, 200, 202) and ledger(tab) == [250, 0, 0, 250]
+  expect tab.is_visible("Release the ants")
+
+  tab.click("Castle")
+  tab.click("Discard")
+  tab.reload()
+  expect ledger(tab)[3] == 6 * 250
+}
+
+test "a saved drawing that's off the paper is ignored" {
+  set_time_limit(3m)
+  tab = open_page()
+  marks = `[{"tool":"crumbs","start":{"x":-1,"y":9},"points":[]}]`
+  tab.store(:local, "sketch", `{"nest":{"x":9,"y":9},"marks":` + marks + `}`)
+  tab.reload()
+  expect ledger(tab)[3] == 6 * 250
+}

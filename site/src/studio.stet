@@ -1,4 +1,5 @@
 // The page's state, and everything that a doodler can do to it.
+import storage
 import extra/undo { History }
 import widgets/dialog
 import ./album { Album, Draft, is_sitting_time }
@@ -24,9 +25,17 @@ pub table Speed | times: Int {
 // A mark that's still being made, and the pointer that's making it.
 data Stroke { pointer: Int, mark: Mark }
 
-var sketch = Sample.cat.sketch()
+// The drawing that was last worked on in this browser. It's read only when the page opens.
+live remembered = storage.slot("sketch", Sketch.blank())
+
+var sketch = if @remembered.value.marks.is_empty() {
+  Sample.cat.sketch()
+} else {
+  @remembered.value
+}
+
 var history = History<Sketch>.new(max_steps: 100)
-pub var sheet = opening_sheet()
+pub var sheet = opening_sheet(@sketch)
 pub var tool = Tool.scent
 var stroke: Stroke? = none
 
@@ -36,7 +45,9 @@ pub var album = Album()
 // Portraits that were taken of a sample without being asked for aren't worth a question.
 var has_unsaved_portraits = false
 
-pub var is_running = not Window.matches_media("(prefers-reduced-motion: reduce)")
+pub var is_running =
+  @sheet.ticks > 0 and not Window.matches_media("(prefers-reduced-motion: reduce)")
+
 pub var speed = Speed.stroll
 pub var shows_scent = false
 
@@ -52,8 +63,11 @@ pub live is_own_work = not @sketch.marks.is_empty() and Sample.all.all(it => it.
 pub live can_undo = not @is_released and @history.can_undo()
 pub live can_redo = not @is_released and @history.can_redo()
 
-fn opening_sheet() -> Sheet {
-  var opening = Sheet(Sample.cat.sketch(), 1)
+// A doodler's own drawing opens with the ants still in their nest.
+fn opening_sheet(first: Sketch) -> Sheet {
+  var opening = Sheet(first, 1)
+  if first != Sample.cat.sketch() { return opening }
+
   for _ in 0..head_start_seconds * ticks_per_second { opening.tick() }
 
   opening
@@ -135,6 +149,7 @@ pub action start_from(sample: Sample?) {
   has_work = @is_own_work or @has_unsaved_portraits
   if has_work and not await may_discard("this drawing and its portraits") { return }
 
+  if @is_own_work { @remembered.set(Sketch.blank()) }
   @sketch = sample?.sketch() else Sketch.blank()
   @history.clear()
   @tool = :scent
@@ -148,12 +163,17 @@ fn may_discard(what: Str) -> Bool {
 
 pub fn undo() {
   finish_stroke()
-  if @can_undo and @history.undo(edit @sketch) { lay_out() }
+  if @can_undo and @history.undo(edit @sketch) { restore_version() }
 }
 
 pub fn redo() {
   finish_stroke()
-  if @can_redo and @history.redo(edit @sketch) { lay_out() }
+  if @can_redo and @history.redo(edit @sketch) { restore_version() }
+}
+
+fn restore_version() {
+  @remembered.set(@sketch)
+  lay_out()
 }
 
 pub fn pick_up(chosen: Tool) { @tool = chosen }
@@ -185,6 +205,7 @@ fn finish_stroke() {
   @sheet.find_shelter()
   @history.record(@sketch)
   @sketch.marks.push(mark)
+  @remembered.set(@sketch)
   show_sketch()
 }
 
