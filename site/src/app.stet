@@ -1,6 +1,10 @@
 import widgets/dialog
+import widgets/shortcuts
 import widgets/toasts
+import widgets/tooltips
 import ./gallery { Gallery }
+import ./help { Help }
+import ./keys
 import ./ledger { Ledger }
 import ./paper { Paper }
 import ./playback { Playback }
@@ -8,7 +12,9 @@ import ./starters { Starters }
 import ./toolbox { Toolbox }
 
 view Page() {
-  <main class="desk dark">
+  var listener = shortcuts.Listener()
+
+  <main class="desk dark" on.keydown={if @listener.press(event, keys.commands) is some(shortcut) { keys.run(shortcut) }}>
     <header>
       <h1>"Ants " <em>"Edit"</em> " Your Drawing"</h1>
       <p>"Draw in scent. They keep the lines that feed them, and cut your corners."</p>
@@ -16,9 +22,10 @@ view Page() {
     <div class="toolbox"><Toolbox/></div>
     <div class="easel"><Paper/><Playback/></div>
     <div class="starters"><Starters/></div>
-    <div class="ledger"><Ledger/></div>
+    <div class="ledger"><Ledger/><Help/></div>
     <div class="gallery"><Gallery/></div>
     <dialog.ConfirmDialog/>
     <toasts.ToastList/>
+    <tooltips.Tooltips/>
   </main>
 }

@@ -27,6 +27,7 @@ pub view Toolbox() {
     <button
       class="icon small"
       aria-label="Undo"
+      data-tip="Undo"
       disabled={not studio.can_undo}
       on.click={studio.undo()}
     >
@@ -35,6 +36,7 @@ pub view Toolbox() {
     <button
       class="icon small"
       aria-label="Redo"
+      data-tip="Redo"
       disabled={not studio.can_redo}
       on.click={studio.redo()}
     >

@@ -1,0 +1,27 @@
+// How the ants decide, and the keyboard shortcuts.
+import icons { Icon }
+import widgets/dialog
+import widgets/shortcuts
+import ./keys
+
+pub view Help() {
+  var is_open = false
+
+  <button class="ghost" on.click={@is_open = true}><Icon name={icons.info}/>"How it works"</button>
+  if @is_open {
+    <dialog.Dialog aria-label="How it works" on.close={@is_open = false}>
+      <h2>"How it works"</h2>
+      <p>
+        "No ant can see your picture. Each one knows only the scent just ahead of it, and which "
+        "way home lies."
+      </p>
+      <p>
+        "An ant that finds a crumb lays fresh scent as it carries it back, and leans toward the "
+        "nest as it goes. Unfenced scent fades, so the lines that feed nobody vanish, and the rest "
+        "creep toward shortcuts."
+      </p>
+      <shortcuts.Sheet commands={keys.commands}/>
+      <footer><button on.click={@is_open = false}>"Close"</button></footer>
+    </dialog.Dialog>
+  }
+}
