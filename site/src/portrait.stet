@@ -42,16 +42,18 @@ fn percent(part: Int, whole: Int) -> Int {
   if whole == 0 { 0 } else { (100 * part + whole / 2) / whole }
 }
 
-// For each cell, a number that's 1 at the edge of a line, more inside it and less outside. Judging
+// For one cell, a number that's 1 at the edge of a line, more inside it and less outside. Judging
 // a cell against its neighbors keeps a weak line from breaking up.
-pub fn line_depths(layer: Layer) -> List<F64> {
-  List.filled_by(cell_count, index => {
-    level = layer.levels[index]
-    if level == 0.0 { return 0.0 }
+pub fn line_depth(layer: Layer, index: Int) -> F64 {
+  level = layer.levels[index]
+  if level == 0.0 { return 0.0 }
 
-    edge = edge_share * strongest_around(layer, Cell.at_index(index))
-    level / edge.clamp(faintest_line, bold_line)
-  })
+  edge = edge_share * strongest_around(layer, Cell.at_index(index))
+  level / edge.clamp(faintest_line, bold_line)
+}
+
+pub fn line_depths(layer: Layer) -> List<F64> {
+  List.filled_by(cell_count, index => line_depth(layer, index))
 }
 
 fn cells_on_lines(layer: Layer) -> List<Cell> {

@@ -1,6 +1,7 @@
 // The color of the paper under the ants, with one pixel for each cell.
 import ./color { Color, rgb, to_pixels }
 import ./grid { cell_count }
+import ./portrait { line_depth }
 import ./sheet { Sheet }
 
 const paper = rgb(247, 239, 222)
@@ -23,7 +24,7 @@ pub fn wash(sheet: Sheet, shows_scent: Bool) -> List<u8> {
 // Dry scent is invisible, except behind a fence, where no traffic could show it.
 fn by_daylight(sheet: Sheet, index: Int) -> Color {
   if sheet.is_sheltered[index] {
-    return sheltered_paper.toward(sheltered_ink, 3.0 * sheet.scent.levels[index] - 0.5)
+    return sheltered_paper.toward(sheltered_ink, 0.55 * (line_depth(sheet.scent, index) - 0.7))
   }
 
   trodden = paper.toward(smudge, 0.85 * sheet.footprints.levels[index].sqrt() - 0.1)
