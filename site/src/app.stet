@@ -14,7 +14,10 @@ import ./toolbox { Toolbox }
 view Page() {
   var listener = shortcuts.Listener()
 
-  <main class="desk dark" on.keydown={if @listener.press(event, keys.commands) is some(shortcut) { keys.run(shortcut) }}>
+  <main
+    class="desk dark"
+    on.keydown={if @listener.press(event, keys.commands) is some(shortcut) { keys.run(shortcut) }}
+  >
     <header>
       <h1>"Ants " <em>"Edit"</em> " Your Drawing"</h1>
       <p>"Draw in scent. They keep the lines that feed them, and cut your corners."</p>

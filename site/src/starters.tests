@@ -8,6 +8,8 @@ test "a blank sheet talks the doodler through a first drawing" {
   tab = open_blank_sheet()
   advice = css("#advice")
   expect ledger(tab) == [0, 0, 0, 0] and tab.has_text(advice, "Draw anything")
+  for tool in ["Scent", "Eraser"] { draw(tab, tool, [(100, 300)]) }
+  expect tab.has_text(advice, "Draw anything")
   draw(tab, "Scent", [(360, 640), (360, 500)])
   expect tab.has_text(advice, "drop crumbs")
   draw(tab, "Crumbs", [(360, 520)])

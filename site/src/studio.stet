@@ -56,7 +56,7 @@ pub var changes = 0
 pub var sketch_changes = 0
 
 pub live is_released = @is_running or @sheet.ticks > 0
-pub live has_lines = @sketch.marks.any(mark => mark.tool == :scent)
+pub live has_lines = @original.drawn.levels.any(level => level > 0.0)
 pub live is_own_work = not @sketch.marks.is_empty() and Sample.all.all(it => it.sketch() != @sketch)
 
 // Once the ants are out, a pinch can't be taken back, since they may have carried some of it off.

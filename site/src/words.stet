@@ -36,12 +36,15 @@ pub fn remark(revision: Revision) -> Text { "“{verdict(revision.kept, revision
 table verdict(kept: Int, added: Int) -> Str {
   0..=9   | 0..=9    => "We felt it could all go."
   _       | 60..=100 => "We went in another direction."
-  _       | 35..=59  => "We'd like a co-author credit."
+  _       | 40..=59  => "We'd like a co-author credit."
   0..=54  | _        => "Kill your darlings."
-  55..=84 | _        => "Trimmed for length."
-  _       | 15..=34  => "Have you considered a shortcut?"
-  _       | 3..=14   => "Just a few small notes."
-  _       | _        => "We wouldn't change a thing. Yet."
+  55..=74 | _        => "It dragged in places."
+  75..=89 | _        => "Trimmed for length."
+  _       | 27..=39  => "We took some liberties."
+  _       | 16..=26  => "Have you considered a shortcut?"
+  _       | 8..=15   => "We smoothed a few transitions."
+  _       | 3..=7    => "Just a few small notes."
+  _       | _        => "Promising. We'll be in touch."
 }
 
 expect tally(Revision { kept: 70, added: 5 }) == "70% kept · 5% new"
