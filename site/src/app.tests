@@ -1,6 +1,7 @@
 import test_tabs { css, wait }
 import ./doodling {
-  color_at, draw, ledger, looks_fenced, looks_wet, move_to, open_page, paper, wait_for_frame,
+  color_at, draw, ledger, looks_fenced, looks_wet, move_to, open_blank_sheet, open_page, paper,
+  wait_for_frame,
 }
 
 with test_tabs
@@ -72,4 +73,24 @@ test "the page fits its window, and choosing a tool doesn't move the paper" {
       expect tab.bounding_box(paper) == place
     }
   }
+}
+
+test "crumbs and ants are drawn where they are" {
+  set_time_limit(3m)
+  tab = open_blank_sheet()
+  draw(tab, "Crumbs", [(100, 300)])
+  draw(tab, "Scent", [(362, 640), (362, 400)])
+  across_pile = List.filled_by(12, step => color_at(tab, 88 + 2 * step, 300))
+  expect across_pile.any(color => color.r > 200 and color.b < 120)
+
+  heights = List.filled_by(12, step => 480 + 8 * step)
+  expect heights.all(y => color_at(tab, 362, y).r > 100)
+  tab.click("Release the ants")
+  wait(6s)
+  expect heights.any(y => color_at(tab, 362, y).r < 100)
+}
+
+test "no run of random steps breaks the page" {
+  set_time_limit(5m)
+  open_page().run_random_steps(30)
 }
