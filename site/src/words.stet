@@ -48,4 +48,5 @@ table verdict(kept: Int, added: Int) -> Str {
 }
 
 expect tally(Revision { kept: 70, added: 5 }) == "70% kept · 5% new"
-expect remark(Revision { kept: 70, added: 5 }) == "“Trimmed for length.”"
+expect remark(Revision { kept: 70, added: 5 }) == "“It dragged in places.”"
+expect remark(Revision { kept: 80, added: 5 }) == "“Trimmed for length.”"
