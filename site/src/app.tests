@@ -87,7 +87,7 @@ test "crumbs and ants are drawn where they are" {
   expect heights.all(y => color_at(tab, 362, y).r > 100)
   tab.click("Release the ants")
   wait(6s)
-  expect heights.any(y => color_at(tab, 362, y).r < 100)
+  expect heights.count(y => color_at(tab, 362, y).r < 100) >= 4
 }
 
 test "no run of random steps breaks the page" {
