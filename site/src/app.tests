@@ -47,6 +47,22 @@ test "a ring that's nearly closed shelters what's inside, until the eraser opens
   expect looks_fenced(tab, 622, 40) and not looks_fenced(tab, 620, 100)
 }
 
+test "a ring stands when it's drawn across, even if the eraser is picked up during the drag" {
+  set_time_limit(3m)
+  tab = open_blank_sheet()
+  draw(tab, "Fence", [(200, 200), (400, 200), (400, 400), (200, 400), (200, 200)])
+  for tool in ["Scent", "Crumbs"] {
+    tab.click(tool)
+    move_to(tab, 130, 300)
+    tab.pointer_down()
+    tab.press_in(tool, "e")
+    move_to(tab, 200, 300)
+    tab.pointer_up()
+    wait_for_frame()
+    expect tab.is_visible(css(".eraser")) and looks_fenced(tab, 350, 250)
+  }
+}
+
 test "a second finger is ignored, and an interrupted touch doesn't block the next" {
   set_time_limit(3m)
   tab = open_page()

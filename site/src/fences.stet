@@ -37,6 +37,13 @@ fn Fences.is_left_of(self, column: Line, row: Line) -> Bool {
 
 fn Fences.is_above(self, column: Line, row: Line) -> Bool { @rails[rail_index(column, row, false)] }
 
+// Whether every rail of the earlier fences is still standing.
+pub spec fn Fences.keeps(self, earlier: Fences) -> Bool {
+  every index in 0..rail_count {
+    if earlier.rails[index] { @rails[index] }
+  }
+}
+
 // Whether one stride can go from the first cell to the second. A diagonal one needs all four rails
 // at that corner to be missing, so that it can't clip the end of a fence.
 pub fn Fences.allows(self, from: Cell, to: Cell) -> Bool {
@@ -91,6 +98,8 @@ pub proof fn pens_hold(fences: Fences, pen: Set<Cell>, from: Cell, to: Cell) {
 
 // Builds an unbroken fence between the posts that are nearest to the segment's ends.
 pub fn Fences.build(edit self, segment: Segment) {
+  claim @keeps(old self)
+
   (start, end) = (Post.nearest(segment.from), Post.nearest(segment.to))
   var post = start
   while post != end {
@@ -115,6 +124,14 @@ fn next_post(post: Post, start: Post, end: Post) -> Post {
 
 // Takes down the rails on all four sides of a cell.
 pub fn Fences.clear_around(edit self, cell: Cell) {
+  claim every a: Cell {
+    every b: Cell {
+      if a.is_beside(b) {
+        @allows(a, b) == (a == cell or b == cell or old @allows(a, b))
+      }
+    }
+  }
+
   @rails[rail_index(cell.column, cell.row, true)] = false
   @rails[rail_index(cell.column + 1, cell.row, true)] = false
   @rails[rail_index(cell.column, cell.row, false)] = false

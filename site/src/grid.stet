@@ -31,6 +31,11 @@ pub fn Cell.center(self) -> Spot {
   Spot { x: @column * grains_per_cell + half, y: @row * grains_per_cell + half }
 }
 
+// Whether the two cells share a side.
+pub spec fn Cell.is_beside(self, other: Cell) -> Bool {
+  (@column - other.column).abs() + (@row - other.row).abs() == 1
+}
+
 // This is none past the edge of the paper.
 pub fn Cell.shifted(self, columns: Int, rows: Int) -> Cell? {
   Cell { column: try Lane.of(@column + columns), row: try Lane.of(@row + rows) }
@@ -73,6 +78,8 @@ pub fn Segment.distance_to(self, spot: Spot) -> F64 {
 
 // The cells whose centers are less than `radius` pixels from the segment.
 pub fn Segment.cells_within(self, radius: F64) -> List<Cell> {
+  claim every cell in result { @distance_to(cell.center()) < radius }
+
   (from_x, from_y) = @from.pixels()
   (to_x, to_y) = @to.pixels()
   first = Spot.from_pixels(min(from_x, to_x) - radius, min(from_y, to_y) - radius).cell()

@@ -3,7 +3,7 @@ import random { Rng }
 import ./ant { ticks_per_second }
 import ./colony { Colony, is_one_stride }
 import ./fences { Fences }
-import ./grid { Segment, cell_count }
+import ./grid { Cell, Segment, cell_count }
 import ./layer { Layer }
 import ./sketch { Sketch, Tool }
 
@@ -37,6 +37,10 @@ pub type Sheet {
   rng: Rng,
 }
   claim @is_sheltered.size == cell_count
+  // Only a tool changes the fences, or the record of what was drawn.
+  claim every pub method except [apply] {
+    identical(@fences, old @fences) and identical(@drawn, old @drawn)
+  }
 
 pub fn Sheet.new(sketch: Sketch, seed: Int, ants: Size = colony_size) -> Sheet {
   var rng = random.new(seed)
@@ -58,6 +62,13 @@ pub fn Sheet.apply(edit self, tool: Tool, segment: Segment) {
   claim @colony.dropped
     == old @colony.dropped + (if tool == :crumbs { crumbs_per_pinch } else { 0 })
 
+  // Only the eraser takes a fence down, and only beside a cell that it passed over.
+  claim match tool {
+    :scent | :crumbs => identical(@fences, old @fences)
+    :fence => @fences.keeps(old @fences)
+    :eraser => opens_only_near(segment, old @fences, @fences)
+  }
+
   match tool {
     :scent => {
       @scent.paint(segment, drawn_strength)
@@ -70,9 +81,25 @@ pub fn Sheet.apply(edit self, tool: Tool, segment: Segment) {
   }
 }
 
+pub spec fn opens_only_near(segment: Segment, before: Fences, after: Fences) -> Bool {
+  every a: Cell {
+    every b: Cell {
+      if a.is_beside(b) and after.allows(a, b) != before.allows(a, b) {
+        after.allows(a, b) and (is_under_eraser(segment, a) or is_under_eraser(segment, b))
+      }
+    }
+  }
+}
+
+pub spec fn is_under_eraser(segment: Segment, cell: Cell) -> Bool {
+  segment.distance_to(cell.center()) < eraser_radius
+}
+
 // Crumbs are left where they lie, since each one has to stay accounted for.
 fn Sheet.erase(edit self, segment: Segment) {
   for cell in segment.cells_within(eraser_radius) {
+    invariant opens_only_near(segment, old @fences, @fences)
+
     @scent.wipe(cell)
     @drawn.wipe(cell)
     @wetness.wipe(cell)

@@ -78,3 +78,18 @@ test "a slanting fence that's built over the traffic keeps every ant on its own 
     expect sheet.colony.ants.map(ant => sheet.is_sheltered[ant.spot.cell().index()]) == sides
   }
 }
+
+fn fenced_square() -> Mark {
+  mark(:fence, [(200, 200), (400, 200), (400, 400), (200, 400), (200, 200)])
+}
+
+test "no tool but the eraser takes a fence down" (tool: Tool) {
+  var sheet = sheet_with([fenced_square()])
+  stakes = sheet.fences.stakes()
+  sheet.apply(tool, each(line(150, 300, 200, 300), line(200, 300, 250, 300)))
+
+  standing = sheet.fences.stakes()
+  lost = stakes.filter(stake => not standing.has(stake))
+  expect lost
+    == if tool == :eraser { List.filled_by(8, step => at(200, 286 + 4 * step)) } else { [] }
+}
