@@ -4,6 +4,7 @@ import ./grid { Cell, Segment, Spot, cell_count, cells_across, grains_per_cell, 
 
 const posts_across = cells_across + 1
 const rail_count = 2 * posts_across * posts_across
+const sideways = [(1, 0), (-1, 0), (0, 1), (0, -1)]
 
 type Line = Int where 0 <= it < posts_across
 
@@ -75,10 +76,10 @@ pub fn Fences.has_direct_way(self, from: Cell, to: Cell) -> Bool {
 }
 
 // Whether there's a rail wherever a cell of the pen lies beside a cell that isn't in it.
-pub spec fn Fences.surrounds(self, pen: Set<Cell>) -> Bool {
+pub spec fn Fences.surrounds(self, pen: [Bool]) -> Bool {
   every a: Cell {
     every b: Cell {
-      if pen.has(a) != pen.has(b) {
+      if a.is_in(pen) != b.is_in(pen) {
         (if a.row == b.row and a.column + 1 == b.column { @is_left_of(b.column, b.row) })
           and (if a.column == b.column and a.row + 1 == b.row { @is_above(b.column, b.row) })
       }
@@ -87,13 +88,13 @@ pub spec fn Fences.surrounds(self, pen: Set<Cell>) -> Bool {
 }
 
 // Whatever its shape, no stride that's allowed leads into a pen or out of it.
-pub proof fn pens_hold(fences: Fences, pen: Set<Cell>, from: Cell, to: Cell) {
+pub proof fn pens_hold(fences: Fences, pen: [Bool], from: Cell, to: Cell) {
   require fences.surrounds(pen) and fences.allows(from, to)
-  claim pen.has(from) == pen.has(to)
+  claim from.is_in(pen) == to.is_in(pen)
 
   corner = Cell { column: to.column, row: from.row }
-  prove pen.has(from) == pen.has(corner)
-  prove pen.has(corner) == pen.has(to)
+  prove from.is_in(pen) == corner.is_in(pen)
+  prove corner.is_in(pen) == to.is_in(pen)
 }
 
 // Builds an unbroken fence between the posts that are nearest to the segment's ends.
@@ -148,16 +149,58 @@ pub fn Fences.stakes(self) -> List<Spot> {
   stakes
 }
 
+// Whether the patch is the largest pen that `start` isn't in.
+pub spec fn Fences.cuts_off_exactly(self, patch: [Bool], start: Cell) -> Bool {
+  @surrounds(patch) and not start.is_in(patch) and @has_every_pen(patch, start)
+}
+
+spec fn Fences.has_every_pen(self, patch: [Bool], start: Cell) -> Bool {
+  every pen: List<Bool> {
+    every cell: Cell {
+      if @surrounds(pen) and cell.is_in(pen) != start.is_in(pen) { cell.is_in(patch) }
+    }
+  }
+}
+
 // For each cell, whether the fences leave no way to walk there from `start`.
 pub fn Fences.cut_off_from(self, start: Cell) -> List<Bool> {
+  claim result.size == cell_count and @cuts_off_exactly(result, start)
+
   var is_cut_off = List.filled(cell_count, true)
   is_cut_off[start.index()] = false
 
   var frontier: List<Cell> = [start]
   while frontier.pop() is some(cell) {
-    for (columns, rows) in [(1, 0), (-1, 0), (0, 1), (0, -1)] {
+    invariant is_cut_off.size == cell_count and not start.is_in(is_cut_off)
+    invariant @has_every_pen(is_cut_off, start)
+    invariant every reached in frontier { not reached.is_in(is_cut_off) }
+    invariant every a: Cell {
+      every b: Cell {
+        if @leads_into(is_cut_off, a, b) { frontier.has(a) }
+      }
+    }
+
+    for tried, (columns, rows) in sideways {
+      invariant is_cut_off.size == cell_count and not start.is_in(is_cut_off)
+      invariant @has_every_pen(is_cut_off, start) and not cell.is_in(is_cut_off)
+      invariant every reached in frontier { not reached.is_in(is_cut_off) }
+      invariant every a: Cell {
+        every b: Cell {
+          if @leads_into(is_cut_off, a, b) {
+            frontier.has(a)
+              or (a == cell and not sideways[..tried].has((b.column - a.column, b.row - a.row)))
+          }
+        }
+      }
+
       next = cell.shifted(columns, rows) else continue
       if is_cut_off[next.index()] and @allows(cell, next) {
+        prove every pen: List<Bool> {
+          if @surrounds(pen) { cell.is_in(pen) == next.is_in(pen) }
+        } by {
+          pens_hold(self, pen, cell, next)
+        }
+
         is_cut_off[next.index()] = false
         frontier.push(next)
       }
@@ -165,4 +208,9 @@ pub fn Fences.cut_off_from(self, start: Cell) -> List<Bool> {
   }
 
   is_cut_off
+}
+
+// Whether a sideways stride goes from outside the patch to inside it.
+spec fn Fences.leads_into(self, patch: [Bool], from: Cell, to: Cell) -> Bool {
+  from.is_beside(to) and @allows(from, to) and not from.is_in(patch) and to.is_in(patch)
 }

@@ -22,6 +22,9 @@ Spot is Json
 // The cell's position in a list that has one item for each cell, row by row.
 pub fn Cell.index(self) -> Int { @row * cells_across + @column }
 
+// A patch of paper has a Bool for each cell, and so can be of any shape.
+pub spec fn Cell.is_in(self, patch: [Bool]) -> Bool { patch.get(@index()) == true }
+
 pub fn Cell.at_index(index: Int) -> Cell {
   Cell { column: index % cells_across, row: index / cells_across }
 }

@@ -43,6 +43,8 @@ pub type Sheet {
   }
 
 pub fn Sheet.new(sketch: Sketch, seed: Int, ants: Size = colony_size) -> Sheet {
+  claim result.fences.cuts_off_exactly(result.is_sheltered, result.colony.nest.cell())
+
   var rng = random.new(seed)
   colony = Colony(sketch.nest, ants, edit rng)
   var sheet = Sheet { colony, rng }
@@ -110,7 +112,8 @@ fn Sheet.erase(edit self, segment: Segment) {
 
 // This searches the whole sheet, so it's done when a mark ends, and not for each of its segments.
 pub fn Sheet.find_shelter(edit self) {
-  claim identical(@colony, old @colony)
+  claim identical(self, Sheet { ..old self, is_sheltered: @is_sheltered })
+  claim @fences.cuts_off_exactly(@is_sheltered, @colony.nest.cell())
 
   @is_sheltered = @fences.cut_off_from(@colony.nest.cell())
 }

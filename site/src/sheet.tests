@@ -93,3 +93,13 @@ test "no tool but the eraser takes a fence down" (tool: Tool) {
   expect lost
     == if tool == :eraser { List.filled_by(8, step => at(200, 286 + 4 * step)) } else { [] }
 }
+
+fn is_sheltered_at(sheet: Sheet, x: Int, y: Int) -> Bool {
+  sheet.is_sheltered[at(x, y).cell().index()]
+}
+
+test "a ring round the nest shelters all the paper outside it" {
+  sheet = sheet_with([mark(:fence, [(80, 380), (120, 380), (120, 420), (80, 420), (80, 380)])])
+  expect sheet.is_sheltered.count(it => not it) == 10 * 10
+  expect is_sheltered_at(sheet, 0, 0) and not is_sheltered_at(sheet, 81, 381)
+}
