@@ -30,6 +30,7 @@ pub type Colony {
   claim @dropped == @piles.sum(pile => pile.crumbs) + @ants.count(ant => ant.has_crumb()) + @in_nest
   // The sum is never made to work by a debt.
   claim @in_nest >= 0 and every pile in @piles { pile.crumbs > 0 }
+  claim every method { @nest == old @nest }
 
 pub fn Colony.new(nest: Spot, size: Size, edit rng: Rng) -> Colony {
   claim result.dropped == 0

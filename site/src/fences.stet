@@ -1,10 +1,11 @@
 // Fences run along the lines between cells. So an ant is always on one side or the other, even if
 // a fence is built right over it.
-import ./grid { Cell, Segment, Spot, cell_count, cells_across, grains_per_cell, pixels_per_cell }
+import ./grid {
+  Cell, Segment, Spot, cell_count, cells_across, grains_per_cell, pixels_per_cell, sideways,
+}
 
 const posts_across = cells_across + 1
 const rail_count = 2 * posts_across * posts_across
-const sideways = [(1, 0), (-1, 0), (0, 1), (0, -1)]
 
 type Line = Int where 0 <= it < posts_across
 

@@ -12,6 +12,9 @@ pub const grains_per_pixel = 16
 pub const grains_per_cell = grains_per_pixel * pixels_per_cell
 pub const grains_across = grains_per_cell * cells_across
 
+// The columns and rows from a cell to each one that shares a side with it.
+pub const sideways = [(1, 0), (-1, 0), (0, 1), (0, -1)]
+
 pub type Lane = Int where 0 <= it < cells_across
 pub type Grains = Int where 0 <= it < grains_across
 
@@ -42,6 +45,13 @@ pub spec fn Cell.is_beside(self, other: Cell) -> Bool {
 // This is none past the edge of the paper.
 pub fn Cell.shifted(self, columns: Int, rows: Int) -> Cell? {
   Cell { column: try Lane.of(@column + columns), row: try Lane.of(@row + rows) }
+}
+
+// Whether the patch's border runs along a side of the cell, which may be inside it or outside.
+pub fn Cell.is_at_border_of(self, patch: [Bool]) -> Bool {
+  sideways.any(((columns, rows)) => {
+    @shifted(columns, rows) is some(next) and patch[next.index()] != patch[@index()]
+  })
 }
 
 // The nearest spot that's on the paper.

@@ -2,7 +2,7 @@
 import random { Rng }
 import ./ant { ticks_per_second }
 import ./colony { Colony, is_one_stride }
-import ./fences { Fences }
+import ./fences { Fences, pens_hold }
 import ./grid { Cell, Segment, cell_count }
 import ./layer { Layer }
 import ./sketch { Sketch, Tool }
@@ -31,19 +31,26 @@ pub type Sheet {
   pub readonly wetness: Layer = Layer(),
   pub readonly footprints: Layer = Layer(),
   pub readonly fences: Fences = Fences(),
-  // For each cell, whether it was fenced off from the nest when the last mark ended.
+  // For each cell, whether it's fenced off from the nest. A new pen may not count until its mark
+  // ends.
   pub readonly is_sheltered: List<Bool> = List.filled(cell_count, false),
   pub readonly ticks: Int = 0,
   rng: Rng,
 }
   claim @is_sheltered.size == cell_count
+  // Sheltered paper always has a fence all the way round it, with the nest on the other side.
+  claim @fences.surrounds(@is_sheltered) and not @colony.nest.cell().is_in(@is_sheltered)
   // Only a tool changes the fences, or the record of what was drawn.
   claim every pub method except [apply] {
     identical(@fences, old @fences) and identical(@drawn, old @drawn)
   }
 
+pub spec fn Sheet.shelters_every_pen(self) -> Bool {
+  @fences.cuts_off_exactly(@is_sheltered, @colony.nest.cell())
+}
+
 pub fn Sheet.new(sketch: Sketch, seed: Int, ants: Size = colony_size) -> Sheet {
-  claim result.fences.cuts_off_exactly(result.is_sheltered, result.colony.nest.cell())
+  claim result.shelters_every_pen()
 
   var rng = random.new(seed)
   colony = Colony(sketch.nest, ants, edit rng)
@@ -70,6 +77,10 @@ pub fn Sheet.apply(edit self, tool: Tool, segment: Segment) {
     :fence => @fences.keeps(old @fences)
     :eraser => opens_only_near(segment, old @fences, @fences)
   }
+
+  // Only a fence that's still being drawn can leave a pen without shelter.
+  claim if tool != :fence and old @shelters_every_pen() { @shelters_every_pen() }
+  claim if tool != :eraser { identical(@is_sheltered, old @is_sheltered) }
 
   match tool {
     :scent => {
@@ -99,28 +110,41 @@ pub spec fn is_under_eraser(segment: Segment, cell: Cell) -> Bool {
 
 // Crumbs are left where they lie, since each one has to stay accounted for.
 fn Sheet.erase(edit self, segment: Segment) {
+  var has_opened_shelter = false
   for cell in segment.cells_within(eraser_radius) {
     invariant opens_only_near(segment, old @fences, @fences)
+    invariant has_opened_shelter or @fences.surrounds(@is_sheltered)
 
     @scent.wipe(cell)
     @drawn.wipe(cell)
     @wetness.wipe(cell)
     @footprints.wipe(cell)
     @fences.clear_around(cell)
+    if cell.is_at_border_of(@is_sheltered) { has_opened_shelter = true }
   }
+
+  // The ants don't wait for the mark to end before they walk in.
+  if has_opened_shelter { @is_sheltered = @fences.cut_off_from(@colony.nest.cell()) }
 }
 
 // This searches the whole sheet, so it's done when a mark ends, and not for each of its segments.
 pub fn Sheet.find_shelter(edit self) {
   claim identical(self, Sheet { ..old self, is_sheltered: @is_sheltered })
-  claim @fences.cuts_off_exactly(@is_sheltered, @colony.nest.cell())
+  claim @shelters_every_pen()
 
   @is_sheltered = @fences.cut_off_from(@colony.nest.cell())
 }
 
 pub fn Sheet.tick(edit self) {
   claim @colony.dropped == old @colony.dropped and identical(@fences, old @fences)
+  claim identical(@is_sheltered, old @is_sheltered)
   claim is_one_stride(old @colony.ants, @colony.ants, @fences)
+
+  // No ant gets into sheltered paper, or out of it.
+  claim every index, ant in @colony.ants {
+    ant.spot.cell().is_in(@is_sheltered)
+      == (old @colony.ants)[index].spot.cell().is_in(@is_sheltered)
+  }
 
   // A detail that's fenced off is neither faded nor refreshed, even by an ant that's shut in.
   claim every index in 0..cell_count {
@@ -128,6 +152,13 @@ pub fn Sheet.tick(edit self) {
   }
 
   @colony.tick(@scent, @fences, edit @rng)
+  prove every index, ant in @colony.ants {
+    ant.spot.cell().is_in(@is_sheltered)
+      == (old @colony.ants)[index].spot.cell().is_in(@is_sheltered)
+  } by {
+    pens_hold(@fences, @is_sheltered, (old @colony.ants)[index].spot.cell(), ant.spot.cell())
+  }
+
   lay_scent(edit @scent, @colony, @is_sheltered)
   leave_footprints(edit @footprints, @colony, @is_sheltered)
 
@@ -140,6 +171,10 @@ pub fn Sheet.tick(edit self) {
 }
 
 fn lay_scent(edit scent: Layer, colony: Colony, is_sheltered: [Bool]) {
+  claim every index in 0..cell_count {
+    if is_sheltered.get(index) == true { identical(scent.levels[index], old scent.levels[index]) }
+  }
+
   for ant in colony.ants {
     cell = ant.spot.cell()
     if not is_sheltered[cell.index()] { scent.add(cell, ant.scent_to_lay(colony.nest)) }

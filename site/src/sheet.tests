@@ -103,3 +103,11 @@ test "a ring round the nest shelters all the paper outside it" {
   expect sheet.is_sheltered.count(it => not it) == 10 * 10
   expect is_sheltered_at(sheet, 0, 0) and not is_sheltered_at(sheet, 81, 381)
 }
+
+test "a pen loses its shelter as soon as the eraser opens it, and another keeps its own" {
+  var sheet = sheet_with([fenced_square(), mark(:fence, [(600, 0), (600, 720)])])
+  sheet.apply(:eraser, line(150, 300, 170, 300))
+  expect is_sheltered_at(sheet, 300, 300)
+  sheet.apply(:eraser, line(170, 300, 182, 300))
+  expect not is_sheltered_at(sheet, 300, 300) and is_sheltered_at(sheet, 700, 300)
+}
