@@ -2,7 +2,7 @@
 import math { tau }
 import random { Rng }
 import ./ant { Ant, ticks_per_second }
-import ./fences { Fences }
+import ./fences { Fences, pens_hold }
 import ./grid { Spot }
 import ./layer { Layer }
 import ./senses { sense }
@@ -53,6 +53,24 @@ pub fn Colony.new(nest: Spot, size: Size, edit rng: Rng) -> Colony {
 pub fn Colony.on_ground(self) -> Int { @piles.sum(pile => pile.crumbs) }
 pub fn Colony.in_jaws(self) -> Int { @ants.count(ant => ant.has_crumb()) }
 
+// The crumbs on a patch of paper, whether they're on the ground, in jaws or in the nest.
+pub spec fn Colony.crumbs_in(self, patch: [Bool]) -> Int {
+  piled_in(@piles, patch)
+    + @ants.count(ant => ant.has_crumb() and ant.spot.cell().is_in(patch))
+    + (if @nest.cell().is_in(patch) { @in_nest } else { 0 })
+}
+
+spec fn piled_in(piles: [Pile], patch: [Bool]) -> Int {
+  piles.sum(pile => if pile.spot.cell().is_in(patch) { pile.crumbs } else { 0 })
+}
+
+// No crumb has been carried, picked up or handed in through the fence of any pen.
+pub spec fn pens_keep_their_crumbs(before: Colony, after: Colony, fences: Fences) -> Bool {
+  every pen: List<Bool> {
+    if fences.surrounds(pen) { after.crumbs_in(pen) == before.crumbs_in(pen) }
+  }
+}
+
 // These are the four numbers that the page shows.
 pub proof fn crumbs_add_up(colony: Colony) {
   claim colony.on_ground() + colony.in_jaws() + colony.in_nest == colony.dropped
@@ -71,8 +89,11 @@ pub fn Colony.drop_crumbs(edit self, spot: Spot, crumbs: Int) {
 pub fn Colony.tick(edit self, scent: Layer, fences: Fences, edit rng: Rng) {
   claim @dropped == old @dropped and @in_nest >= old @in_nest
   claim is_one_stride(old @ants, @ants, fences)
+  claim pens_keep_their_crumbs(old self, self, fences)
 
   for index in 0..@ants.size {
+    invariant pens_keep_their_crumbs(old self, self, fences)
+
     var ant = @ants[index]
     take_turn(edit ant, @nest, scent, fences, 2.0 * rng.float() - 1.0)
     if ant.errand != :searching and is_at(ant.spot, @nest, nest_radius, fences) {
@@ -81,6 +102,14 @@ pub fn Colony.tick(edit self, scent: Layer, fences: Fences, edit rng: Rng) {
       ant.heading = tau * rng.float()
     } else if not ant.has_crumb() and take_crumb(edit @piles, ant.spot, fences, edit rng) {
       ant.begin(:carrying)
+    }
+
+    prove every pen: List<Bool> {
+      if fences.surrounds(pen) {
+        @ants[index].spot.cell().is_in(pen) == ant.spot.cell().is_in(pen)
+      }
+    } by {
+      pens_hold(fences, pen, @ants[index].spot.cell(), ant.spot.cell())
     }
 
     @ants[index] = ant

@@ -1,3 +1,5 @@
+import ./ant { Errand }
+import ./grid { Segment }
 import ./helpers { at, line }
 
 // Runs forty ants for two minutes, on a line from their nest to a pile of ten crumbs.
@@ -21,4 +23,34 @@ test "no crumb is taken through a fence, however close it lies" {
   var fences = Fences()
   fences.build(line(244, 0, 244, 720))
   expect forage(fences).on_ground() == 10
+}
+
+// One ant that can't move, six pixels east of the nest and six west of a pile.
+fn rooted(errand: Errand, fence: Segment) -> Colony {
+  var rng = random.new(1), fences = Fences()
+  fences.build(fence)
+  ant = Ant { spot: at(104, 102), heading: 0.0, pace: 0.0, errand }
+  var colony = Colony {
+    nest: at(98, 102),
+    ants: [ant],
+    piles: [Pile { spot: at(110, 102), crumbs: 1 }],
+    dropped: if ant.has_crumb() { 2 } else { 1 },
+  }
+
+  scent = Layer()
+  for _ in 0..2000 { colony.tick(scent, fences, edit rng) }
+
+  colony
+}
+
+fn ledger(colony: Colony) -> (Int, Int, Int) {
+  (colony.on_ground(), colony.in_jaws(), colony.in_nest)
+}
+
+test "no crumb is handed in or picked up through a fence, even one that isn't a ring" {
+  (top, bottom) = each((0, 720), (100, 104))
+  expect ledger(rooted(:carrying, line(200, top, 200, bottom))) == (0, 0, 2)
+  expect ledger(rooted(:carrying, line(100, top, 100, bottom))) == (1, 1, 0)
+  expect ledger(rooted(:carrying, line(108, top, 108, bottom))) == (1, 0, 1)
+  expect ledger(rooted(:searching, line(100, top, 100, bottom))) == (0, 1, 0)
 }

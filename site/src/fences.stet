@@ -62,14 +62,21 @@ pub fn Fences.allows(self, from: Cell, to: Cell) -> Bool {
 
 // Whether a walk that heads for the second cell at every stride gets there.
 pub fn Fences.has_direct_way(self, from: Cell, to: Cell) -> Bool {
+  claim if result { not @separates(from, to) }
+
   var cell = from
   while cell != to {
+    invariant not @separates(from, cell)
+
     next = Cell {
       column: cell.column + (to.column - cell.column).clamp(-1, 1),
       row: cell.row + (to.row - cell.row).clamp(-1, 1),
     }
 
     if not @allows(cell, next) { return false }
+    prove every pen: List<Bool> {
+      if @surrounds(pen) { cell.is_in(pen) == next.is_in(pen) }
+    } by { pens_hold(self, pen, cell, next) }
     cell = next
   }
 
@@ -86,6 +93,11 @@ pub spec fn Fences.surrounds(self, pen: [Bool]) -> Bool {
       }
     }
   }
+}
+
+// Whether there's a pen that has one of the cells and not the other.
+pub spec fn Fences.separates(self, a: Cell, b: Cell) -> Bool {
+  any pen: List<Bool> { @surrounds(pen) and a.is_in(pen) != b.is_in(pen) }
 }
 
 // Whatever its shape, no stride that's allowed leads into a pen or out of it.

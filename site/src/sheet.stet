@@ -1,7 +1,7 @@
 // A sheet of paper with a colony on it. The page changes it only through the methods here.
 import random { Rng }
 import ./ant { ticks_per_second }
-import ./colony { Colony, is_one_stride }
+import ./colony { Colony, Pile, is_one_stride, pens_keep_their_crumbs }
 import ./fences { Fences, pens_hold }
 import ./grid { Cell, Segment, cell_count }
 import ./layer { Layer }
@@ -40,6 +40,9 @@ pub type Sheet {
   claim @is_sheltered.size == cell_count
   // Sheltered paper always has a fence all the way round it, with the nest on the other side.
   claim @fences.surrounds(@is_sheltered) and not @colony.nest.cell().is_in(@is_sheltered)
+  // Only a tool or time changes the colony, and nothing moves its nest.
+  claim every pub method except [apply, tick] { identical(@colony, old @colony) }
+  claim every pub method { @colony.nest == old @colony.nest }
   // Only a tool changes the fences, or the record of what was drawn.
   claim every pub method except [apply] {
     identical(@fences, old @fences) and identical(@drawn, old @drawn)
@@ -70,6 +73,14 @@ pub fn Sheet.apply(edit self, tool: Tool, segment: Segment) {
   claim identical(@colony.ants, old @colony.ants)
   claim @colony.dropped
     == old @colony.dropped + (if tool == :crumbs { crumbs_per_pinch } else { 0 })
+
+  // Nor does a tool move a crumb. A pinch lands where it was dropped.
+  claim @colony.in_nest == old @colony.in_nest
+  claim if tool == :crumbs {
+    @colony.piles == old @colony.piles + [Pile { spot: segment.to, crumbs: crumbs_per_pinch }]
+  } else {
+    @colony.piles == old @colony.piles
+  }
 
   // Only the eraser takes a fence down, and only beside a cell that it passed over.
   claim match tool {
@@ -139,6 +150,7 @@ pub fn Sheet.tick(edit self) {
   claim @colony.dropped == old @colony.dropped and identical(@fences, old @fences)
   claim identical(@is_sheltered, old @is_sheltered)
   claim is_one_stride(old @colony.ants, @colony.ants, @fences)
+  claim pens_keep_their_crumbs(old @colony, @colony, @fences)
 
   // No ant gets into sheltered paper, or out of it.
   claim every index, ant in @colony.ants {
