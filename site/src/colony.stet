@@ -4,11 +4,12 @@ import random { Rng }
 import ./ant { Ant, ticks_per_second }
 import ./fences { Fences, pens_hold }
 import ./grid { Spot }
+import ./instinct { blind_turn, follows_instinct, luck_of }
 import ./layer { Layer }
 import ./senses { sense }
 
 // In pixels.
-const nest_radius = 14.0
+pub const nest_radius = 14.0
 pub const pile_radius = 20.0
 
 // The ants leave a few at a time, over this long.
@@ -16,7 +17,7 @@ const ticks_to_turn_out = 8 * ticks_per_second
 
 // Most ants walk right over a crumb. Otherwise the nearest pile would stop them all, and none
 // would get to the rest of the drawing.
-const chance_of_noticing = 0.01
+pub const chance_of_noticing = 0.01
 
 pub data Pile { spot: Spot, crumbs: Int }
 
@@ -90,29 +91,58 @@ pub fn Colony.tick(edit self, scent: Layer, fences: Fences, edit rng: Rng) {
   claim @dropped == old @dropped and @in_nest >= old @in_nest
   claim is_one_stride(old @ants, @ants, fences)
   claim pens_keep_their_crumbs(old self, self, fences)
+  claim every index, ant in @ants {
+    follows_instinct(ant, index, old self, scent, fences, old rng)
+  }
 
   for index in 0..@ants.size {
     invariant pens_keep_their_crumbs(old self, self, fences)
-
-    var ant = @ants[index]
-    take_turn(edit ant, @nest, scent, fences, 2.0 * rng.float() - 1.0)
-    if ant.errand != :searching and is_at(ant.spot, @nest, nest_radius, fences) {
-      if ant.has_crumb() { @in_nest += 1 }
-      ant.begin(:searching)
-      ant.heading = tau * rng.float()
-    } else if not ant.has_crumb() and take_crumb(edit @piles, ant.spot, fences, edit rng) {
-      ant.begin(:carrying)
+    invariant has_no_new_pile(old @piles, @piles)
+    invariant @ants.size == old @ants.size
+    invariant every later in index..@ants.size { identical(@ants[later], old @ants[later]) }
+    invariant identical(rng, luck_of(index, old self, scent, fences, old rng))
+    invariant every done in 0..index {
+      follows_instinct(@ants[done], done, old self, scent, fences, old rng)
     }
 
-    prove every pen: List<Bool> {
-      if fences.surrounds(pen) {
-        @ants[index].spot.cell().is_in(pen) == ant.spot.cell().is_in(pen)
-      }
-    } by {
-      pens_hold(fences, pen, @ants[index].spot.cell(), ant.spot.cell())
-    }
+    @give_turn(index, scent, fences, edit rng)
+  }
+}
 
-    @ants[index] = ant
+fn Colony.give_turn(edit self, index: Int, scent: Layer, fences: Fences, edit rng: Rng) {
+  require 0 <= index < @ants.size
+  claim @dropped == old @dropped and @in_nest >= old @in_nest
+  claim @ants.size == old @ants.size
+  claim every other in 0..@ants.size { other == index or identical(@ants[other], old @ants[other]) }
+  claim fences.allows(old @ants[index].spot.cell(), @ants[index].spot.cell())
+  claim pens_keep_their_crumbs(old self, self, fences) and has_no_new_pile(old @piles, @piles)
+  spec turn = blind_turn(old @ants[index], old @nest, scent, fences, old rng)
+  claim identical(rng, turn.rng) and turn.may_end_as(@ants[index], old @piles, fences)
+
+  var ant = @ants[index]
+  take_step(edit ant, @nest, scent, fences, 2.0 * rng.float() - 1.0)
+  if ant.errand != :searching and is_at(ant.spot, @nest, nest_radius, fences) {
+    if ant.has_crumb() { @in_nest += 1 }
+    ant.begin(:searching)
+    ant.heading = tau * rng.float()
+  } else if not ant.has_crumb() and take_crumb(edit @piles, ant.spot, fences, edit rng) {
+    ant.begin(:carrying)
+  }
+
+  prove every pen: List<Bool> {
+    if fences.surrounds(pen) {
+      @ants[index].spot.cell().is_in(pen) == ant.spot.cell().is_in(pen)
+    }
+  } by {
+    pens_hold(fences, pen, @ants[index].spot.cell(), ant.spot.cell())
+  }
+
+  @ants[index] = ant
+}
+
+spec fn has_no_new_pile(before: [Pile], after: [Pile]) -> Bool {
+  every pile in after {
+    any earlier in before { earlier.spot == pile.spot }
   }
 }
 
@@ -123,7 +153,7 @@ pub spec fn is_one_stride(before: [Ant], after: [Ant], fences: Fences) -> Bool {
   }
 }
 
-fn take_turn(edit ant: Ant, nest: Spot, scent: Layer, fences: Fences, whim: F64) {
+fn take_step(edit ant: Ant, nest: Spot, scent: Layer, fences: Fences, whim: F64) {
   if ant.is_outside() {
     ant.steer(sense(ant.spot, ant.heading, nest, scent, fences), whim)
     ant.walk(fences)

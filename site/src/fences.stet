@@ -76,7 +76,10 @@ pub fn Fences.has_direct_way(self, from: Cell, to: Cell) -> Bool {
     if not @allows(cell, next) { return false }
     prove every pen: List<Bool> {
       if @surrounds(pen) { cell.is_in(pen) == next.is_in(pen) }
-    } by { pens_hold(self, pen, cell, next) }
+    } by {
+      pens_hold(self, pen, cell, next)
+    }
+
     cell = next
   }
 

@@ -4,6 +4,7 @@ import ./ant { ticks_per_second }
 import ./colony { Colony, Pile, is_one_stride, pens_keep_their_crumbs }
 import ./fences { Fences, pens_hold }
 import ./grid { Cell, Segment, cell_count }
+import ./instinct { follows_instinct }
 import ./layer { Layer }
 import ./sketch { Sketch, Tool }
 
@@ -151,6 +152,9 @@ pub fn Sheet.tick(edit self) {
   claim identical(@is_sheltered, old @is_sheltered)
   claim is_one_stride(old @colony.ants, @colony.ants, @fences)
   claim pens_keep_their_crumbs(old @colony, @colony, @fences)
+  claim every index, ant in @colony.ants {
+    follows_instinct(ant, index, old @colony, old @scent, @fences, old @rng)
+  }
 
   // No ant gets into sheltered paper, or out of it.
   claim every index, ant in @colony.ants {

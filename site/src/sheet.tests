@@ -111,3 +111,13 @@ test "a pen loses its shelter as soon as the eraser opens it, and another keeps 
   sheet.apply(:eraser, line(170, 300, 182, 300))
   expect not is_sheltered_at(sheet, 300, 300) and is_sheltered_at(sheet, 700, 300)
 }
+
+test "crumbs, scent and fences that no ant has come near make no difference to any ant" {
+  near = [mark(:scent, [(102, 302), (102, 402), (202, 402)]), mark(:crumbs, [(202, 402)])]
+  far = mark(each(Tool.crumbs, Tool.scent, Tool.fence), [(700, 20), (700, 100)])
+  var plain = sheet_with(near), tempted = sheet_with([far, near[0], near[1], far])
+  run(edit plain, 6)
+  run(edit tempted, 6)
+  expect plain.colony.in_jaws() > 0 and plain.colony.in_nest > 0
+  expect tempted.colony.ants == plain.colony.ants
+}
