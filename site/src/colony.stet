@@ -2,7 +2,7 @@
 import math { tau }
 import random { Rng }
 import ./ant { Ant, ticks_per_second }
-import ./fences { Fences, pens_hold }
+import ./fences { Fences, strides_keep_their_side }
 import ./grid { Spot }
 import ./instinct { blind_turn, follows_instinct, luck_of }
 import ./layer { Layer }
@@ -129,14 +129,7 @@ fn Colony.give_turn(edit self, index: Int, scent: Layer, fences: Fences, edit rn
     ant.begin(:carrying)
   }
 
-  prove every pen: List<Bool> {
-    if fences.surrounds(pen) {
-      @ants[index].spot.cell().is_in(pen) == ant.spot.cell().is_in(pen)
-    }
-  } by {
-    pens_hold(fences, pen, @ants[index].spot.cell(), ant.spot.cell())
-  }
-
+  proof strides_keep_their_side(fences, @ants[index].spot.cell(), ant.spot.cell())
   @ants[index] = ant
 }
 

@@ -74,12 +74,7 @@ pub fn Fences.has_direct_way(self, from: Cell, to: Cell) -> Bool {
     }
 
     if not @allows(cell, next) { return false }
-    prove every pen: List<Bool> {
-      if @surrounds(pen) { cell.is_in(pen) == next.is_in(pen) }
-    } by {
-      pens_hold(self, pen, cell, next)
-    }
-
+    proof strides_keep_their_side(self, cell, next)
     cell = next
   }
 
@@ -111,6 +106,15 @@ pub proof fn pens_hold(fences: Fences, pen: [Bool], from: Cell, to: Cell) {
   corner = Cell { column: to.column, row: from.row }
   prove from.is_in(pen) == corner.is_in(pen)
   prove corner.is_in(pen) == to.is_in(pen)
+}
+
+// The same, of all the pens at once.
+pub proof fn strides_keep_their_side(fences: Fences, from: Cell, to: Cell) {
+  claim if fences.allows(from, to) { not fences.separates(from, to) }
+
+  prove every pen: List<Bool> {
+    if fences.surrounds(pen) and fences.allows(from, to) { from.is_in(pen) == to.is_in(pen) }
+  } by { pens_hold(fences, pen, from, to) }
 }
 
 // Builds an unbroken fence between the posts that are nearest to the segment's ends.

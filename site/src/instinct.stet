@@ -8,7 +8,7 @@ import ./colony { Colony, Pile, chance_of_noticing, nest_radius, pile_radius }
 import ./fences { Fences }
 import ./grid { Cell, Spot }
 import ./layer { Layer }
-import ./senses { sense }
+import ./senses { could_smell, sense, senses_are_local }
 
 pub data Turn {
   ant: Ant,
@@ -77,4 +77,15 @@ pub spec fn follows_instinct(
   luck = luck_of(index, colony, scent, fences, rng)
   turn = blind_turn(colony.ants[index], colony.nest, scent, fences, luck)
   turn.may_end_as(ant, colony.piles, fences)
+}
+
+// Scent that an ant couldn't smell makes no difference to any part of its turn.
+pub proof fn turns_are_local(ant: Ant, nest: Spot, fences: Fences, rng: Rng, scent: Layer, other: Layer) {
+  require every cell: Cell {
+    if could_smell(ant.spot, cell, fences) { identical(scent.at(cell), other.at(cell)) }
+  }
+
+  claim identical(blind_turn(ant, nest, scent, fences, rng), blind_turn(ant, nest, other, fences, rng))
+
+  senses_are_local(ant.spot, ant.heading, nest, fences, scent, other)
 }

@@ -33,7 +33,7 @@ fn sniff(spot: Spot, direction: F64, scent: Layer, fences: Fences) -> F64 {
 
 // A feeler is three cells long. It can't reach through a fence, or over the edge of the paper.
 fn feeler_tip(spot: Spot, direction: F64, fences: Fences) -> Spot? {
-  claim if result is some(tip) { is_within_reach(spot, tip.cell()) }
+  claim if result is some(tip) { could_smell(spot, tip.cell(), fences) }
 
   joint = Stride.toward(direction, F64(grains_per_cell))
   first = try joint.take_from(spot, fences)
@@ -41,11 +41,13 @@ fn feeler_tip(spot: Spot, direction: F64, fences: Fences) -> Spot? {
   joint.take_from(second, fences)
 }
 
-pub spec fn is_within_reach(spot: Spot, cell: Cell) -> Bool {
-  (cell.column - spot.cell().column).abs() <= 3 and (cell.row - spot.cell().row).abs() <= 3
+pub spec fn could_smell(spot: Spot, cell: Cell, fences: Fences) -> Bool {
+  (cell.column - spot.cell().column).abs() <= 3
+    and (cell.row - spot.cell().row).abs() <= 3
+    and not fences.separates(spot.cell(), cell)
 }
 
-// Whatever the scent is like further off, the ant senses the same.
+// Whatever the scent is like further off, or beyond the fence of a pen, the ant senses the same.
 pub proof fn senses_are_local(
   spot: Spot,
   heading: F64,
@@ -55,7 +57,7 @@ pub proof fn senses_are_local(
   other: Layer,
 ) {
   require every cell: Cell {
-    if is_within_reach(spot, cell) { identical(scent.at(cell), other.at(cell)) }
+    if could_smell(spot, cell, fences) { identical(scent.at(cell), other.at(cell)) }
   }
 
   claim identical(

@@ -1,4 +1,5 @@
 import math { pi }
+import ./grid { Segment }
 import ./helpers { at, line }
 
 test "an ant that faces east smells a line to the south on its right" {
@@ -30,4 +31,17 @@ test "an ant can't smell through a fence" {
   x = each(104, 108, 112)
   fences.build(line(x, 0, x, 200))
   expect sense(at(102, 102), 0.0, at(0, 0), scent, fences).ahead == 0.0
+}
+
+test "wherever an ant stands and faces, scent that isn't ahead of it goes unsmelled" (
+  spot: Spot,
+  turn: u8,
+) {
+  heading = 2.0 * pi * F64(turn) / 256.0
+  var scent = Layer()
+  for cell in Segment { from: spot, to: spot }.cells_within(30.0) {
+    if (spot.bearing_to(cell.center()) - heading).cos() < 0.5 { scent.add(cell, 1.0) }
+  }
+
+  expect sense(spot, heading, at(0, 0), scent, Fences()).total() == 0.0
 }

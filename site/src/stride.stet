@@ -1,5 +1,5 @@
 // A short move in a straight line, which is how both legs and feelers get anywhere.
-import ./fences { Fences }
+import ./fences { Fences, strides_keep_their_side }
 import ./grid { Grains, Spot, grains_per_cell }
 
 type Offset = Int where -grains_per_cell <= it <= grains_per_cell
@@ -17,7 +17,9 @@ fn to_offset(grains: F64) -> Offset {
 // Where the stride ends, or none if a fence or the edge of the paper is in its way.
 pub fn Stride.take_from(self, from: Spot, fences: Fences) -> Spot? {
   claim if result is some(end) { fences.allows(from.cell(), end.cell()) }
+  claim if result is some(end) { not fences.separates(from.cell(), end.cell()) }
 
   to = Spot { x: try Grains.of(from.x + @across), y: try Grains.of(from.y + @down) }
+  proof strides_keep_their_side(fences, from.cell(), to.cell())
   if fences.allows(from.cell(), to.cell()) { to } else { none }
 }
