@@ -3,6 +3,7 @@
 import math { pi, tau }
 import ./fences { Fences }
 import ./grid { Spot }
+import ./layer { Share }
 import ./senses { Senses }
 import ./stride { Stride }
 
@@ -98,7 +99,7 @@ fn Ant.take_stock(edit self, is_on_line: Bool, whim: F64) {
 
 // Only an ant that has found food lays scent. It lays most when it faces home, and runs dry if the
 // way is long, so that a loop can't keep itself going.
-pub fn Ant.scent_to_lay(self, nest: Spot) -> F64 {
+pub fn Ant.scent_to_lay(self, nest: Spot) -> Share {
   if not @has_crumb() { return 0.0 }
 
   confidence = 0.6 + 0.4 * (@spot.bearing_to(nest) - @heading).cos()

@@ -50,3 +50,15 @@ test "an ant on its way home finds its way round a long fence" (veers_right: Boo
 
   expect ant.spot.distance_to(home) < 14.0
 }
+
+// That the amount is a Share is checked as the page runs, and a bad one would stop the colony.
+test "an ant lays a small amount, wherever it is and however long it has walked" (
+  spot: Spot,
+  nest: Spot,
+  degrees: i16,
+  ticks: u32,
+) {
+  ant = Ant { spot, heading: F64(degrees).to_radians(), errand: :carrying, ticks_on_errand: ticks }
+  expect 0.0 <= ant.scent_to_lay(nest) <= 0.024
+  expect 0.0 <= ant.scent_to_lay(spot) <= 0.024
+}

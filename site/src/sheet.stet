@@ -1,11 +1,11 @@
 // A sheet of paper with a colony on it. The page changes it only through the methods here.
 import random { Rng }
-import ./ant { ticks_per_second }
+import ./ant { Ant, ticks_per_second }
 import ./colony { Colony, Pile, is_one_stride, pens_keep_their_crumbs }
 import ./fences { Fences, pens_hold }
 import ./grid { Cell, Segment, cell_count }
 import ./instinct { follows_instinct }
-import ./layer { Layer }
+import ./layer { Layer, Share }
 import ./sketch { Sketch, Tool }
 
 pub const colony_size = 700
@@ -41,8 +41,10 @@ pub type Sheet {
   claim @is_sheltered.size == cell_count
   // Sheltered paper always has a fence all the way round it, with the nest on the other side.
   claim @fences.surrounds(@is_sheltered) and not @colony.nest.cell().is_in(@is_sheltered)
-  // Only a tool or time changes the colony, and nothing moves its nest.
-  claim every pub method except [apply, tick] { identical(@colony, old @colony) }
+  // Only a tool or time changes the colony or the scent, and nothing moves the nest.
+  claim every pub method except [apply, tick] {
+    identical(@colony, old @colony) and identical(@scent, old @scent)
+  }
   claim every pub method { @colony.nest == old @colony.nest }
   // Only a tool changes the fences, or the record of what was drawn.
   claim every pub method except [apply] {
@@ -90,6 +92,10 @@ pub fn Sheet.apply(edit self, tool: Tool, segment: Segment) {
     :eraser => opens_only_near(segment, old @fences, @fences)
   }
 
+  claim if tool is :crumbs | :fence {
+    identical(@scent, old @scent) and identical(@drawn, old @drawn)
+  }
+
   // Only a fence that's still being drawn can leave a pen without shelter.
   claim if tool != :fence and old @shelters_every_pen() { @shelters_every_pen() }
   claim if tool != :eraser { identical(@is_sheltered, old @is_sheltered) }
@@ -122,6 +128,9 @@ pub spec fn is_under_eraser(segment: Segment, cell: Cell) -> Bool {
 
 // Crumbs are left where they lie, since each one has to stay accounted for.
 fn Sheet.erase(edit self, segment: Segment) {
+  claim opens_only_near(segment, old @fences, @fences)
+  claim if old @shelters_every_pen() { @shelters_every_pen() }
+
   var has_opened_shelter = false
   for cell in segment.cells_within(eraser_radius) {
     invariant opens_only_near(segment, old @fences, @fences)
@@ -167,6 +176,9 @@ pub fn Sheet.tick(edit self) {
     if @is_sheltered[index] { identical(@scent.levels[index], old @scent.levels[index]) }
   }
 
+  // A pile has no smell of its own, which would tell the ants where it is.
+  claim rises_only_under_carriers(old @scent, @scent, @colony.ants)
+
   @colony.tick(@scent, @fences, edit @rng)
   prove every index, ant in @colony.ants {
     ant.spot.cell().is_in(@is_sheltered)
@@ -186,7 +198,16 @@ pub fn Sheet.tick(edit self) {
   }
 }
 
+pub spec fn rises_only_under_carriers(before: Layer, after: Layer, ants: [Ant]) -> Bool {
+  every index in 0..cell_count {
+    if after.levels[index] > before.levels[index] {
+      any ant in ants { ant.has_crumb() and ant.spot.cell().index() == index }
+    }
+  }
+}
+
 fn lay_scent(edit scent: Layer, colony: Colony, is_sheltered: [Bool]) {
+  claim rises_only_under_carriers(old scent, scent, colony.ants)
   claim every index in 0..cell_count {
     if is_sheltered.get(index) == true { identical(scent.levels[index], old scent.levels[index]) }
   }
@@ -206,6 +227,6 @@ fn leave_footprints(edit footprints: Layer, colony: Colony, is_sheltered: [Bool]
   }
 }
 
-fn share_left(half_life: F64) -> F64 {
+fn share_left(half_life: F64) -> Share {
   (-F64(ticks_between_fades) / F64(ticks_per_second) / half_life).exp2()
 }
