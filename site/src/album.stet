@@ -11,9 +11,23 @@ const sitting_seconds: List<Int> = [30, 60, 90, 120, 180]
 
 pub data Draft { key ticks: Int, portrait: Frozen<Portrait>, revision: Revision }
 
+pub spec fn Draft.shows(self, sheet: Sheet) -> Bool {
+  @ticks == sheet.ticks
+    and @portrait.seconds == sheet.ticks / ticks_per_second
+    and identical(@portrait.scent, sheet.scent)
+    and identical(@portrait.drawn, sheet.drawn)
+    and @portrait.nest == sheet.colony.nest
+    and @portrait.stakes == sheet.fences.stakes()
+    and @revision == @portrait.revision()
+}
+
 pub type Album { pub readonly drafts: List<Draft> = [] }
   claim @drafts.size <= most_drafts
   claim every index in 1..@drafts.size { @drafts[index - 1].ticks < @drafts[index].ticks }
+  // A portrait stays as it was taken, until it's removed.
+  claim every method except [remove] {
+    every index, draft in old @drafts { index < @drafts.size and identical(@drafts[index], draft) }
+  }
 
 pub fn Album.new() -> Album { Album {} }
 
@@ -25,6 +39,10 @@ pub fn Album.can_add(self, ticks: Int) -> Bool {
 }
 
 pub fn Album.add(edit self, sheet: Sheet) -> Bool {
+  claim result == old @can_add(sheet.ticks)
+  claim @drafts.size == old @drafts.size + (if result { 1 } else { 0 })
+  claim if result { @drafts[@drafts.size - 1].shows(sheet) }
+
   if not @can_add(sheet.ticks) { return false }
 
   portrait = Portrait.of_colony(sheet)
@@ -34,6 +52,8 @@ pub fn Album.add(edit self, sheet: Sheet) -> Bool {
 }
 
 pub fn Album.remove(edit self, ticks: Int) {
+  claim identical(@drafts, (old @drafts).filter(draft => draft.ticks != ticks))
+
   if @drafts.find_where(draft => draft.ticks == ticks) is some(index) { _ = @drafts.remove(index) }
 }
 

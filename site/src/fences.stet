@@ -114,7 +114,9 @@ pub proof fn strides_keep_their_side(fences: Fences, from: Cell, to: Cell) {
 
   prove every pen: List<Bool> {
     if fences.surrounds(pen) and fences.allows(from, to) { from.is_in(pen) == to.is_in(pen) }
-  } by { pens_hold(fences, pen, from, to) }
+  } by {
+    pens_hold(fences, pen, from, to)
+  }
 }
 
 // Builds an unbroken fence between the posts that are nearest to the segment's ends.

@@ -80,12 +80,22 @@ pub spec fn follows_instinct(
 }
 
 // Scent that an ant couldn't smell makes no difference to any part of its turn.
-pub proof fn turns_are_local(ant: Ant, nest: Spot, fences: Fences, rng: Rng, scent: Layer, other: Layer) {
+pub proof fn turns_are_local(
+  ant: Ant,
+  nest: Spot,
+  fences: Fences,
+  rng: Rng,
+  scent: Layer,
+  other: Layer,
+) {
   require every cell: Cell {
     if could_smell(ant.spot, cell, fences) { identical(scent.at(cell), other.at(cell)) }
   }
 
-  claim identical(blind_turn(ant, nest, scent, fences, rng), blind_turn(ant, nest, other, fences, rng))
+  claim identical(
+    blind_turn(ant, nest, scent, fences, rng),
+    blind_turn(ant, nest, other, fences, rng),
+  )
 
   senses_are_local(ant.spot, ant.heading, nest, fences, scent, other)
 }

@@ -32,6 +32,25 @@ test "the saved strip has the original and then each portrait" {
   expect tab.is_visible("Release the ants")
 }
 
+test "a portrait is saved as it was taken, though the ants work on and a line is erased" {
+  set_time_limit(3m)
+  tab = open_page()
+  tab.click("Take portrait")
+  for _ in 0..2 {
+    tab.click("Save strip")
+    tab.click("Download")
+    wait(2s)
+  }
+
+  files = tab.downloads()
+  expect files[0].body == files[1].body
+
+  draw(tab, "Eraser", [(180, 560)])
+  tab.click("Save strip")
+  expect strip_color(tab, 28 + 105, 130 + 327).b == 242
+  expect strip_color(tab, 476 + 105, 130 + 327).b < 60
+}
+
 test "a title is printed on the strip, and a blank one gives the default" {
   set_time_limit(3m)
   tab = open_page()
