@@ -1,21 +1,9 @@
 // Fences run along the lines between cells. So an ant is always on one side or the other, even if
 // a fence is built right over it.
-import ./grid {
-  Cell, Segment, Spot, cell_count, cells_across, grains_per_cell, pixels_per_cell, sideways,
-}
+import ./grid { Cell, Segment, Spot, cell_count, pixels_per_cell, sideways }
+import ./posts { Line, Post, crossing, is_on_course, leak, next_post, posts_across }
 
-const posts_across = cells_across + 1
 const rail_count = 2 * posts_across * posts_across
-
-type Line = Int where 0 <= it < posts_across
-
-// The post at the top left corner of the cell that has the same column and row.
-data Post { column: Line, row: Line }
-
-fn Post.nearest(spot: Spot) -> Post {
-  half = grains_per_cell / 2
-  Post { column: (spot.x + half) / grains_per_cell, row: (spot.y + half) / grains_per_cell }
-}
 
 // A rail is the length of fence from a post to the next one, either down or to the right.
 fn rail_index(column: Line, row: Line, runs_down: Bool) -> Int {
@@ -121,11 +109,13 @@ pub proof fn strides_keep_their_side(fences: Fences, from: Cell, to: Cell) {
 
 // Builds an unbroken fence between the posts that are nearest to the segment's ends.
 pub fn Fences.build(edit self, segment: Segment) {
-  claim @keeps(old self)
+  claim @keeps(old self) and @runs_along(segment)
 
   (start, end) = (Post.nearest(segment.from), Post.nearest(segment.to))
   var post = start
   while post != end {
+    invariant is_on_course(post, start, end) and @is_unbroken(start, end, post)
+
     next = next_post(post, start, end)
     runs_down = next.column == post.column
     @rails[rail_index(min(post.column, next.column), min(post.row, next.row), runs_down)] = true
@@ -133,15 +123,22 @@ pub fn Fences.build(edit self, segment: Segment) {
   }
 }
 
-// Goes one post toward the end, along whichever axis has fallen behind the straight line.
-fn next_post(post: Post, start: Post, end: Post) -> Post {
-  (columns, rows) = (end.column - start.column, end.row - start.row)
-  progress_across = (2 * (post.column - start.column).abs() + 1) * rows.abs()
-  progress_down = (2 * (post.row - start.row).abs() + 1) * columns.abs()
-  if progress_across < progress_down {
-    Post { ..post, column: post.column + columns.clamp(-1, 1) }
-  } else {
-    Post { ..post, row: post.row + rows.clamp(-1, 1) }
+pub spec fn Fences.runs_along(self, segment: Segment) -> Bool {
+  end = Post.nearest(segment.to)
+  @is_unbroken(Post.nearest(segment.from), end, end)
+}
+
+// Whether the only way past the straight line, as far as `reached`, is round one of its two ends.
+pub spec fn Fences.is_unbroken(self, start: Post, end: Post, reached: Post) -> Bool {
+  every a: Cell {
+    every b: Cell {
+      change = crossing(start, end, reached, b) - crossing(start, end, reached, a)
+      if a.row == b.row and a.column + 1 == b.column {
+        change == 0 or @is_left_of(b.column, b.row)
+      } else if a.column == b.column and a.row + 1 == b.row {
+        change == leak(start, b) - leak(reached, b) or @is_above(b.column, b.row)
+      }
+    }
   }
 }
 

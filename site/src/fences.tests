@@ -57,3 +57,22 @@ test "a ring with slanting sides has no gaps" (top: u8, right: u8, bottom: u8, l
   ])
   expect fences.cut_off_from(at(360, 360).cell())[0]
 }
+
+test "a stake is shown at each side of a cell that can't be crossed, and at no other" (
+  segment: Segment,
+) {
+  var fences = Fences(), blocked = List<Spot>()
+  fences.build(segment)
+  for index in 0..cell_count {
+    cell = Cell.at_index(index)
+    for (columns, rows) in [(0, -1), (-1, 0)] {
+      next = cell.shifted(columns, rows) else continue
+      if fences.allows(cell, next) { continue }
+      blocked.push(at(4 * cell.column + 2 + 2 * columns, 4 * cell.row + 2 + 2 * rows))
+    }
+  }
+
+  // A rail along the paper's edge has no cell beyond it.
+  edge = at(720, 720)
+  expect fences.stakes().filter(stake => 0 < stake.x < edge.x and 0 < stake.y < edge.y) == blocked
+}

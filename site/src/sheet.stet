@@ -88,7 +88,7 @@ pub fn Sheet.apply(edit self, tool: Tool, segment: Segment) {
   // Only the eraser takes a fence down, and only beside a cell that it passed over.
   claim match tool {
     :scent | :crumbs => identical(@fences, old @fences)
-    :fence => @fences.keeps(old @fences)
+    :fence => @fences.keeps(old @fences) and @fences.runs_along(segment)
     :eraser => opens_only_near(segment, old @fences, @fences)
   }
 
