@@ -6,7 +6,8 @@ import ./fences { Fences, pens_hold }
 import ./grid { Cell, Segment, cell_count }
 import ./instinct { follows_instinct }
 import ./layer { Layer, Share }
-import ./sketch { Sketch, Tool }
+import ./rings { is_fenced }
+import ./sketch { Mark, Sketch, Tool }
 
 pub const colony_size = 700
 pub const crumbs_per_pinch = 250
@@ -58,15 +59,41 @@ pub spec fn Sheet.shelters_every_pen(self) -> Bool {
 pub fn Sheet.new(sketch: Sketch, seed: Int, ants: Size = colony_size) -> Sheet {
   claim result.shelters_every_pen()
 
+  // Every fence in the sketch is standing, unless the eraser was used after it.
+  claim has_its_fences(sketch.marks, result.fences)
+
   var rng = random.new(seed)
   colony = Colony(sketch.nest, ants, edit rng)
   var sheet = Sheet { colony, rng }
-  for mark in sketch.marks {
-    for segment in mark.segments() { sheet.apply(mark.tool, segment) }
+  for done, mark in sketch.marks {
+    invariant has_its_fences(sketch.marks[..done], sheet.fences)
+
+    replay(edit sheet, mark)
   }
 
   sheet.find_shelter()
   sheet
+}
+
+pub spec fn has_its_fences(marks: [Mark], fences: Fences) -> Bool {
+  every index, mark in marks {
+    is_spared = every later in index..marks.size { marks[later].tool != :eraser }
+    if mark.tool == :fence and is_spared { is_fenced(mark, fences) }
+  }
+}
+
+fn replay(edit sheet: Sheet, mark: Mark) {
+  claim if mark.tool != :eraser { sheet.fences.keeps(old sheet.fences) }
+  claim if mark.tool == :fence { is_fenced(mark, sheet.fences) }
+
+  for done, segment in mark.segments() {
+    invariant if mark.tool != :eraser { sheet.fences.keeps(old sheet.fences) }
+    invariant if mark.tool == :fence {
+      every index in 0..done { sheet.fences.runs_along(mark.segment_at(index)) }
+    }
+
+    sheet.apply(mark.tool, segment)
+  }
 }
 
 pub fn Sheet.seconds(self) -> Int { @ticks / ticks_per_second }

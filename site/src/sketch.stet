@@ -26,8 +26,35 @@ pub fn Sketch.blank() -> Sketch { Sketch { nest: Spot.from_pixels(360.0, 640.0) 
 
 fn Mark.end(self) -> Spot { @points.last() else @start }
 
+// Where the drag had got to after this many points.
+pub spec fn Mark.corner(self, index: Int) -> Spot {
+  require 0 <= index <= @points.size
+
+  if index == 0 { @start } else { @points[index - 1] }
+}
+
+pub spec fn Mark.segment_at(self, index: Int) -> Segment {
+  require 0 <= index <= @points.size
+
+  Segment { from: @corner(max(index - 1, 0)), to: @corner(index) }
+}
+
+pub spec fn Mark.is_ring(self) -> Bool { @corner(@points.size) == @start }
+
+// Whether this is the earlier mark with that segment added at its end, or with nothing added.
+pub spec fn Mark.grew_by(self, added: Segment?, earlier: Mark) -> Bool {
+  segment = added else return self == earlier
+  @tool == earlier.tool
+    and @start == earlier.start
+    and @points == earlier.points + [segment.to]
+    and segment == @segment_at(@points.size)
+}
+
 // The first has no length, so that a press without a drag leaves a dot or a pile.
 pub fn Mark.segments(self) -> List<Segment> {
+  claim result.size == @points.size + 1
+  claim every index, segment in result { segment == @segment_at(index) }
+
   var segments: List<Segment> = [Segment { from: @start, to: @start }]
   for index, to in @points { segments.push(Segment { from: segments[index].to, to }) }
 
@@ -36,11 +63,16 @@ pub fn Mark.segments(self) -> List<Segment> {
 
 // Returns the segment that was added, or none if the drag hasn't gone far enough yet.
 pub fn Mark.extend(edit self, to: Spot) -> Segment? {
+  claim @grew_by(result, old self)
+
   if @end().distance_to(to) < @tool.spacing { none } else { @add(to) }
 }
 
 // If a fence has come most of the way back to its start, this adds the segment that closes it.
 pub fn Mark.close_ring(edit self) -> Segment? {
+  claim @grew_by(result, old self)
+  claim if result is not none { @tool == :fence and @is_ring() }
+
   gap = @end().distance_to(@start)
   has_come_back = @points.any(point => point.distance_to(@start) > 1.5 * gap)
   if @tool == :fence and gap < closing_gap and has_come_back { @add(@start) } else { none }

@@ -1,0 +1,83 @@
+// Why a ring that was dragged is a pen, whatever its shape, and even if it crosses itself.
+import ./fences { Fences }
+import ./grid { Cell, Spot, cell_count }
+import ./posts { Post, crossing, leak }
+import ./sheet { Sheet }
+import ./sketch { Mark }
+
+// Whether there's an unbroken fence along every segment of the mark.
+pub spec fn is_fenced(mark: Mark, fences: Fences) -> Bool {
+  every index in 0..=mark.points.size { fences.runs_along(mark.segment_at(index)) }
+}
+
+// How many times the ring goes round the cell's center, counterclockwise, once each of its points
+// has been moved to the nearest post. It's 0 outside the ring.
+pub spec fn turns_around(ring: Mark, cell: Cell) -> Int { crossings(ring, ring.points.size, cell) }
+
+spec fn crossings(mark: Mark, last: Int, cell: Cell) -> Int {
+  require 0 <= last <= mark.points.size
+
+  if last == 0 { return 0 }
+  (start, end) = (Post.nearest(mark.corner(last - 1)), Post.nearest(mark.corner(last)))
+  crossings(mark, last - 1, cell) + crossing(start, end, end, cell)
+}
+
+// The other lemmas would say nothing if the count were always 0, so here it is for a plain box.
+pub proof fn boxes_go_once_around(ring: Mark, first: Spot, last: Spot, cell: Cell) {
+  require first.x <= last.x and first.y <= last.y and ring.start == first
+  require ring.points == [Spot { ..first, y: last.y }, last, Spot { ..last, y: first.y }, first]
+
+  spec (low, high) = (Post.nearest(first), Post.nearest(last))
+  spec is_inside = low.column <= cell.column < high.column and low.row <= cell.row < high.row
+  claim turns_around(ring, cell) == if is_inside { 1 } else { 0 }
+
+  is_level = low.row <= cell.row < high.row
+  prove crossings(ring, 1, cell) == if is_level and low.column <= cell.column { 1 } else { 0 }
+  prove crossings(ring, 2, cell) == crossings(ring, 1, cell)
+  prove crossings(ring, 3, cell) == if is_inside { 1 } else { 0 }
+}
+
+// If a ring goes round one cell and not another, there's a pen that keeps them apart.
+pub proof fn rings_make_pens(ring: Mark, fences: Fences, one: Cell, another: Cell) {
+  require ring.is_ring() and is_fenced(ring, fences)
+  require turns_around(ring, one) != turns_around(ring, another)
+  claim fences.separates(one, another)
+
+  leaks_only_at_its_ends(ring, ring.points.size, fences)
+  pen = range_list(0, cell_count)
+    .map(index => turns_around(ring, Cell.at_index(index)) == turns_around(ring, one))
+  prove every cell: Cell {
+    cell.is_in(pen) == (turns_around(ring, cell) == turns_around(ring, one))
+  }
+
+  prove fences.surrounds(pen) and one.is_in(pen) != another.is_in(pen)
+}
+
+// So whatever is on the other side of a ring from the nest is sheltered.
+pub proof fn rings_give_shelter(ring: Mark, sheet: Sheet, cell: Cell) {
+  require ring.is_ring() and is_fenced(ring, sheet.fences) and sheet.shelters_every_pen()
+  require turns_around(ring, cell) != turns_around(ring, sheet.colony.nest.cell())
+  claim cell.is_in(sheet.is_sheltered)
+
+  rings_make_pens(ring, sheet.fences, cell, sheet.colony.nest.cell())
+}
+
+// Each segment begins where the last one ended, and stops its leak.
+proof fn leaks_only_at_its_ends(mark: Mark, last: Int, fences: Fences) {
+  require 0 <= last <= mark.points.size and is_fenced(mark, fences)
+  claim every a: Cell {
+    every b: Cell {
+      change = crossings(mark, last, b) - crossings(mark, last, a)
+      if a.row == b.row and a.column + 1 == b.column and fences.allows(a, b) {
+        change == 0
+      } else if a.column == b.column and a.row + 1 == b.row and fences.allows(a, b) {
+        change == leak(Post.nearest(mark.start), b) - leak(Post.nearest(mark.corner(last)), b)
+      }
+    }
+  }
+
+  if last > 0 {
+    leaks_only_at_its_ends(mark, last - 1, fences)
+    prove fences.runs_along(mark.segment_at(last))
+  }
+}
