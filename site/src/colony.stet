@@ -34,7 +34,8 @@ pub type Colony {
   claim every method { @nest == old @nest }
 
 pub fn Colony.new(nest: Spot, size: Size, edit rng: Rng) -> Colony {
-  claim result.dropped == 0
+  claim result.dropped == 0 and result.nest == nest
+  claim result.ants.size == size and every ant in result.ants { ant.spot == nest }
 
   var ants = List<Ant>()
   for _ in 0..size {

@@ -48,6 +48,16 @@ pub fn Fences.allows(self, from: Cell, to: Cell) -> Bool {
   from.row == to.row or not (@is_above(from.column, row) or @is_above(to.column, row))
 }
 
+// These hold of a fence that's no part of a pen too.
+pub proof fn fences_have_two_faces(fences: Fences, from: Cell, to: Cell) {
+  claim fences.allows(from, to) == fences.allows(to, from)
+}
+
+pub proof fn corners_are_not_clipped(fences: Fences, from: Cell, corner: Cell, to: Cell) {
+  require from != to and from.is_beside(corner) and corner.is_beside(to)
+  claim if fences.allows(from, to) { fences.allows(from, corner) and fences.allows(corner, to) }
+}
+
 // Whether a walk that heads for the second cell at every stride gets there.
 pub fn Fences.has_direct_way(self, from: Cell, to: Cell) -> Bool {
   claim if result { not @separates(from, to) }

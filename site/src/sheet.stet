@@ -58,6 +58,7 @@ pub spec fn Sheet.shelters_every_pen(self) -> Bool {
 
 pub fn Sheet.new(sketch: Sketch, seed: Int, ants: Size = colony_size) -> Sheet {
   claim result.shelters_every_pen()
+  claim every ant in result.colony.ants { ant.spot == sketch.nest }
 
   // Every fence in the sketch is standing, unless the eraser was used after it.
   claim has_its_fences(sketch.marks, result.fences)
