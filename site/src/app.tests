@@ -47,6 +47,18 @@ test "a ring that's nearly closed shelters what's inside, until the eraser opens
   expect looks_fenced(tab, 622, 40) and not looks_fenced(tab, 620, 100)
 }
 
+test "a ring stops sheltering while the eraser is still held down" {
+  set_time_limit(3m)
+  tab = open_blank_sheet()
+  draw(tab, "Fence", [(200, 200), (400, 200), (400, 400), (200, 400), (200, 200)])
+  expect looks_fenced(tab, 300, 300)
+  tab.click("Eraser")
+  move_to(tab, 200, 300)
+  tab.pointer_down()
+  wait_for_frame()
+  expect not looks_fenced(tab, 300, 300)
+}
+
 test "a ring stands when it's drawn across, even if the eraser is picked up during the drag" {
   set_time_limit(3m)
   tab = open_blank_sheet()

@@ -16,6 +16,12 @@ pub fn Layer.new() -> Layer { Layer { levels: List.filled(cell_count, 0.0) } }
 
 pub fn Layer.at(self, cell: Cell) -> F64 { @levels[cell.index()] }
 
+pub spec fn Layer.differs_only_near(self, segment: Segment, radius: F64, earlier: Layer) -> Bool {
+  every cell: Cell {
+    segment.distance_to(cell.center()) < radius or identical(@at(cell), earlier.at(cell))
+  }
+}
+
 // The more that a cell already holds, the less it takes up.
 pub fn Layer.add(edit self, cell: Cell, amount: Share) {
   level = @at(cell)
@@ -25,6 +31,8 @@ pub fn Layer.add(edit self, cell: Cell, amount: Share) {
 // Paints a line that has `strength` along its middle and is soft at its edges. Going over a line
 // twice doesn't make it stronger, so it doesn't matter how fast the hand moved.
 pub fn Layer.paint(edit self, segment: Segment, strength: Share) {
+  claim @differs_only_near(segment, brush_radius, old self)
+
   for cell in segment.cells_within(brush_radius) {
     level = strength * (1.0 - segment.distance_to(cell.center()) / brush_radius)
     if level > @at(cell) { @levels[cell.index()] = min(level, strength) }

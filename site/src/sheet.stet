@@ -5,7 +5,7 @@ import ./colony { Colony, Pile, is_one_stride, pens_keep_their_crumbs }
 import ./fences { Fences, pens_hold }
 import ./grid { Cell, Segment, cell_count }
 import ./instinct { follows_instinct }
-import ./layer { Layer, Share }
+import ./layer { Layer, Share, brush_radius }
 import ./rings { is_fenced }
 import ./sketch { Mark, Sketch, Tool }
 
@@ -120,8 +120,11 @@ pub fn Sheet.apply(edit self, tool: Tool, segment: Segment) {
     :eraser => opens_only_near(segment, old @fences, @fences)
   }
 
-  claim if tool is :crumbs | :fence {
-    identical(@scent, old @scent) and identical(@drawn, old @drawn)
+  // Scent changes only under the brush or the eraser, so a sheltered detail elsewhere is safe.
+  claim match tool {
+    :crumbs | :fence => identical(@scent, old @scent) and identical(@drawn, old @drawn)
+    :scent => @scent.differs_only_near(segment, brush_radius, old @scent)
+    :eraser => @scent.differs_only_near(segment, eraser_radius, old @scent)
   }
 
   // Only a fence that's still being drawn can leave a pen without shelter.
@@ -157,6 +160,7 @@ pub spec fn is_under_eraser(segment: Segment, cell: Cell) -> Bool {
 // Crumbs are left where they lie, since each one has to stay accounted for.
 fn Sheet.erase(edit self, segment: Segment) {
   claim opens_only_near(segment, old @fences, @fences)
+  claim @scent.differs_only_near(segment, eraser_radius, old @scent)
   claim if old @shelters_every_pen() { @shelters_every_pen() }
 
   var has_opened_shelter = false
