@@ -97,9 +97,7 @@ pub fn Colony.tick(edit self, scent: Layer, fences: Fences, edit rng: Rng) {
   }
 
   for index in 0..@ants.size {
-    invariant pens_keep_their_crumbs(old self, self, fences)
     invariant has_no_new_pile(old @piles, @piles)
-    invariant @ants.size == old @ants.size
     invariant every later in index..@ants.size { identical(@ants[later], old @ants[later]) }
     invariant identical(rng, luck_of(index, old self, scent, fences, old rng))
     invariant every done in 0..index {

@@ -64,8 +64,6 @@ pub fn Fences.has_direct_way(self, from: Cell, to: Cell) -> Bool {
 
   var cell = from
   while cell != to {
-    invariant not @separates(from, cell)
-
     next = Cell {
       column: cell.column + (to.column - cell.column).clamp(-1, 1),
       row: cell.row + (to.row - cell.row).clamp(-1, 1),
@@ -201,8 +199,12 @@ pub fn Fences.cut_off_from(self, start: Cell) -> List<Bool> {
   var frontier: List<Cell> = [start]
   while frontier.pop() is some(cell) {
     invariant is_cut_off.size == cell_count and not start.is_in(is_cut_off)
+
+    // The search never gets into a pen.
     invariant @has_every_pen(is_cut_off, start)
     invariant every reached in frontier { not reached.is_in(is_cut_off) }
+
+    // Only the frontier has a way on, so once that's empty, what's left is fenced all round.
     invariant every a: Cell {
       every b: Cell {
         if @leads_into(is_cut_off, a, b) { frontier.has(a) }
@@ -210,9 +212,6 @@ pub fn Fences.cut_off_from(self, start: Cell) -> List<Bool> {
     }
 
     for tried, (columns, rows) in sideways {
-      invariant is_cut_off.size == cell_count and not start.is_in(is_cut_off)
-      invariant @has_every_pen(is_cut_off, start) and not cell.is_in(is_cut_off)
-      invariant every reached in frontier { not reached.is_in(is_cut_off) }
       invariant every a: Cell {
         every b: Cell {
           if @leads_into(is_cut_off, a, b) {
@@ -224,12 +223,6 @@ pub fn Fences.cut_off_from(self, start: Cell) -> List<Bool> {
 
       next = cell.shifted(columns, rows) else continue
       if is_cut_off[next.index()] and @allows(cell, next) {
-        prove every pen: List<Bool> {
-          if @surrounds(pen) { cell.is_in(pen) == next.is_in(pen) }
-        } by {
-          pens_hold(self, pen, cell, next)
-        }
-
         is_cut_off[next.index()] = false
         frontier.push(next)
       }

@@ -97,5 +97,6 @@ pub proof fn turns_are_local(
     blind_turn(ant, nest, other, fences, rng),
   )
 
+  // The scent comes into a turn only by way of the senses.
   senses_are_local(ant.spot, ant.heading, nest, fences, scent, other)
 }

@@ -76,8 +76,5 @@ proof fn leaks_only_at_its_ends(mark: Mark, last: Int, fences: Fences) {
     }
   }
 
-  if last > 0 {
-    leaks_only_at_its_ends(mark, last - 1, fences)
-    prove fences.runs_along(mark.segment_at(last))
-  }
+  if last > 0 { leaks_only_at_its_ends(mark, last - 1, fences) }
 }

@@ -66,11 +66,7 @@ pub fn Sheet.new(sketch: Sketch, seed: Int, ants: Size = colony_size) -> Sheet {
   var rng = random.new(seed)
   colony = Colony(sketch.nest, ants, edit rng)
   var sheet = Sheet { colony, rng }
-  for done, mark in sketch.marks {
-    invariant has_its_fences(sketch.marks[..done], sheet.fences)
-
-    replay(edit sheet, mark)
-  }
+  for mark in sketch.marks { replay(edit sheet, mark) }
 
   sheet.find_shelter()
   sheet
@@ -88,7 +84,6 @@ fn replay(edit sheet: Sheet, mark: Mark) {
   claim if mark.tool == :fence { is_fenced(mark, sheet.fences) }
 
   for done, segment in mark.segments() {
-    invariant if mark.tool != :eraser { sheet.fences.keeps(old sheet.fences) }
     invariant if mark.tool == :fence {
       every index in 0..done { sheet.fences.runs_along(mark.segment_at(index)) }
     }
