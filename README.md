@@ -29,32 +29,71 @@ portraits. Drawing takes a mouse, a pen or a finger. **How it works** lists the 
 
 ## The rules
 
+The proofs are about the sheet, the colony and the album. That the page passes on each drag with
+the right tool, and draws things where they are, is only tested, and so is the measuring of a
+distance in pixels. No proof rules out a panic.
+
 **Crumbs on the ground, in jaws and in the nest always add up to the number dropped.**
 This is proved of every colony. It's also proved that none of those counts is negative, and that
 the number dropped grows by 250 with each pinch, and isn't changed by another tool or by time.
 That the page shows those numbers is tested.
 
 **No ant crosses a fence.**
-It's proved that no tool moves an ant, that a tick moves each by at most one stride with no fence
-in its way, and that no such stride leads into or out of a fenced patch of any shape. Turning a
-drag into an unbroken fence, and drawing it in the right place, are only tested. The rule is about
-an ant's center, so its legs may overlap a fence on the screen.
+A *pen* is a patch of paper, of any shape, that has a fence wherever it meets the rest.
+- Proved: ants start in the nest, and no tool moves one. A tick moves each by at most one stride
+  with no fence in its way, and no such stride clips a corner, or leads into or out of a pen.
+- Proved: neither time nor any tool but the eraser takes a fence down, and that does so only beside
+  the cells that it passed over.
+- Proved: each stretch of a drag gets an unbroken fence that joins the last, and a drag that ends
+  at its start makes a pen of what it rings, even if it crosses itself. Its points are first moved
+  to the nearest corners of the 4-pixel cells. Rewind builds each fence again, though for one that
+  was drawn before some use of the eraser, the proof doesn't say how much is left.
+- Only tested: when a ring is near enough to be closed for you, that no fence is built away from
+  the drag, and that stakes are shown where the fences are. The rule is about an ant's center, so
+  its legs may overlap a fence on the screen.
+
+**No crumb goes through a fence.**
+- Proved: a tick leaves each pen with as many crumbs as it had, counting those on the ground, in
+  jaws and in the nest. No tool moves a crumb.
+- Only tested: that a fence which makes no pen stops a crumb from being handed across it. A pile or
+  the nest counts as being at its center, though it may be drawn on both sides of a fence.
 
 **Ants steer only by the scent just ahead of them and their own sense of home.**
-`Ant.steer` is given three sniffs, the bearing of the nest and a random number, and nothing else
-but the ant's own state. It's proved that scent more than three cells (12 pixels) away makes no
-difference to those senses. That the sniffs point ahead, and don't pass through fences, is only
-tested. An ant also turns aside when it bumps into a fence or the paper's edge, turns round when
-it picks up a crumb, and leaves the nest in a random direction.
+An ant also wobbles at random, turns aside when it bumps into a fence or the paper's edge, turns
+round when it gives up or picks up a crumb, and leaves the nest in a random direction.
+- Proved: in every tick, each ant's whole turn is the one in instinct.stet, which isn't given the
+  piles or the original drawing. The only difference that a pile can make is that an ant within 20
+  pixels picks up a crumb. The proof assumes that instinct.stet doesn't panic.
+- Proved: scent that's more than three cells (12 pixels) across or down from an ant, or beyond the
+  fence of a pen, makes no difference to that turn.
+- Proved: a pile has no smell. A pinch leaves the scent alone, and a tick adds scent only under an
+  ant that has a crumb.
+- Only tested: that the sniffs point ahead and stop at a fence which makes no pen, that a distant
+  fence makes no difference, that the marks don't affect which way a new ant faces, and that an ant
+  turns toward scent and home.
 
 **A detail that's fenced off stays as it is.**
 The brief doesn't say what a fence does to scent. Here, paper that can't be reached from the nest
-is sheltered, and its lines are shown in green. It's proved that a tick never changes the scent
-there. Finding which paper is sheltered is only tested.
+is sheltered, and its lines are shown in green. Shelter begins when the fence's drag ends, and is
+lost as soon as the eraser opens a way in.
+- Proved: the search for shelter finds all the paper that a pen parts from the nest, and no other,
+  so a ring shelters whatever is on its far side. Sheltered paper is always a pen.
+- Proved: a tick never changes the scent there, or lets an ant in or out. A tool changes scent only
+  under the brush or the eraser.
+- Only tested: that the page makes that search when a drag ends.
+
+**Scent stays between 0 and 1.**
+This is proved of every cell. That each amount which is laid, and each share which is left by
+fading, is also from 0 to 1 is checked at run time.
+
+**A portrait stays as it was taken.**
+It's proved that a portrait holds the scent, drawing, stakes and time of its moment, and that
+taking or removing one leaves the others as they were. That the gallery and the saved strip show
+them so is only tested. Rewind empties the album. The **Original** isn't one of these portraits,
+and follows all that you draw.
 
 The rest is only tested: that useful lines grow stronger, neglected ones fade and corners are cut
-(on a few drawings and seeds), that no crumb is taken through a fence, a portrait's colors and
-percentages, the saved strip, and the controls.
+(on a few drawings and seeds), a portrait's colors and percentages, and the controls.
 
 ## The code
 
@@ -62,7 +101,8 @@ It's all in site/src.
 
 | Part | Files |
 |-|-|
-| The rules, with no vars or views | grid, fences, layer, stride, senses, ant, colony, sketch, sheet |
+| The rules, with no vars or views | grid, posts, fences, layer, stride, senses, ant, colony, sketch, sheet |
+| Only for the proofs | instinct, rings |
 | Samples, portraits and words, also pure | shapes, samples, portrait, album, words |
 | Pixels, and drawing on a canvas | color, wash, inking, pens, ant_sprites, scene, prints, strip |
 | The page's state | studio, keys |
