@@ -47,6 +47,13 @@ test "a ring that's nearly closed shelters what's inside, until the eraser opens
   expect looks_fenced(tab, 622, 40) and not looks_fenced(tab, 620, 100)
 }
 
+test "a fence that's dragged slowly off the paper reaches its edge" {
+  set_time_limit(3m)
+  tab = open_blank_sheet()
+  draw(tab, "Fence", [(1, 300), (717, 300), (719, 300), (740, 300)])
+  expect looks_fenced(tab, 300, 150) and not looks_fenced(tab, 300, 450)
+}
+
 test "a ring stops sheltering while the eraser is still held down" {
   set_time_limit(3m)
   tab = open_blank_sheet()
