@@ -1,6 +1,7 @@
 // What the doodler did, mark by mark. The ants never change it, so it can be given to them again.
 import json { Json }
 import ./grid { Segment, Spot }
+import ./posts { Post }
 
 // `spacing` is how many pixels a drag goes before it marks another point.
 pub table Tool | label: Str | spacing: F64 {
@@ -64,6 +65,9 @@ pub fn Mark.segments(self) -> List<Segment> {
 // Returns the segment that was added, or none if the drag hasn't gone far enough yet.
 pub fn Mark.extend(edit self, to: Spot) -> Segment? {
   claim @grew_by(result, old self)
+
+  // However slowly the hand moves, a fence gets as far as it does.
+  claim if @tool == :fence { Post.nearest(@corner(@points.size)) == Post.nearest(to) }
 
   if @end().distance_to(to) < @tool.spacing { none } else { @add(to) }
 }
