@@ -3,7 +3,7 @@ import json { Json }
 import ./grid { Segment, Spot }
 import ./posts { Post }
 
-// `spacing` is how many pixels a drag goes before it marks another point.
+// `spacing` is how many pixels a drag goes before it marks another point. A fence may do so sooner.
 pub table Tool | label: Str | spacing: F64 {
   scent        | "Scent"    | 3.0
   crumbs       | "Crumbs"   | 60.0
@@ -69,7 +69,8 @@ pub fn Mark.extend(edit self, to: Spot) -> Segment? {
   // However slowly the hand moves, a fence gets as far as it does.
   claim if @tool == :fence { Post.nearest(@corner(@points.size)) == Post.nearest(to) }
 
-  if @end().distance_to(to) < @tool.spacing { none } else { @add(to) }
+  is_new_post = @tool == :fence and Post.nearest(to) != Post.nearest(@end())
+  if is_new_post or @end().distance_to(to) >= @tool.spacing { @add(to) } else { none }
 }
 
 // If a fence has come most of the way back to its start, this adds the segment that closes it.
