@@ -25,6 +25,20 @@ test "no crumb is taken through a fence, however close it lies" {
   expect forage(fences).on_ground() == 10
 }
 
+test "a pile beside the nest waits for the ants to come out" {
+  var rng = random.new(1)
+  nest = at(100, 100)
+  resting = Ant { spot: nest, heading: 0.0, ticks_of_rest: 100 }
+  var colony = Colony { nest, ants: List.filled(40, resting) }
+  colony.drop_crumbs(at(118, 100), 10)
+
+  (scent, fences) = (Layer(), Fences())
+  for _ in 0..99 { colony.tick(scent, fences, edit rng) }
+  expect ledger(colony) == (10, 0, 0)
+  for _ in 0..60 * ticks_per_second { colony.tick(scent, fences, edit rng) }
+  expect ledger(colony) == (0, 0, 10)
+}
+
 // One ant that can't move, six pixels east of the nest and six west of a pile.
 fn rooted(errand: Errand, fence: Segment) -> Colony {
   var rng = random.new(1), fences = Fences()
