@@ -31,6 +31,8 @@ pub type Colony {
   claim @dropped == @piles.sum(pile => pile.crumbs) + @ants.count(ant => ant.has_crumb()) + @in_nest
   // The sum is never made to work by a debt.
   claim @in_nest >= 0 and every pile in @piles { pile.crumbs > 0 }
+  // A crumb that's in jaws is on the paper, where it can be seen.
+  claim every ant in @ants { ant.is_outside() or not ant.has_crumb() }
   claim every method { @nest == old @nest }
 
 pub fn Colony.new(nest: Spot, size: Size, edit rng: Rng) -> Colony {
