@@ -126,7 +126,7 @@ fn Colony.give_turn(edit self, index: Int, scent: Layer, fences: Fences, edit rn
     if ant.has_crumb() { @in_nest += 1 }
     ant.begin(:searching)
     ant.heading = tau * rng.float()
-  } else if not ant.has_crumb() and take_crumb(edit @piles, ant.spot, fences, edit rng) {
+  } else if not ant.has_crumb() and take_crumb(edit @piles, ant, fences, edit rng) {
     ant.begin(:carrying)
   }
 
@@ -156,10 +156,11 @@ fn take_step(edit ant: Ant, nest: Spot, scent: Layer, fences: Fences, whim: F64)
   }
 }
 
-// Returns false if there's no pile here, or if the ant overlooks it.
-fn take_crumb(edit piles: List<Pile>, spot: Spot, fences: Fences, edit rng: Rng) -> Bool {
-  if not rng.chance(chance_of_noticing) { return false }
+// Returns false if there's no pile here, or if the ant overlooks it or is still in the nest.
+fn take_crumb(edit piles: List<Pile>, ant: Ant, fences: Fences, edit rng: Rng) -> Bool {
+  if not rng.chance(chance_of_noticing) or not ant.is_outside() { return false }
 
+  spot = ant.spot
   index = piles.find_where(pile => is_at(spot, pile.spot, pile_radius, fences)) else return false
   if piles[index].crumbs == 1 { _ = piles.remove(index) } else { piles[index].crumbs -= 1 }
   true

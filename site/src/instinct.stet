@@ -34,7 +34,7 @@ pub fn blind_turn(before: Ant, nest: Spot, scent: Layer, fences: Fences, luck: R
     return Turn { ant, is_looking_down: false, rng }
   }
 
-  is_looking_down = not ant.has_crumb() and rng.chance(chance_of_noticing)
+  is_looking_down = not ant.has_crumb() and rng.chance(chance_of_noticing) and ant.is_outside()
   Turn { ant, is_looking_down, rng }
 }
 
