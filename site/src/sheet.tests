@@ -121,3 +121,11 @@ test "crumbs, scent and fences that no ant has come near make no difference to a
   expect plain.colony.in_jaws() > 0 and plain.colony.in_nest > 0
   expect tempted.colony.ants == plain.colony.ants
 }
+
+test "scent dries behind a fence, and doesn't glisten again when that's opened" {
+  var sheet = sheet_with([mark(:scent, [(302, 302)]), fenced_square()])
+  expect sheet.wetness.at(at(302, 302).cell()) == 1.0
+  run(edit sheet, 13)
+  sheet.apply(:eraser, line(200, 300, 200, 300))
+  expect sheet.wetness.at(at(302, 302).cell()) == 0.0 and scent_near(sheet, 302, 302) == 0.5
+}
