@@ -1,3 +1,4 @@
+import ./grid { Spot }
 import ./helpers { at, line, mark, run }
 import ./sketch { Mark }
 
@@ -128,4 +129,16 @@ test "scent dries behind a fence, and doesn't glisten again when that's opened" 
   run(edit sheet, 13)
   sheet.apply(:eraser, line(200, 300, 200, 300))
   expect sheet.wetness.at(at(302, 302).cell()) == 0.0 and scent_near(sheet, 302, 302) == 0.5
+}
+
+test "wetness and footprints wear off all over the paper, however it's fenced" (
+  stroke: Segment,
+  corner: Spot,
+) {
+  fence = Mark { tool: :fence, start: corner, points: [at(0, 0), at(720, 0), corner] }
+  var sheet = Sheet(Sketch { nest: at(102, 402), marks: [fence] }, 1, ants: 0)
+  sheet.apply(:scent, stroke)
+  sheet.footprints.paint(stroke, 0.01)
+  run(edit sheet, 13)
+  expect sheet.wetness.levels.max() == 0.0 and sheet.footprints.levels.max() == 0.0
 }
