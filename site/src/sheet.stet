@@ -24,6 +24,8 @@ const ticks_between_fades = 10
 
 const footprint_strength = 0.006
 
+const no_shelter = List.filled(cell_count, false)
+
 pub type Sheet {
   pub readonly colony: Colony,
   pub readonly scent: Layer = Layer(),
@@ -35,7 +37,7 @@ pub type Sheet {
   pub readonly fences: Fences = Fences(),
   // For each cell, whether it's fenced off from the nest. A new pen may not count until its mark
   // ends.
-  pub readonly is_sheltered: List<Bool> = List.filled(cell_count, false),
+  pub readonly is_sheltered: List<Bool> = no_shelter,
   pub readonly ticks: Int = 0,
   rng: Rng,
 }
@@ -220,8 +222,8 @@ pub fn Sheet.tick(edit self) {
   @ticks += 1
   if @ticks % ticks_between_fades == 0 {
     @scent.fade(share_left(scent_half_life), @is_sheltered)
-    @footprints.fade(share_left(footprints_half_life), @is_sheltered)
-    @wetness.fade(share_left(wetness_half_life), @is_sheltered)
+    @footprints.fade(share_left(footprints_half_life), no_shelter)
+    @wetness.fade(share_left(wetness_half_life), no_shelter)
   }
 }
 
