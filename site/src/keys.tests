@@ -1,5 +1,5 @@
-import test_tabs { css, wait }
-import ./doodling { draw, ledger, open_blank_sheet }
+import test_tabs { BrowserTab, css, wait }
+import ./doodling { draw, ledger, open_blank_sheet, open_page, wait_for_frame }
 
 with test_tabs
 
@@ -31,4 +31,21 @@ test "each shortcut does what the help says" {
   tab.type("Title", "lp")
   tab.click("Cancel")
   expect tab.is_checked("Show scent") and tab.is_visible("Pause")
+}
+
+fn hold(tab: BrowserTab, key: Str, repeats: Int) {
+  tab.key_down(key)
+  for _ in 0..repeats {
+    wait_for_frame()
+    tab.key_repeat(key)
+  }
+
+  tab.key_up(key)
+}
+
+test "holding the portrait's key takes one portrait" {
+  set_time_limit(3m)
+  tab = open_page()
+  hold(tab, "t", 7)
+  expect tab.texts(css("#portraits b")) == ["Original", "0:14"]
 }
