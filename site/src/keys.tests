@@ -49,3 +49,26 @@ test "holding the portrait's key takes one portrait" {
   hold(tab, "t", 7)
   expect tab.texts(css("#portraits b")) == ["Original", "0:14"]
 }
+
+test "every one-key shortcut does no more when its key repeats" {
+  set_time_limit(3m)
+  tab = open_blank_sheet()
+  tab.click("Release the ants")
+  for command in commands.filter(it => not it.keys.has('+')) {
+    tab.key_down(command.keys)
+    pressed = settings(tab)
+    for _ in 0..2 {
+      wait_for_frame()
+      tab.key_repeat(command.keys)
+      expect settings(tab) == pressed
+    }
+
+    tab.key_up(command.keys)
+    if tab.is_visible("Resume") { tab.click("Resume") }
+  }
+}
+
+// The tool, the speed, the play button, the portraits and the lamp.
+fn settings(tab: BrowserTab) -> (List<Text>, Bool) {
+  (tab.texts(css("[aria-pressed=true], .play, #portraits b")), tab.is_checked("Show scent"))
+}
