@@ -17,7 +17,9 @@ pub const commands: List<Command<Shortcut>> = [
   Command { id: :redo, label: "Redo", keys: "mod+shift+z" },
 ]
 
-pub fn run(shortcut: Shortcut) {
+pub fn run(shortcut: Shortcut, event: KeyEvent) {
+  if event.repeat and shortcut is not :undo | :redo { return }
+
   match shortcut {
     :pick_up(tool) => studio.pick_up(tool)
     :run_or_pause => studio.toggle_running()

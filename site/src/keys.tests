@@ -72,3 +72,13 @@ test "every one-key shortcut does no more when its key repeats" {
 fn settings(tab: BrowserTab) -> (List<Text>, Bool) {
   (tab.texts(css("[aria-pressed=true], .play, #portraits b")), tab.is_checked("Show scent"))
 }
+
+test "holding Undo's keys goes on undoing" {
+  set_time_limit(3m)
+  tab = open_blank_sheet()
+  for y in [100, 200, 300] { draw(tab, "Crumbs", [(100, y)]) }
+  tab.key_down("ctrl")
+  hold(tab, "z", 1)
+  tab.key_up("ctrl")
+  expect ledger(tab)[3] == 250
+}
