@@ -16,7 +16,9 @@ view Page() {
 
   <main
     class="desk dark"
-    on.keydown={if @listener.press(event, keys.commands) is some(shortcut) { keys.run(shortcut, event) }}
+    on.keydown={
+      if @listener.press(event, keys.commands) is some(shortcut) { keys.run(shortcut, event) }
+    }
   >
     <header>
       <h1>"Ants " <em>"Edit"</em> " Your Drawing"</h1>

@@ -17,5 +17,10 @@ pub view Starters() {
     for sample in Sample.all {
       <button class="small" on.click={studio.start_from(sample)}>{sample.label}</button>
     }
+    if studio.has_other_drawing {
+      <button class="other small" on.click={studio.open_other_drawing()}>
+        "Open another of your drawings"
+      </button>
+    }
   </section>
 }

@@ -8,6 +8,7 @@ import ./grid { Segment, Spot }
 import ./portrait { Portrait }
 import ./samples { Sample }
 import ./sheet { Sheet }
+import ./shelf { Shelf }
 import ./sketch { Mark, Sketch, Tool }
 
 // A hidden tab gets no frames, and the colony doesn't try to make up for a gap longer than this.
@@ -25,15 +26,9 @@ pub table Speed | times: Int {
 // A mark that's still being made, and the pointer that's making it.
 data Stroke { pointer: Int, mark: Mark }
 
-// The drawing that was last worked on in this browser. It's read only when the page opens.
-live remembered = storage.slot("sketch", Sketch.blank())
+live shelf = storage.slot("sketch", Shelf {})
 
-var sketch = if @remembered.value.marks.is_empty() {
-  Sample.cat.sketch()
-} else {
-  @remembered.value
-}
-
+var sketch = @shelf.value.sketches.last() else Sample.cat.sketch()
 var history = History<Sketch>.new(max_steps: 100)
 pub var sheet = opening_sheet(@sketch)
 pub var tool = Tool.scent
@@ -58,6 +53,11 @@ pub var sketch_changes = 0
 pub live is_released = @is_running or @sheet.ticks > 0
 pub live has_lines = @original.drawn.levels.any(level => level > 0.0)
 pub live is_own_work = not @sketch.marks.is_empty() and Sample.all.all(it => it.sketch() != @sketch)
+live is_on_shelf = @shelf.value.sketches.has(@sketch)
+pub live has_other_drawing = @shelf.value.oldest_besides(@sketch) is not none
+
+live has_unsaved_work =
+  @has_unsaved_portraits or (@is_own_work and (@shelf.has_failed or not @is_on_shelf))
 
 // Once the ants are out, a pinch can't be taken back, since they may have carried some of it off.
 pub live can_undo = not @is_released and @history.can_undo()
@@ -149,7 +149,7 @@ pub action start_from(sample: Sample?) {
   has_work = @is_own_work or @has_unsaved_portraits
   if has_work and not await may_discard("this drawing and its portraits") { return }
 
-  if @is_own_work { @remembered.set(Sketch.blank()) }
+  if @is_on_shelf { revise_shelf(@sketch, none) }
   @sketch = sample?.sketch() else Sketch.blank()
   @history.clear()
   @tool = :scent
@@ -157,22 +157,44 @@ pub action start_from(sample: Sample?) {
   @is_running = sample is not none
 }
 
+// The drawing that's open now stays on the shelf.
+pub action open_other_drawing() {
+  skip if running
+
+  finish_stroke()
+  if @has_unsaved_work and not await may_discard("what hasn't been saved") { return }
+
+  @sketch = @shelf.value.oldest_besides(@sketch) else return
+  remember(@sketch)
+  @history.clear()
+  lay_out()
+}
+
+// Saves the drawing in place of its earlier version. A blank sheet or a sample isn't worth keeping.
+fn remember(before: Sketch) {
+  revise_shelf(before, if @is_own_work { @sketch } else { none })
+}
+
+fn revise_shelf(before: Sketch, after: Sketch?) { @shelf.change(it => it.revise(before, after)) }
+
 fn may_discard(what: Str) -> Bool {
   await dialog.confirm("Discard {what}?", accept: "Discard", decline: "Keep", is_destructive: true)
 }
 
 pub fn undo() {
   finish_stroke()
-  if @can_undo and @history.undo(edit @sketch) { restore_version() }
+  before = @sketch
+  if @can_undo and @history.undo(edit @sketch) { restore_version(before) }
 }
 
 pub fn redo() {
   finish_stroke()
-  if @can_redo and @history.redo(edit @sketch) { restore_version() }
+  before = @sketch
+  if @can_redo and @history.redo(edit @sketch) { restore_version(before) }
 }
 
-fn restore_version() {
-  @remembered.set(@sketch)
+fn restore_version(before: Sketch) {
+  remember(before)
   lay_out()
 }
 
@@ -203,9 +225,10 @@ fn finish_stroke() {
   var mark = @stroke.take()?.mark else return
   if mark.close_ring() is some(segment) { apply(mark.tool, segment) }
   @sheet.find_shelter()
-  @history.record(@sketch)
+  before = @sketch
   @sketch.marks.push(mark)
-  @remembered.set(@sketch)
+  remember(before)
+  @history.record(before)
   show_sketch()
 }
 

@@ -1,5 +1,5 @@
-import test_tabs
-import ./doodling { draw, ledger, open_blank_sheet }
+import test_tabs { open_blank_tab }
+import ./doodling { draw, ledger, open_blank_sheet, open_page }
 
 with test_tabs
 
@@ -26,5 +26,51 @@ test "nothing that's done in a tab removes a drawing that another has saved" {
     tab.store(:local, "sketch", other_drawing, is_heard: is_heard)
     if step == "Scent" { draw(tab, step, [(100, 100)]) } else { tab.click(step) }
     expect tab.stored(:local, "sketch")?.contains(`{"x":4321,"y":9}`) == true
+  }
+}
+
+const open_other = "Open another of your drawings"
+
+test "two tabs that change one drawing at the same time each keep their version" {
+  set_time_limit(5m)
+  first = open_blank_sheet()
+  draw(first, "Crumbs", [(100, 100)])
+  draw(first, "Scent", [(100, 200)])
+  first.click("Undo")
+  expect not first.is_visible(open_other)
+
+  second = open_page()
+  draw(first, "Crumbs", [(100, 300)])
+  draw(second, "Crumbs", [(100, 400), (200, 400)])
+  first.close()
+  second.reload()
+  for dropped in [750, 500, 750] {
+    expect ledger(second)[3] == dropped and second.is_disabled("Undo")
+    second.click(open_other)
+  }
+
+  second.click("Draw your own")
+  second.click("Discard")
+  second.click(open_other)
+  expect ledger(second)[3] == 750 and not second.is_visible(open_other)
+}
+
+test "a drawing that the page's first version saved is opened" {
+  set_time_limit(3m)
+  tab = open_blank_tab()
+  tab.store(:local, "sketch", other_drawing)
+  tab.visit("/")
+  expect ledger(tab) == [250, 0, 0, 250]
+}
+
+test "the page asks before another drawing replaces an unsaved portrait" {
+  set_time_limit(3m)
+  tab = open_page()
+  tab.store(:local, "sketch", other_drawing)
+  tab.click("Take portrait")
+  for (answer, dropped) in [("Keep", 1500), ("Discard", 250)] {
+    tab.click(open_other)
+    tab.click(answer)
+    expect ledger(tab)[3] == dropped
   }
 }
