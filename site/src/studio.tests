@@ -1,4 +1,4 @@
-import test_tabs { open_blank_tab }
+import test_tabs { open_blank_tab, wait }
 import ./doodling { draw, ledger, open_blank_sheet, open_page }
 
 with test_tabs
@@ -73,4 +73,32 @@ test "the page asks before another drawing replaces an unsaved portrait" {
     tab.click(answer)
     expect ledger(tab)[3] == dropped
   }
+}
+
+test "the browser asks before a reload loses a portrait, and not once it's saved" {
+  set_time_limit(5m)
+  tab = open_page()
+  draw(tab, "Crumbs", [(100, 100)])
+  tab.click("Take portrait")
+  tab.click("Save strip")
+  tab.click("Download")
+  wait(1s)
+  tab.reload()
+  expect tab.browser_messages() == []
+
+  tab.click("Release the ants")
+  wait(1s)
+  tab.click("Take portrait")
+  tab.reload()
+  expect tab.browser_messages() == ["Leave site?"]
+}
+
+test "the browser asks before a reload loses a drawing that it had no room for" {
+  set_time_limit(5m)
+  tab = open_blank_sheet()
+  draw(tab, "Crumbs", [(100, 100)])
+  tab.set_storage_full(true)
+  draw(tab, "Crumbs", [(100, 300)])
+  tab.reload()
+  expect tab.browser_messages() == ["Leave site?"] and ledger(tab)[3] == 250
 }
