@@ -1,4 +1,5 @@
 // The page's state, and everything that a doodler can do to it.
+import router
 import storage
 import extra/undo { History }
 import widgets/dialog
@@ -71,6 +72,12 @@ fn opening_sheet(first: Sketch) -> Sheet {
   for _ in 0..head_start_seconds * ticks_per_second { opening.tick() }
 
   opening
+}
+
+task guard_unsaved_work {
+  run while @has_unsaved_work
+
+  await router.ask_before_leaving("Discard what hasn't been saved?")
 }
 
 task keep_time {
