@@ -20,6 +20,7 @@ pub view Help() {
         "nest as it goes. Unfenced scent fades, so the lines that feed nobody vanish, and the rest "
         "creep toward shortcuts."
       </p>
+      <p>"To draw without a pointer, Tab to the paper, and use the arrow keys and Space."</p>
       <shortcuts.Sheet commands={keys.commands}/>
       <footer><button on.click={@is_open = false}>"Close"</button></footer>
     </dialog.Dialog>

@@ -1,4 +1,4 @@
-.paper { position: relative; overflow: hidden; border-radius: 4px; box-shadow: var(--paper-shadow) }
+.paper { position: relative; overflow: clip; border-radius: 4px; box-shadow: var(--paper-shadow) }
 
 canvas {
   display: block;

@@ -1,6 +1,7 @@
 // The sheet of paper on the page.
 import browser
 import ./grid { Spot, pixels_across }
+import ./nib { Nib }
 import ./scene { Scene }
 import ./sheet { eraser_radius }
 import ./studio
@@ -16,18 +17,19 @@ pub view Paper() {
       role="img"
       aria-label="The paper, with the ants on it"
       on.mount={await keep_drawn(element)}
-      on.pointerdown={if event.button == 0 { studio.press(event.id, spot_under(event)) }}
+      on.pointerdown={if event.button == 0 { studio.press(:pointer(event.id), spot_under(event)) }}
       on.pointermove={
         @pointer = spot_under(event)
-        studio.drag(event.id, spot_under(event))
+        studio.drag(:pointer(event.id), spot_under(event))
       }
-      on.pointerup={studio.lift(event.id)}
-      on.pointercancel={studio.lift(event.id)}
+      on.pointerup={studio.lift(:pointer(event.id))}
+      on.pointercancel={studio.lift(:pointer(event.id))}
       on.pointerleave={@pointer = none}
     ></canvas>
     <div id="advice" role="status">
       if @advice is some(advice) { <p>{advice}</p> }
     </div>
+    <Nib key={studio.sheet.colony.nest}/>
     if studio.tool == :eraser and @pointer is some(spot) {
       (x, y) = spot.pixels()
       <div
@@ -40,7 +42,7 @@ pub view Paper() {
   </div>
 }
 
-fn percent(pixels: F64) -> F64 { 100.0 * pixels / F64(pixels_across) }
+pub fn percent(pixels: F64) -> F64 { 100.0 * pixels / F64(pixels_across) }
 
 fn spot_under(event: PointerEvent) -> Spot {
   scale = F64(pixels_across) / event.width

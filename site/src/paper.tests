@@ -1,5 +1,5 @@
 import test_tabs { BrowserTab }
-import ./doodling { draw, ledger, open_blank_sheet }
+import ./doodling { draw, ledger, looks_wet, move_to, open_blank_sheet, paper, wait_for_frame }
 import ./sketch { Tool }
 
 with test_tabs
@@ -33,4 +33,41 @@ test "each tool makes the same mark from the keyboard as it does from the pointe
     draw(tab, tool.label, [(360, 640), (360, 624), (344, 624), (344, 640), (360, 640)])
     expect tab.stored(:local, "sketch") == by_keyboard
   }
+}
+
+test "the nib lifts when it loses the focus, and gives way to the pointer" {
+  set_time_limit(3m)
+  tab = open_blank_sheet()
+  tab_to_paper(tab)
+  for key in ["up", "up", "up", "space", "up", "shift+up", "tab", "shift+tab", "up", "up"] {
+    tab.press(key)
+  }
+
+  wait_for_frame()
+  expect looks_wet(tab, 360, 572) and not looks_wet(tab, 360, 560)
+
+  tab.press("c")
+  tab.key_down("enter")
+  for _ in 0..2 { tab.key_repeat("enter") }
+  tab.key_up("enter")
+  move_to(tab, 100, 100)
+  tab.pointer_down()
+  tab.pointer_up()
+  expect ledger(tab)[3] == 500
+  tab.click("Undo")
+  expect ledger(tab)[3] == 250
+}
+
+test "a nib at the edge doesn't shift the paper, and its unfinished mark isn't lost unasked" {
+  set_time_limit(3m)
+  tab = open_blank_sheet()
+  place = tab.bounding_box(paper)
+  tab_to_paper(tab)
+  for _ in 0..6 { tab.press("down") }
+  tab_to_paper(tab)
+  expect tab.bounding_box(paper) == place
+
+  tab.press("space")
+  tab.reload()
+  expect tab.browser_messages() == ["Leave site?"]
 }

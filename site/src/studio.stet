@@ -24,8 +24,10 @@ pub table Speed | times: Int {
   stampede      | 5
 }
 
-// A mark that's still being made, and the pointer that's making it.
-data Stroke { pointer: Int, mark: Mark }
+pub type Hand = pointer(id: Int) | keyboard
+
+// A mark that's still being made, and what's making it.
+data Stroke { hand: Hand, mark: Mark }
 
 live shelf = storage.slot("sketch", Shelf {})
 
@@ -51,14 +53,16 @@ pub var shows_scent = false
 pub var changes = 0
 pub var sketch_changes = 0
 
+pub live drawing_hand = @stroke?.hand
 pub live is_released = @is_running or @sheet.ticks > 0
 pub live has_lines = @original.drawn.levels.any(level => level > 0.0)
 pub live is_own_work = not @sketch.marks.is_empty() and Sample.all.all(it => it.sketch() != @sketch)
 live is_on_shelf = @shelf.value.sketches.has(@sketch)
 pub live has_other_drawing = @shelf.value.oldest_besides(@sketch) is not none
 
-live has_unsaved_work =
-  @has_unsaved_portraits or (@is_own_work and (@shelf.has_failed or not @is_on_shelf))
+live has_unsaved_work = @has_unsaved_portraits
+  or @drawing_hand is not none
+  or (@is_own_work and (@shelf.has_failed or not @is_on_shelf))
 
 // Once the ants are out, a pinch can't be taken back, since they may have carried some of it off.
 pub live can_undo = not @is_released and @history.can_undo()
@@ -208,24 +212,24 @@ fn restore_version(before: Sketch) {
 pub fn pick_up(chosen: Tool) { @tool = chosen }
 
 // While one finger is drawing, any other is ignored, such as the side of a hand.
-pub fn press(pointer: Int, spot: Spot) {
-  if @stroke is some(stroke) and stroke.pointer != pointer { return }
+pub fn press(hand: Hand, spot: Spot) {
+  if @drawing_hand is some(:pointer(_)) and @drawing_hand != hand { return }
 
   finish_stroke()
   mark = Mark { tool: @tool, start: spot }
   for segment in mark.segments() { apply(mark.tool, segment) }
-  @stroke = Stroke { pointer, mark }
+  @stroke = Stroke { hand, mark }
 }
 
-pub fn drag(pointer: Int, spot: Spot) {
-  if edit @stroke is some(stroke) and stroke.pointer == pointer {
+pub fn drag(hand: Hand, spot: Spot) {
+  if edit @stroke is some(stroke) and stroke.hand == hand {
     segment = stroke.mark.extend(spot) else return
     apply(stroke.mark.tool, segment)
   }
 }
 
-pub fn lift(pointer: Int) {
-  if @stroke?.pointer == pointer { finish_stroke() }
+pub fn lift(hand: Hand) {
+  if @drawing_hand == hand { finish_stroke() }
 }
 
 fn finish_stroke() {
