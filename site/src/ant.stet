@@ -68,6 +68,19 @@ pub fn Ant.steer(edit self, senses: Senses, whim: F64) {
   @take_stock(is_on_line, whim)
 }
 
+// An ant has no map. With the same senses, it would turn the same way anywhere on the paper.
+pub proof fn steering_ignores_place(ant: Ant, elsewhere: Spot, senses: Senses, whim: F64) {
+  claim identical(steered(Ant { ..ant, spot: elsewhere }, senses, whim), Ant {
+    ..steered(ant, senses, whim),
+    spot: elsewhere,
+  })
+}
+
+fn steered(take ant: Ant, senses: Senses, whim: F64) -> Ant {
+  ant.steer(senses, whim)
+  ant
+}
+
 fn toward_scent(senses: Senses) -> F64 {
   0.36 * (senses.right - senses.left) / (senses.total() + faint_scent)
 }
