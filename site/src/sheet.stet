@@ -61,6 +61,7 @@ pub spec fn Sheet.shelters_every_pen(self) -> Bool {
 pub fn Sheet.new(sketch: Sketch, seed: Int, ants: Size = colony_size) -> Sheet {
   claim result.shelters_every_pen()
   claim every ant in result.colony.ants { ant.spot == sketch.nest }
+  claim result.colony.dropped == sketch.marks.sum(crumbs_of)
 
   // Every fence in the sketch is standing, unless the eraser was used after it.
   claim has_its_fences(sketch.marks, result.fences)
@@ -81,11 +82,18 @@ pub spec fn has_its_fences(marks: [Mark], fences: Fences) -> Bool {
   }
 }
 
+pub spec fn crumbs_of(mark: Mark) -> Int {
+  if mark.tool == :crumbs { crumbs_per_pinch * (mark.points.size + 1) } else { 0 }
+}
+
 fn replay(edit sheet: Sheet, mark: Mark) {
+  claim sheet.colony.dropped == old sheet.colony.dropped + crumbs_of(mark)
   claim if mark.tool != :eraser { sheet.fences.keeps(old sheet.fences) }
   claim if mark.tool == :fence { is_fenced(mark, sheet.fences) }
 
   for done, segment in mark.segments() {
+    invariant sheet.colony.dropped
+      == old sheet.colony.dropped + (if mark.tool == :crumbs { crumbs_per_pinch * done } else { 0 })
     invariant if mark.tool == :fence {
       every index in 0..done { sheet.fences.runs_along(mark.segment_at(index)) }
     }
