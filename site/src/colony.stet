@@ -92,6 +92,7 @@ pub fn Colony.drop_crumbs(edit self, spot: Spot, crumbs: Int) {
 // Gives every ant one turn.
 pub fn Colony.tick(edit self, scent: Layer, fences: Fences, edit rng: Rng) {
   claim @dropped == old @dropped and @in_nest >= old @in_nest
+  claim @in_nest == old @in_nest + deliveries(old @ants, @ants, @ants.size)
   claim is_one_stride(old @ants, @ants, fences)
   claim pens_keep_their_crumbs(old self, self, fences)
   claim every index, ant in @ants {
@@ -99,6 +100,7 @@ pub fn Colony.tick(edit self, scent: Layer, fences: Fences, edit rng: Rng) {
   }
 
   for index in 0..@ants.size {
+    invariant @in_nest == old @in_nest + deliveries(old @ants, @ants, index)
     invariant has_no_new_pile(old @piles, @piles)
     invariant every later in index..@ants.size { identical(@ants[later], old @ants[later]) }
     invariant identical(rng, luck_of(index, old self, scent, fences, old rng))
@@ -107,6 +109,9 @@ pub fn Colony.tick(edit self, scent: Layer, fences: Fences, edit rng: Rng) {
     }
 
     @give_turn(index, scent, fences, edit rng)
+
+    // Without this step, the proof needs the longer search.
+    prove follows_instinct(@ants[index], index, old self, scent, fences, old rng)
   }
 }
 
@@ -114,6 +119,7 @@ fn Colony.give_turn(edit self, index: Int, scent: Layer, fences: Fences, edit rn
   require 0 <= index < @ants.size
   claim @dropped == old @dropped and @in_nest >= old @in_nest
   claim @ants.size == old @ants.size
+  claim @in_nest == old @in_nest + crumbs_let_go(old @ants[index], @ants[index])
   claim every other in 0..@ants.size { other == index or identical(@ants[other], old @ants[other]) }
   claim fences.allows(old @ants[index].spot.cell(), @ants[index].spot.cell())
   claim pens_keep_their_crumbs(old self, self, fences) and has_no_new_pile(old @piles, @piles)
@@ -132,6 +138,17 @@ fn Colony.give_turn(edit self, index: Int, scent: Layer, fences: Fences, edit rn
 
   proof strides_keep_their_side(fences, @ants[index].spot.cell(), ant.spot.cell())
   @ants[index] = ant
+}
+
+// How many of the first `count` ants have let go of a crumb.
+pub spec fn deliveries(before: [Ant], after: [Ant], count: Int) -> Int {
+  require 0 <= count <= before.size and count <= after.size
+
+  range_list(0, count).sum(index => crumbs_let_go(before[index], after[index]))
+}
+
+spec fn crumbs_let_go(before: Ant, after: Ant) -> Int {
+  if before.has_crumb() and not after.has_crumb() { 1 } else { 0 }
 }
 
 spec fn has_no_new_pile(before: [Pile], after: [Pile]) -> Bool {
