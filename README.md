@@ -10,6 +10,23 @@ It's a web page written in Stet, whose pages are experimental. It has been tried
     stet prove
     stet release        # writes the site to site/dist
 
+## Questions for the owner
+
+The brief doesn't settle these. Each says what the page does today.
+
+1. **Should a trapped ant find its way out?** One that heads home into a cup-shaped fence stays
+   there, and a fence across the nest's center jams most of the colony. Following fences would free
+   them, but that's more than steering by scent and home.
+2. **Should a ring round the nest protect what's inside?** It shelters the paper outside, though
+   the Fence tool says that what's inside never fades. Such a ring could get a warning.
+3. **Should a fence join an edge or another fence that it nearly meets?** Only a ring is closed for
+   you, so a wall that starts 3 pixels from the edge leaves a gap and shelters nothing.
+4. **Should a ring shelter as soon as it closes?** Its inside fades until the drag ends.
+5. **Should a fence divide a pile?** The whole pile counts as being on its center's side.
+6. **Should a drag that leaves the paper stop marking?** It runs along the edge, with any tool.
+7. **Should more be kept?** Portraits don't outlast a reload, though the browser asks first. Nothing
+   asks before losing a portrait to its ✕, a title when its dialog closes, or the steps of Redo.
+
 ## How to use it
 
 The page opens on a cat that the ants are already at work on. Add to it, or press **Draw your own**.
@@ -23,9 +40,14 @@ The page opens on a cat that the ants are already at work on. Add to it, or pres
    is what was kept, blue was cut, and red is the ants' own. **Save strip** downloads them as a PNG.
 
 **Rewind** gives all your marks to a new colony. Undo works only while the ants are in the nest,
-and the eraser leaves crumbs alone, so that no crumb goes missing from a running colony. The
-browser remembers the drawing that you last worked on, in whichever tab, but not the run or its
-portraits. Drawing takes a mouse, a pen or a finger. **How it works** lists the keys for the rest.
+and the eraser leaves crumbs alone, so that no crumb goes missing from a running colony.
+
+The browser remembers each of your drawings until you discard it, but not its run or portraits. The
+page opens on the one that you last worked on. If work in several tabs has left more than one,
+**Open another of your drawings** goes through them.
+
+To draw with a keyboard, Tab to the paper. The arrows move a nib, by less if Shift is held, and
+Space or Enter presses it down or lifts it. **How it works** lists the keys for the rest.
 
 ## The rules
 
@@ -36,7 +58,10 @@ distance in pixels. No proof rules out a panic.
 **Crumbs on the ground, in jaws and in the nest always add up to the number dropped.**
 This is proved of every colony. It's also proved that none of those counts is negative, and that
 the number dropped grows by 250 with each pinch, and isn't changed by another tool or by time.
-That the page shows those numbers is tested.
+A new colony gets every pinch of its drawing, an ant has no crumb until it has left the nest, and
+the nest gains only the crumbs that ants let go of, all of which is proved too. That ants do pick
+crumbs up, and that the page shows those numbers, is only tested. No claim says which of a pen's
+piles a crumb comes from.
 
 **No ant crosses a fence.**
 A *pen* is a patch of paper, of any shape, that has a fence wherever it meets the rest.
@@ -66,6 +91,7 @@ round when it gives up or picks up a crumb, and leaves the nest in a random dire
   pixels picks up a crumb. The proof assumes that instinct.stet doesn't panic.
 - Proved: scent that's more than three cells (12 pixels) across or down from an ant, or beyond the
   fence of a pen, makes no difference to that turn.
+- Proved: given the same senses, an ant steers the same way wherever it is.
 - Proved: a pile has no smell. A pinch leaves the scent alone, and a tick adds scent only under an
   ant that has a crumb.
 - Only tested: that the sniffs point ahead and stop at a fence which makes no pen, that a distant
@@ -92,6 +118,12 @@ taking or removing one leaves the others as they were. That the gallery and the 
 them so is only tested. Rewind empties the album. The **Original** isn't one of these portraits,
 and follows all that you draw.
 
+**A drawing isn't lost without a question.**
+It's proved that saving or discarding one drawing leaves all the others in the list that's stored.
+That the page goes through that list, and has the browser ask before it leaves an unsaved drawing or
+portrait, is only tested. It doesn't ask about a sample's automatic portraits. If two tabs save
+within a few milliseconds of each other, the browser may lose one save.
+
 The rest is only tested: that useful lines grow stronger, neglected ones fade and corners are cut
 (on a few drawings and seeds), a portrait's colors and percentages, and the controls.
 
@@ -101,12 +133,12 @@ It's all in site/src.
 
 | Part | Files |
 |-|-|
-| The rules, with no vars or views | grid, posts, fences, layer, stride, senses, ant, colony, sketch, sheet |
+| The rules, with no vars or views | grid, posts, fences, layer, stride, senses, ant, colony, sketch, sheet, shelf |
 | Only for the proofs | instinct, rings |
 | Samples, portraits and words, also pure | shapes, samples, portrait, album, words |
 | Pixels, and drawing on a canvas | color, wash, inking, pens, ant_sprites, scene, prints, strip |
 | The page's state | studio, keys |
-| Views | app, paper, toolbox, playback, starters, ledger, gallery, saving, help |
+| Views | app, paper, nib, toolbox, playback, starters, ledger, gallery, saving, help |
 
 It uses Stet's look, icons, dialog, toasts, tooltips, shortcuts and extra/undo. It leaves out
 extra/zoomable, because a drag on the paper has to draw, and the strip's preview only needs to
