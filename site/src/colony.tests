@@ -68,3 +68,56 @@ test "no crumb is handed in or picked up through a fence, even one that isn't a 
   expect ledger(rooted(:carrying, line(108, top, 108, bottom))) == (1, 0, 1)
   expect ledger(rooted(:searching, line(100, top, 100, bottom))) == (0, 1, 0)
 }
+
+// A fence on this lattice leaves no gap that's narrower than 60 pixels. It may meet the paper's
+// edge, or cross itself and make pens.
+type Notch = Int where 0 <= it <= 12
+type Notches = List<Notch> where 4 <= it.size <= 7
+
+// It goes across and down by turns, as far as each notch.
+fn lattice_fence(notches: Notches) -> Fences {
+  var fences = Fences(), x = 60 * notches[0], y = 60 * notches[1]
+  for index, notch in notches[2..] {
+    (next_x, next_y) = if index % 2 == 0 { (60 * notch, y) } else { (x, 60 * notch) }
+    fences.build(line(x, y, next_x, next_y))
+    x = next_x
+    y = next_y
+  }
+
+  fences
+}
+
+fn lone_ant(errand: Errand, spot: Spot, nest: Spot, veers_right: Bool) -> Colony {
+  ant = Ant { spot, heading: 0.0, errand, veers_right }
+  Colony { nest, ants: [ant], dropped: if ant.has_crumb() { 1 } else { 0 } }
+}
+
+// Runs until a lone ant is home, or the time is up.
+fn gets_home(edit colony: Colony, scent: Layer, fences: Fences, seconds: Int, seed: Int) -> Bool {
+  var rng = random.new(seed)
+  for _ in 0..seconds * ticks_per_second {
+    colony.tick(scent, fences, edit rng)
+    if colony.ants[0].errand == :searching { return true }
+  }
+
+  false
+}
+
+test "an ant that has a way home gets there, and any other keeps its crumb" (
+  notches: Notches,
+  nest: Spot,
+  start: Spot,
+  decoy: Segment,
+  veers_right: Bool,
+  seed: u8,
+) {
+  set_time_limit(120s)
+  errand = each(Errand.carrying, Errand.giving_up)
+  fences = lattice_fence(notches)
+  var scent = Layer(), colony = lone_ant(errand, start, nest, veers_right)
+  scent.paint(decoy, 1.0)
+
+  has_way = not fences.cut_off_from(nest.cell())[start.cell().index()]
+  expect gets_home(edit colony, scent, fences, 600, seed) == has_way
+  expect ledger(colony) == if has_way { (0, 0, colony.dropped) } else { (0, colony.dropped, 0) }
+}
