@@ -35,19 +35,25 @@ test "a line that leads to crumbs grows stronger, and one that doesn't fades" {
   expect scent_near(sheet, 102, 232).is_near(0.25, 0.05)
 }
 
+// The corner fades on every seed. About seven in ten have a strong shortcut at just that moment.
 test "the ants cut the corner of a line that goes the long way round" {
-  set_time_limit(120s)
-  var sheet = sheet_with(
-    [
-      mark(:scent, [(102, 402), (102, 202), (302, 202)]),
-      mark(:crumbs, [(302, 202), (302, 202), (302, 202)]),
-    ],
-    seed: each(1, 2, 3),
-  )
-  expect scent_near(sheet, 172, 272, radius: 58.0) == 0.0
-  run(edit sheet, 150)
-  expect scent_near(sheet, 102, 202, radius: 6.0) < 0.1
-  expect scent_near(sheet, 172, 272, radius: 58.0) > 0.2
+  set_time_limit(15m)
+  var shortcuts = 0
+  for seed in 1..=40 {
+    var sheet = sheet_with(
+      [
+        mark(:scent, [(102, 402), (102, 202), (302, 202)]),
+        mark(:crumbs, [(302, 202), (302, 202), (302, 202)]),
+      ],
+      seed: seed,
+    )
+    expect scent_near(sheet, 172, 272, radius: 58.0) == 0.0
+    run(edit sheet, 150)
+    expect scent_near(sheet, 102, 202, radius: 6.0) < 0.1
+    if scent_near(sheet, 172, 272, radius: 58.0) > 0.2 { shortcuts += 1 }
+  }
+
+  expect shortcuts > 20
 }
 
 test "a detail that's fenced off is kept as it was, until the fence is erased" {
