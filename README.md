@@ -14,9 +14,6 @@ It's a web page written in Stet, whose pages are experimental. It has been tried
 
 The brief doesn't settle these. Each says what the page does today.
 
-1. **Should a trapped ant find its way out?** One that heads home into a cup-shaped fence stays
-   there, and a fence across the nest's center jams most of the colony. Following fences would free
-   them, but that's more than steering by scent and home.
 2. **Should a ring round the nest protect what's inside?** It shelters the paper outside, though
    the Fence tool says that what's inside never fades. Such a ring could get a warning.
 3. **Should a fence join an edge or another fence that it nearly meets?** Only a ring is closed for
@@ -85,7 +82,8 @@ A *pen* is a patch of paper, of any shape, that has a fence wherever it meets th
 
 **Ants steer only by the scent just ahead of them and their own sense of home.**
 An ant also wobbles at random, turns aside when it bumps into a fence or the paper's edge, turns
-round when it gives up or picks up a crumb, and leaves the nest in a random direction.
+round when it gives up or picks up a crumb, and leaves the nest in a random direction. On its way
+home it remembers its bumps, and which way home lay, as the next rule says.
 - Proved: in every tick, each ant's whole turn is the one in instinct.stet, which isn't given the
   piles or the original drawing. The only difference that a pile can make is that an ant within 20
   pixels picks up a crumb. The proof assumes that instinct.stet doesn't panic.
@@ -97,6 +95,19 @@ round when it gives up or picks up a crumb, and leaves the nest in a random dire
 - Only tested: that the sniffs point ahead and stop at a fence which makes no pen, that a distant
   fence makes no difference, that the marks don't affect which way a new ant faces, and that an ant
   turns toward scent and home.
+
+**An ant that has a way home gets there, with its crumb.**
+If it bumps into something on its way home, it turns to face the nest. If that way is blocked, it
+feels its way along the fence until it's nearer home than it was at the bump. For the rest of that
+errand, it follows no line that leads away from home. A detour may take as long as the errand has
+so far, and 15 seconds more, and then the ant tries the other way round. An ant with no way home
+patrols its pen, and keeps its crumb.
+- The limit: not every maze is solved. An ant can't tell a fence from the paper's edge, so if they
+  meet, it may set off round the paper, and each such wall can cost it a minute or more. A spiral
+  can take a minute or two. If the only way is a gap of a cell or two (4 to 8 pixels), or lies
+  through a tangle of fences, an ant may take many minutes, or never find it.
+- Only tested: all of this, with whole colonies on three drawings, and with lone ants among fences
+  of up to five straight sides, whose gaps are at least 60 pixels wide.
 
 **A detail that's fenced off stays as it is.**
 The brief doesn't say what a fence does to scent. Here, paper that can't be reached from the nest

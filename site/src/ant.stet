@@ -1,5 +1,6 @@
-// One ant. Its steering is given only its senses and a random whim, so it can't know where the
-// crumbs are, or what the drawing looks like. All turns are in radians a tick, clockwise.
+// One ant. Its steering is given only its senses, its own bumps and a random whim, so it can't know
+// where the crumbs or the fences are, or what the drawing looks like. All turns are in radians a
+// tick, clockwise.
 import math { pi, tau }
 import ./fences { Fences }
 import ./grid { Spot }
@@ -16,7 +17,27 @@ const faint_scent = 0.08
 const ticks_until_lost = 5 * ticks_per_second
 const ticks_until_tired = 60 * ticks_per_second
 
+// If an ant circles for this long without a bump, the fence that it was following has been erased.
+const strides_until_fence_is_gone = 60
+
+// An ant's sum of the strides that it has gained runs short as it curves round the nest. Without
+// this much more for each, it could pass just inside the place where it bumped, and never notice.
+const allowance_for_curve = 0.005
+
+// A detour may last as long as the errand has already, and this much more.
+const spare_ticks_for_detour = 15 * ticks_per_second
+
 pub type Errand = searching | carrying | giving_up
+
+// An ant that bumps into something on its way home feels its way along it, until it's nearer home
+// than it was at that bump. So it can't come back to the same dead end.
+pub data Detour {
+  // How much farther from home it has got, by adding up which way home lay at each stride.
+  strides_behind: F64 = 0.0,
+  strides_since_bump: Int = 0,
+  // The time on its errand when it will try the other way round.
+  deadline: Int,
+}
 
 pub data Ant {
   spot: Spot,
@@ -24,7 +45,7 @@ pub data Ant {
   heading: F64,
   // In grains a tick.
   pace: F64 = 22.0,
-  // Each ant always goes the same way round an obstacle, so that it doesn't dither.
+  // An ant keeps to one way round an obstacle until a detour fails, so that it doesn't dither.
   veers_right: Bool = true,
   // A scout now and then leaves its line, which is how the loose parts of a drawing are found.
   is_scout: Bool = false,
@@ -33,6 +54,11 @@ pub data Ant {
   ticks_off_scent: Int = 0,
   ticks_of_straying: Int = 0,
   ticks_of_rest: Int = 0,
+  // Whether something was in the way of its last stride.
+  has_bumped: Bool = false,
+  detour: Detour? = none,
+  // Whether it has begun a detour on this errand.
+  is_wary: Bool = false,
 }
 
 pub fn Ant.has_crumb(self) -> Bool { @errand == :carrying }
@@ -50,6 +76,9 @@ pub fn Ant.begin(edit self, errand: Errand) {
   @ticks_on_errand = 0
   @ticks_off_scent = 0
   @ticks_of_straying = 0
+  @has_bumped = false
+  @detour = none
+  @is_wary = false
 }
 
 // `whim` is a random number from -1 to 1.
@@ -57,7 +86,9 @@ pub fn Ant.steer(edit self, senses: Senses, whim: F64) {
   claim @spot == old @spot and @has_crumb() == old @has_crumb()
 
   is_on_line = senses.total() > faint_scent
-  turn = if @ticks_of_straying > 0 {
+  turn = if @feel_way_home(senses.home) is some(felt) {
+    felt
+  } else if @ticks_of_straying > 0 {
     @veer(0.04)
   } else {
     toward_scent(senses) + @casting() + @homesickness() * senses.home.sin()
@@ -80,6 +111,46 @@ fn steered(take ant: Ant, senses: Senses, whim: F64) -> Ant {
   ant.steer(senses, whim)
   ant
 }
+
+// The turn that an ant's bumps call for, or none if it's free to follow the scent.
+fn Ant.feel_way_home(edit self, home: F64) -> F64? {
+  if @detour is some(detour) {
+    @detour = @carry_on(detour, home)
+  } else if @has_bumped and @errand != :searching {
+    @detour = Detour { deadline: 2 * @ticks_on_errand + spare_ticks_for_detour }
+    @is_wary = true
+
+    // It may only have brushed against something. If the way home is clear, one stride ends this.
+    return home
+  }
+
+  if @detour is some(detour) {
+    return if @has_bumped { 0.0 } else { @veer(-detour.lean()) }
+  }
+
+  // A line that led it away from home would undo what its detours have gained.
+  if @is_wary and home.cos() < 0.0 { home } else { none }
+}
+
+// What the last stride has made of the detour, which is none once that's over.
+fn Ant.carry_on(edit self, detour: Detour, home: F64) -> Detour? {
+  if @ticks_on_errand > detour.deadline {
+    @veers_right = not @veers_right
+    return none
+  }
+
+  if @has_bumped { return Detour { ..detour, strides_since_bump: 0 } }
+
+  strides_behind = detour.strides_behind - home.cos() - allowance_for_curve
+  if strides_behind < 0.0 or detour.strides_since_bump >= strides_until_fence_is_gone {
+    return none
+  }
+
+  Detour { ..detour, strides_behind, strides_since_bump: detour.strides_since_bump + 1 }
+}
+
+// How hard the ant turns back toward the fence. Its circle widens, in case it has missed the end.
+fn Detour.lean(self) -> F64 { 0.3 / (1.0 + F64(@strides_since_bump) / 40.0) }
 
 fn toward_scent(senses: Senses) -> F64 {
   0.36 * (senses.right - senses.left) / (senses.total() + faint_scent)
@@ -124,9 +195,7 @@ pub fn Ant.walk(edit self, fences: Fences) {
   claim fences.allows(old @spot.cell(), @spot.cell())
   claim @errand == old @errand
 
-  if Stride.toward(@heading, @pace).take_from(@spot, fences) is some(next) {
-    @spot = next
-  } else {
-    @heading += @veer(0.8)
-  }
+  end = Stride.toward(@heading, @pace).take_from(@spot, fences)
+  @has_bumped = end is none
+  if end is some(next) { @spot = next } else { @heading += @veer(0.8) }
 }

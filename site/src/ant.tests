@@ -51,6 +51,37 @@ test "an ant on its way home finds its way round a long fence" (veers_right: Boo
   expect ant.spot.distance_to(home) < 14.0
 }
 
+// An ant that faces north, and so walks into the paper's top edge.
+fn bumped(errand: Errand, veers_right: Bool) -> Ant {
+  var ant = Ant { spot: at(50, 0), heading: -pi / 2.0, errand, veers_right }
+  ant.walk(Fences())
+  ant
+}
+
+test "an ant that only brushes against something on its way home doesn't follow it" (
+  veers_right: Bool,
+) {
+  home = at(350, 600)
+  var ant = bumped(:carrying, veers_right)
+  for _ in 0..60 {
+    ant.steer(Senses { ..nothing, home: ant.spot.bearing_to(home) - ant.heading }, 0.0)
+    ant.walk(Fences())
+    expect not ant.has_bumped
+  }
+
+  expect ant.detour is none and ant.spot.distance_to(home) < at(50, 0).distance_to(home) - 50.0
+}
+
+test "a searching ant makes no detour, and a new errand forgets the last one's bumps" {
+  var searcher = bumped(:searching, true), carrier = bumped(:carrying, true)
+  searcher.steer(nothing, 0.0)
+  carrier.steer(nothing, 0.0)
+  expect searcher.detour is none and not searcher.is_wary
+  expect carrier.detour is not none and carrier.is_wary
+  carrier.begin(:searching)
+  expect carrier.detour is none and not carrier.is_wary
+}
+
 // That the amount is a Share is checked as the page runs, and a bad one would stop the colony.
 test "an ant lays a small amount, wherever it is and however long it has walked" (
   spot: Spot,

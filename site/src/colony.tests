@@ -121,3 +121,21 @@ test "an ant that has a way home gets there, and any other keeps its crumb" (
   expect gets_home(edit colony, scent, fences, 600, seed) == has_way
   expect ledger(colony) == if has_way { (0, 0, colony.dropped) } else { (0, colony.dropped, 0) }
 }
+
+test "an ant in a pen keeps its crumb, and brings it home once a gap is erased" {
+  var fences = lattice_fence([4, 4, 8, 8, 4, 4]), rng = random.new(1)
+  var colony = lone_ant(:carrying, at(360, 360), at(360, 640), each(true, false))
+  scent = Layer()
+  for _ in 0..each(10, 200) * ticks_per_second { colony.tick(scent, fences, edit rng) }
+  expect ledger(colony) == (0, 1, 0)
+
+  for cell in line(360, 240, 360, 240).cells_within(18.0) { fences.clear_around(cell) }
+  expect gets_home(edit colony, scent, fences, 45, 1) and ledger(colony) == (0, 0, 1)
+}
+
+test "an ant goes straight home if the fence that it's following is erased" {
+  var colony = lone_ant(:carrying, at(360, 360), at(360, 640), each(true, false))
+  expect not gets_home(edit colony, Layer(), lattice_fence([4, 2, 4, 8, 8, 2]), 6, 1)
+  expect colony.ants[0].detour is not none
+  expect gets_home(edit colony, Layer(), Fences(), 6, 1)
+}
