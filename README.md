@@ -89,7 +89,9 @@ home it remembers its bumps, and which way home lay, as the next rule says.
   pixels picks up a crumb. The proof assumes that instinct.stet doesn't panic.
 - Proved: scent that's more than three cells (12 pixels) across or down from an ant, or beyond the
   fence of a pen, makes no difference to that turn.
-- Proved: given the same senses, an ant steers the same way wherever it is.
+- Proved: given the same senses and memories, an ant steers the same way wherever it is.
+- Proved: a stride tells an ant only whether it bumped, and nothing stops one but the paper's edge
+  or a fence that it would cross or clip.
 - Proved: a pile has no smell. A pinch leaves the scent alone, and a tick adds scent only under an
   ant that has a crumb.
 - Only tested: that the sniffs point ahead and stop at a fence which makes no pen, that a distant

@@ -194,8 +194,20 @@ pub fn Ant.scent_to_lay(self, nest: Spot) -> Share {
 pub fn Ant.walk(edit self, fences: Fences) {
   claim fences.allows(old @spot.cell(), @spot.cell())
   claim @errand == old @errand
+  claim @has_bumped == (Stride.toward(old @heading, old @pace).take_from(old @spot, fences) is none)
 
   end = Stride.toward(@heading, @pace).take_from(@spot, fences)
   @has_bumped = end is none
   if end is some(next) { @spot = next } else { @heading += @veer(0.8) }
+}
+
+// Wherever it is, and whatever fences there are, a stride tells an ant only whether it bumped.
+pub proof fn fences_are_known_by_touch(ant: Ant, elsewhere: Spot, fences: Fences, others: Fences) {
+  spec (here, there) = (walked(ant, fences), walked(Ant { ..ant, spot: elsewhere }, others))
+  claim if here.has_bumped == there.has_bumped { identical(here, Ant { ..there, spot: here.spot }) }
+}
+
+fn walked(take ant: Ant, fences: Fences) -> Ant {
+  ant.walk(fences)
+  ant
 }

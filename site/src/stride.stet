@@ -19,6 +19,12 @@ pub fn Stride.take_from(self, from: Spot, fences: Fences) -> Spot? {
   claim if result is some(end) { fences.allows(from.cell(), end.cell()) }
   claim if result is some(end) { not fences.separates(from.cell(), end.cell()) }
 
+  // Nothing stops it but the edge, or a fence between the cells at its own two ends.
+  claim every end: Spot {
+    is_end = end.x == from.x + @across and end.y == from.y + @down
+    if is_end and fences.allows(from.cell(), end.cell()) { result == end }
+  }
+
   to = Spot { x: try Grains.of(from.x + @across), y: try Grains.of(from.y + @down) }
   proof strides_keep_their_side(fences, from.cell(), to.cell())
   if fences.allows(from.cell(), to.cell()) { to } else { none }
