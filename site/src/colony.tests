@@ -69,6 +69,17 @@ test "no crumb is handed in or picked up through a fence, even one that isn't a 
   expect ledger(rooted(:searching, line(100, top, 100, bottom))) == (0, 1, 0)
 }
 
+test "an ant takes its crumb from the pile that it's standing on, and not from an earlier one" {
+  var rng = random.new(1)
+  ant = Ant { spot: at(360, 500), heading: 0.0, pace: 0.0 }
+  var colony = Colony { nest: at(360, 640), ants: [ant] }
+  for x in [440, 360] { colony.drop_crumbs(at(x, 500), 250) }
+
+  (scent, fences) = (Layer(), Fences())
+  for _ in 0..2000 { colony.tick(scent, fences, edit rng) }
+  expect colony.in_jaws() == 1 and colony.piles.map(pile => pile.crumbs) == [250, 249]
+}
+
 // A fence on this lattice leaves no gap that's narrower than 60 pixels. It may meet the paper's
 // edge, or cross itself and make pens.
 type Notch = Int where 0 <= it <= 12
