@@ -57,8 +57,13 @@ This is proved of every colony. It's also proved that none of those counts is ne
 the number dropped grows by 250 with each pinch, and isn't changed by another tool or by time.
 A new colony gets every pinch of its drawing, an ant has no crumb until it has left the nest, and
 the nest gains only the crumbs that ants let go of, all of which is proved too. That ants do pick
-crumbs up, and that the page shows those numbers, is only tested. No claim says which of a pen's
-piles a crumb comes from.
+crumbs up, and that the page shows those numbers, is only tested.
+
+**A pile loses a crumb only to an ant that touches it.**
+It's proved that in a tick, the piles at each spot lose at most one crumb for each ant that has just
+picked one up within 20 pixels of that spot, with no fence in the way. That means that the ant could
+walk there in as few cells as on open paper, so it can reach just past the end of a fence. It's also
+proved that no tool takes a crumb from a pile.
 
 **No ant crosses a fence.**
 A *pen* is a patch of paper, of any shape, that has a fence wherever it meets the rest.
@@ -77,7 +82,7 @@ A *pen* is a patch of paper, of any shape, that has a fence wherever it meets th
 **No crumb goes through a fence.**
 - Proved: a tick leaves each pen with as many crumbs as it had, counting those on the ground, in
   jaws and in the nest. No tool moves a crumb.
-- Only tested: that a fence which makes no pen stops a crumb from being handed across it. A pile or
+- Only tested: that a fence which makes no pen stops a crumb from being handed in across it. A pile or
   the nest counts as being at its center, though it may be drawn on both sides of a fence.
 
 **Ants steer only by the scent just ahead of them and their own sense of home.**

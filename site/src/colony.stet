@@ -75,6 +75,33 @@ pub spec fn pens_keep_their_crumbs(before: Colony, after: Colony, fences: Fences
   }
 }
 
+// The piles at each spot lose a crumb only for each ant that touches them and has just got one.
+pub spec fn piles_shrink_only_by_touch(before: Colony, after: Colony, fences: Fences) -> Bool {
+  before.ants.size == after.ants.size and every spot: Spot {
+    0
+      <= piled_at(before.piles, spot) - piled_at(after.piles, spot)
+      <= takers(before.ants, after.ants, after.ants.size, spot, fences)
+  }
+}
+
+spec fn piled_at(piles: [Pile], spot: Spot) -> Int {
+  piles.sum(pile => if pile.spot == spot { pile.crumbs } else { 0 })
+}
+
+// How many of the first `count` ants have picked up a crumb while they touched a pile at this spot.
+spec fn takers(before: [Ant], after: [Ant], count: Int, spot: Spot, fences: Fences) -> Int {
+  require 0 <= count <= before.size and count <= after.size
+
+  range_list(0, count).sum(index => crumbs_taken(before[index], after[index], spot, fences))
+}
+
+// The 20 pixels are written out, so that a slip in pile_radius or is_at can't change the rule too.
+spec fn crumbs_taken(before: Ant, after: Ant, spot: Spot, fences: Fences) -> Int {
+  touches =
+    after.spot.distance_to(spot) < 20.0 and fences.has_shortest_way(after.spot.cell(), spot.cell())
+  if touches and after.has_crumb() and not before.has_crumb() { 1 } else { 0 }
+}
+
 // These are the four numbers that the page shows.
 pub proof fn crumbs_add_up(colony: Colony) {
   claim colony.on_ground() + colony.in_jaws() + colony.in_nest == colony.dropped
@@ -95,6 +122,7 @@ pub fn Colony.tick(edit self, scent: Layer, fences: Fences, edit rng: Rng) {
   claim @in_nest == old @in_nest + deliveries(old @ants, @ants, @ants.size)
   claim is_one_stride(old @ants, @ants, fences)
   claim pens_keep_their_crumbs(old self, self, fences)
+  claim piles_shrink_only_by_touch(old self, self, fences)
   claim every index, ant in @ants {
     follows_instinct(ant, index, old self, scent, fences, old rng)
   }
@@ -102,6 +130,12 @@ pub fn Colony.tick(edit self, scent: Layer, fences: Fences, edit rng: Rng) {
   for index in 0..@ants.size {
     invariant @in_nest == old @in_nest + deliveries(old @ants, @ants, index)
     invariant has_no_new_pile(old @piles, @piles)
+    invariant every spot: Spot {
+      0
+        <= piled_at(old @piles, spot) - piled_at(@piles, spot)
+        <= takers(old @ants, @ants, index, spot, fences)
+    }
+
     invariant every later in index..@ants.size { identical(@ants[later], old @ants[later]) }
     invariant identical(rng, luck_of(index, old self, scent, fences, old rng))
     invariant every done in 0..index {
@@ -123,6 +157,12 @@ fn Colony.give_turn(edit self, index: Int, scent: Layer, fences: Fences, edit rn
   claim every other in 0..@ants.size { other == index or identical(@ants[other], old @ants[other]) }
   claim fences.allows(old @ants[index].spot.cell(), @ants[index].spot.cell())
   claim pens_keep_their_crumbs(old self, self, fences) and has_no_new_pile(old @piles, @piles)
+  claim every spot: Spot {
+    0
+      <= piled_at(old @piles, spot) - piled_at(@piles, spot)
+      <= crumbs_taken(old @ants[index], @ants[index], spot, fences)
+  }
+
   spec turn = blind_turn(old @ants[index], old @nest, scent, fences, old rng)
   claim identical(rng, turn.rng) and turn.may_end_as(@ants[index], old @piles, fences)
 

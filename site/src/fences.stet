@@ -61,9 +61,12 @@ pub proof fn corners_are_not_clipped(fences: Fences, from: Cell, corner: Cell, t
 // Whether a walk that heads for the second cell at every stride gets there.
 pub fn Fences.has_direct_way(self, from: Cell, to: Cell) -> Bool {
   claim if result { not @separates(from, to) }
+  claim if result { @has_shortest_way(from, to) }
 
   var cell = from
   while cell != to {
+    invariant if @has_shortest_way(cell, to) { @has_shortest_way(from, to) }
+
     next = Cell {
       column: cell.column + (to.column - cell.column).clamp(-1, 1),
       row: cell.row + (to.row - cell.row).clamp(-1, 1),
@@ -75,6 +78,21 @@ pub fn Fences.has_direct_way(self, from: Cell, to: Cell) -> Bool {
   }
 
   true
+}
+
+// Whether it takes no more strides to get from one cell to the other than it would on open paper.
+pub spec fn Fences.has_shortest_way(self, from: Cell, to: Cell) -> Bool {
+  decreases strides_between(from, to)
+
+  from == to or any next: Cell {
+    strides_between(next, to) < strides_between(from, to)
+      and @allows(from, next)
+      and @has_shortest_way(next, to)
+  }
+}
+
+spec fn strides_between(from: Cell, to: Cell) -> Int {
+  max((from.column - to.column).abs(), (from.row - to.row).abs())
 }
 
 // Whether there's a rail wherever a cell of the pen lies beside a cell that isn't in it.

@@ -1,7 +1,7 @@
 // A sheet of paper with a colony on it. The page changes it only through the methods here.
 import random { Rng }
 import ./ant { Ant, ticks_per_second }
-import ./colony { Colony, Pile, is_one_stride, pens_keep_their_crumbs }
+import ./colony { Colony, Pile, is_one_stride, pens_keep_their_crumbs, piles_shrink_only_by_touch }
 import ./fences { Fences, pens_hold }
 import ./grid { Cell, Segment, cell_count }
 import ./instinct { follows_instinct }
@@ -198,6 +198,7 @@ pub fn Sheet.tick(edit self) {
   claim identical(@is_sheltered, old @is_sheltered)
   claim is_one_stride(old @colony.ants, @colony.ants, @fences)
   claim pens_keep_their_crumbs(old @colony, @colony, @fences)
+  claim piles_shrink_only_by_touch(old @colony, @colony, @fences)
   claim every index, ant in @colony.ants {
     follows_instinct(ant, index, old @colony, old @scent, @fences, old @rng)
   }
