@@ -1,0 +1,45 @@
+// What the page makes of a fence that ends near the paper's edge.
+import test_tabs { BrowserTab, css, open_blank_tab, wait }
+import ./doodling { draw, looks_fenced, open_blank_sheet, wait_for_frame }
+
+with test_tabs
+
+fn shelters_top(tab: BrowserTab) -> Bool {
+  wait_for_frame()
+  looks_fenced(tab, 300, 150) and not looks_fenced(tab, 300, 450)
+}
+
+test "a fence from edge to edge shelters what's beyond it, and is one mark" {
+  set_time_limit(5m)
+  tab = open_blank_sheet()
+  draw(tab, "Fence", [(3, 300), (712, 300)])
+  expect shelters_top(tab) and tab.has_text(css("#advice"), "Draw anything")
+
+  tab.click("Undo")
+  expect not shelters_top(tab) and tab.is_disabled("Undo")
+  expect [2, 360, 718].all(x => not looks_fenced(tab, x, 300))
+
+  tab.click("Redo")
+  tab.click("Release the ants")
+  wait(1s)
+  tab.click("Rewind")
+  expect shelters_top(tab)
+  tab.reload()
+  expect shelters_top(tab)
+}
+
+test "a fence that starts 20 pixels from the edge shelters nothing" {
+  set_time_limit(3m)
+  tab = open_blank_sheet()
+  draw(tab, "Fence", [(20, 300), (712, 300)])
+  expect looks_fenced(tab, 718, 300) and not looks_fenced(tab, 10, 300) and not shelters_top(tab)
+}
+
+test "a saved fence that stops short of the edge opens as it was" {
+  set_time_limit(3m)
+  tab = open_blank_tab()
+  fence = `{"tool":"fence","start":{"x":48,"y":4800},"points":[{"x":11392,"y":4800}]}`
+  tab.store(:local, "sketch", `{"nest":{"x":5760,"y":10240},"marks":[` + fence + "]}")
+  tab.visit("/")
+  expect not shelters_top(tab) and looks_fenced(tab, 362, 300) and not looks_fenced(tab, 718, 300)
+}
