@@ -1,6 +1,6 @@
 // What the doodler did, mark by mark. The ants never change it, so it can be given to them again.
 import json { Json }
-import ./grid { Segment, Spot }
+import ./grid { Segment, Spot, grains_across, grains_per_pixel }
 import ./posts { Post }
 
 // `spacing` is how many pixels a drag goes before it marks another point. A fence may do so sooner.
@@ -71,6 +71,28 @@ pub fn Mark.extend(edit self, to: Spot) -> Segment? {
 
   is_new_post = @tool == :fence and Post.nearest(to) != Post.nearest(@end())
   if is_new_post or @end().distance_to(to) >= @tool.spacing { @add(to) } else { none }
+}
+
+// Ends the drag, and returns the segments that this adds to the mark.
+pub fn Mark.finish(edit self) -> List<Segment> {
+  // A fence that isn't a ring never stops just short of the paper's edge.
+  claim if @tool == :fence and not @is_ring() {
+    leaves_no_sliver(@start) and leaves_no_sliver(@corner(@points.size))
+  }
+
+  if @close_ring() is some(closing) { [closing] } else { [] }
+}
+
+spec fn leaves_no_sliver(end: Spot) -> Bool { is_on_edge(end) or not is_near_edge(end) }
+
+spec fn is_on_edge(spot: Spot) -> Bool {
+  min(spot.x, spot.y) == 0 or max(spot.x, spot.y) == grains_across - 1
+}
+
+spec fn is_near_edge(spot: Spot) -> Bool { grains_to_edge(spot) <= 12 * grains_per_pixel }
+
+spec fn grains_to_edge(spot: Spot) -> Int {
+  min(min(spot.x, spot.y), grains_across - max(spot.x, spot.y))
 }
 
 // If a fence has come most of the way back to its start, this adds the segment that closes it.

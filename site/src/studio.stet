@@ -234,7 +234,7 @@ pub fn lift(hand: Hand) {
 
 fn finish_stroke() {
   var mark = @stroke.take()?.mark else return
-  if mark.close_ring() is some(segment) { apply(mark.tool, segment) }
+  for segment in mark.finish() { apply(mark.tool, segment) }
   @sheet.find_shelter()
   before = @sketch
   @sketch.marks.push(mark)
