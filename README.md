@@ -16,8 +16,6 @@ The brief doesn't settle these. Each says what the page does today.
 
 2. **Should a ring round the nest protect what's inside?** It shelters the paper outside, though
    the Fence tool says that what's inside never fades. Such a ring could get a warning.
-3. **Should a fence join an edge or another fence that it nearly meets?** Only a ring is closed for
-   you, so a wall that starts 3 pixels from the edge leaves a gap and shelters nothing.
 4. **Should a ring shelter as soon as it closes?** Its inside fades until the drag ends.
 5. **Should a fence divide a pile?** The whole pile counts as being on its center's side.
 6. **Should a drag that leaves the paper stop marking?** It runs along the edge, with any tool.
@@ -31,7 +29,8 @@ The page opens on a cat that the ants are already at work on. Add to it, or pres
 1. Draw with **Scent**, starting at the nest. It glistens at first, and dries invisible once the
    ants are out. **Show scent** turns on a lamp that reveals it.
 2. Drop **Crumbs** on the parts that matter, 250 to a pinch.
-3. Ring a favorite detail with a **Fence**. A ring that nearly meets is closed for you.
+3. Ring a favorite detail with a **Fence**. A ring that nearly meets is closed for you, and any
+   other fence that ends just short of the paper's edge is carried to it.
 4. **Release the ants.** Every tool still works while they run.
 5. Portraits are taken at 0:30, 1:00, 1:30, 2:00 and 3:00, and whenever you ask, up to seven. Black
    is what was kept, blue was cut, and red is the ants' own. **Save strip** downloads them as a PNG.
@@ -78,6 +77,15 @@ A *pen* is a patch of paper, of any shape, that has a fence wherever it meets th
 - Only tested: when a ring is near enough to be closed for you, that no fence is built away from
   the drag, and that stakes are shown where the fences are. The rule is about an ant's center, so
   its legs may overlap a fence on the screen.
+
+**A fence that ends within 12 pixels of the paper's edge is carried to it.**
+When the drag ends, each such end goes straight to the nearest edge, or to the left or right one in
+a tie, as part of the same mark. A ring gets no such addition, and nor does a press without a drag.
+A fence doesn't snap to another fence, and a saved drawing opens as it was.
+- Proved: no finished fence but a ring has an end that's short of the edge by 12 pixels or less.
+  Carrying moves each end as that says, and keeps the rest of the drag. Other tools' marks are left
+  as they are.
+- Only tested: that a ring is left alone, and that the page builds, undoes and saves the addition.
 
 **No crumb goes through a fence.**
 - Proved: a tick leaves each pen with as many crumbs as it had, counting those on the ground, in

@@ -14,6 +14,9 @@ pub table Tool | label: Str | spacing: F64 {
 // A fence that ends within this many pixels of its start was meant to be a ring.
 const closing_gap = 36.0
 
+// The end of any other fence was meant to reach the paper's edge, if it's within this many grains.
+const edge_gap = 12 * grains_per_pixel
+
 // One press and drag of a tool.
 pub data Mark { tool: Tool, start: Spot, points: List<Spot> = [] }
 
@@ -66,12 +69,18 @@ pub fn Mark.segments(self) -> List<Segment> {
 pub fn Mark.extend(edit self, to: Spot) -> Segment? {
   claim @grew_by(result, old self)
 
-  // However slowly the hand moves, a fence gets as far as it does.
+  // However slowly the hand moves, a fence gets as far as it does, and as near to the edge.
   claim if @tool == :fence { Post.nearest(@corner(@points.size)) == Post.nearest(to) }
+  claim if @tool == :fence {
+    Post.nearest(carried_to_edge(@corner(@points.size))) == Post.nearest(carried_to_edge(to))
+  }
 
-  is_new_post = @tool == :fence and Post.nearest(to) != Post.nearest(@end())
+  is_new_post = @tool == :fence and posts_for(to) != posts_for(@end())
   if is_new_post or @end().distance_to(to) >= @tool.spacing { @add(to) } else { none }
 }
+
+// The post that a fence has reached, and the one that it would be carried to if it ended there.
+fn posts_for(end: Spot) -> (Post, Post) { (Post.nearest(end), Post.nearest(carried_to_edge(end))) }
 
 // Ends the drag, and returns the segments that this adds to the mark.
 pub fn Mark.finish(edit self) -> List<Segment> {
@@ -80,7 +89,59 @@ pub fn Mark.finish(edit self) -> List<Segment> {
     leaves_no_sliver(@start) and leaves_no_sliver(@corner(@points.size))
   }
 
-  if @close_ring() is some(closing) { [closing] } else { [] }
+  claim if @tool == :fence and not @is_ring() {
+    @start == carried_to_edge(old @start) and @end() == carried_to_edge(old @end())
+  }
+
+  claim @tool == old @tool
+  claim if @tool != :fence { identical(self, old self) and result.is_empty() }
+
+  if @close_ring() is some(closing) { return [closing] }
+  if @tool == :fence and @end() != @start { @reach_edges() } else { [] }
+}
+
+fn Mark.reach_edges(edit self) -> List<Segment> {
+  spec first = old @start
+  spec last = old @end()
+  claim @tool == old @tool and @start == carried_to_edge(first)
+  claim @points
+    == (if @start == first { [] } else { [first] })
+      + old @points
+      + (if carried_to_edge(last) == last { [] } else { [carried_to_edge(last)] })
+
+  (start, end) = (carried_to_edge(@start), carried_to_edge(@end()))
+  var added = List<Segment>()
+  if end != @end() { added.push(@add(end)) }
+  if start != @start {
+    added.push(Segment { from: start, to: @start })
+    @points.insert(0, @start)
+    @start = start
+  }
+
+  added
+}
+
+// A spot that isn't near an edge stays where it is.
+fn carried_to_edge(spot: Spot) -> Spot {
+  claim if is_near_edge(spot) { is_on_edge(result) } else { result == spot }
+
+  // It goes straight to the nearest edge, which in a tie is the left or the right one.
+  claim (result.x - spot.x).abs() + (result.y - spot.y).abs() <= grains_to_edge(spot)
+  claim if min(spot.x, grains_across - spot.x) == grains_to_edge(spot) {
+    result.y == spot.y
+  } else {
+    result.x == spot.x
+  }
+
+  (across, down) = (min(spot.x, grains_across - spot.x), min(spot.y, grains_across - spot.y))
+  if min(across, down) > edge_gap { return spot }
+
+  far_edge = grains_across - 1
+  if across <= down {
+    Spot { ..spot, x: if spot.x == across { 0 } else { far_edge } }
+  } else {
+    Spot { ..spot, y: if spot.y == down { 0 } else { far_edge } }
+  }
 }
 
 spec fn leaves_no_sliver(end: Spot) -> Bool { is_on_edge(end) or not is_near_edge(end) }

@@ -1,4 +1,6 @@
+import ./grid { Cell }
 import ./helpers { at, line }
+import ./sheet { Sheet }
 
 test "a drag with crumbs leaves a pile every sixty pixels" {
   var mark = Mark { tool: :crumbs, start: at(0, 9) }
@@ -16,4 +18,69 @@ test "only a fence that comes back toward its start is closed into a ring" {
   expect closing(:scent, [at(90, 0), at(90, 90), at(0, 30)]) is none
   expect closing(:fence, [at(90, 0), at(90, 90), at(0, 40)]) is none
   expect closing(:fence, [at(10, 0), at(20, 0)]) is none
+}
+
+// Drags a fence through the spots and lifts it, as the page does.
+fn fenced(spots: [Spot]) -> (Mark, Sheet) {
+  var mark = Mark { tool: :fence, start: spots[0] }, sheet = Sheet(Sketch.blank(), 1, ants: 0)
+  for spot in spots[1..] {
+    if mark.extend(spot) is some(segment) { sheet.apply(:fence, segment) }
+  }
+
+  for segment in mark.finish() { sheet.apply(:fence, segment) }
+  sheet.find_shelter()
+  (mark, sheet)
+}
+
+// Whether the sheltered paper is the box from the top left corner to this one, and nothing else.
+fn shelters_just(sheet: Sheet, x: Int, y: Int) -> Bool {
+  sheet.is_sheltered == List.filled_by(sheet.is_sheltered.size, index => {
+    cell = Cell.at_index(index)
+    4 * cell.column < x and 4 * cell.row < y
+  })
+}
+
+test "a fence's ends are carried to the edge from 12 pixels away, and no farther" {
+  expect shelters_just(fenced([at(3, 300), at(712, 300)]).1, 720, 300)
+  expect shelters_just(fenced([at(12, 300), at(708, 300)]).1, 720, 300)
+  expect shelters_just(fenced([at(100, 8), at(100, 100), at(8, 100)]).1, 100, 100)
+  for (left, right) in [(20, 712), (13, 712), (3, 707)] {
+    expect shelters_just(fenced([at(left, 300), at(right, 300)]).1, 0, 0)
+  }
+}
+
+test "it's where the hand stops that's carried to the edge, however slowly it got there" {
+  expect shelters_just(fenced([at(3, 300), at(706, 300), at(708, 300)]).1, 720, 300)
+  expect shelters_just(fenced([at(3, 300), at(708, 300), at(707, 300)]).1, 0, 0)
+}
+
+test "an end goes to the nearest edge, or to the left or right one in a tie" {
+  (end, edge) = each(
+    (at(8, 8), at(0, 8)),
+    (at(712, 8), at(720, 8)),
+    (at(8, 712), at(0, 712)),
+    (at(712, 712), at(720, 712)),
+    (at(9, 8), at(9, 0)),
+    (at(711, 712), at(711, 720)),
+  )
+  expect fenced([at(300, 300), end]).0.points == [end, edge]
+  expect fenced([end, at(300, 300)]).0
+    == Mark { tool: :fence, start: edge, points: [end, at(300, 300)] }
+}
+
+test "a ring beside the edge isn't carried to it, and nor is a press without a drag" {
+  corners = [at(8, 300), at(100, 300), at(100, 400), at(8, 400), at(8, each(320, 300))]
+  (ring, sheet) = fenced(corners)
+  expect ring.start == at(8, 300) and ring.points.last() == at(8, 300)
+  expect sheet.is_sheltered.count(it => it) == 23 * 25
+  expect sheet.fences.stakes().all(stake => stake.x >= at(8, 0).x)
+  expect fenced([at(8, 300)]).1.fences.stakes() == []
+}
+
+type Drag = List<Spot> where 1 <= it.size <= 5
+
+test "a finished fence is built again just as it stood" (drag: Drag) {
+  (mark, sheet) = fenced(drag)
+  rewound = Sheet(Sketch { ..Sketch.blank(), marks: [mark] }, 1, ants: 0)
+  expect sheet.fences == rewound.fences and sheet.is_sheltered == rewound.is_sheltered
 }
