@@ -1,4 +1,5 @@
-// What the page makes of a fence that ends near the paper's edge.
+// What the page makes of a fence that ends near the paper's edge, or that rings the nest.
+import math { tau }
 import test_tabs { BrowserTab, css, open_blank_tab, wait }
 import ./doodling { draw, looks_fenced, open_blank_sheet, wait_for_frame }
 
@@ -42,4 +43,37 @@ test "a saved fence that stops short of the edge opens as it was" {
   tab.store(:local, "sketch", `{"nest":{"x":5760,"y":10240},"marks":[` + fence + "]}")
   tab.visit("/")
   expect not shelters_top(tab) and looks_fenced(tab, 362, 300) and not looks_fenced(tab, 718, 300)
+}
+
+test "the Fence tool says to leave the nest outside" {
+  set_time_limit(3m)
+  tab = open_blank_sheet()
+  tab.click("Fence")
+  expect tab.is_visible(
+    "Ring a favorite detail, and leave the nest outside. No ant can cross, and what they can't reach never fades."
+  )
+}
+
+test "the advice is that the nest is fenced in, until the eraser opens its ring" {
+  set_time_limit(5m)
+  tab = open_blank_sheet()
+  warning = "The nest is fenced in, so the ants can't reach most of the paper. Erase a gap."
+  ring = List.filled_by(13, step => {
+    angle = tau * F64(step) / 12.0
+    (
+      360 + (80.0 * angle.cos()).to_int_clamped(-80, 80),
+      620 + (80.0 * angle.sin()).to_int_clamped(-80, 80),
+    )
+  })
+
+  draw(tab, "Fence", ring)
+  expect looks_fenced(tab, 100, 300) and not looks_fenced(tab, 360, 580)
+  expect tab.texts(css("#advice p")) == [warning]
+  for tool in ["Scent", "Crumbs"] {
+    draw(tab, tool, [(100, 100)])
+    expect tab.texts(css("#advice p")) == [warning]
+  }
+
+  draw(tab, "Eraser", [(360, 540)])
+  expect tab.texts(css("#advice p")) == ["Fence off anything precious, and then release the ants."]
 }
