@@ -6,8 +6,15 @@ pub fn clock(seconds: Int) -> Text { "{seconds / 60}:{(seconds % 60).zero_pad(2)
 
 expect clock(5) == "0:05" and clock(754) == "12:34"
 
+const nest_warning =
+  "The nest is fenced in, so the ants can't reach most of the paper. Erase a gap."
+
 // What to do next, or why nothing is happening. It's none while all is going well.
 pub fn advice(sheet: Sheet, has_lines: Bool) -> Text? {
+  // Whatever else is on the sheet, the doodler is warned just when most of it is out of reach.
+  claim (result == nest_warning)
+    == (sheet.is_sheltered.count(it => it) > sheet.is_sheltered.count(it => not it))
+
   colony = sheet.colony
   if not has_lines {
     return "Draw anything. Start at the nest, and the ants will find it sooner."
