@@ -14,8 +14,6 @@ It's a web page written in Stet, whose pages are experimental. It has been tried
 
 The brief doesn't settle these. Each says what the page does today.
 
-2. **Should a ring round the nest protect what's inside?** It shelters the paper outside, though
-   the Fence tool says that what's inside never fades. Such a ring could get a warning.
 4. **Should a ring shelter as soon as it closes?** Its inside fades until the drag ends.
 5. **Should a fence divide a pile?** The whole pile counts as being on its center's side.
 6. **Should a drag that leaves the paper stop marking?** It runs along the edge, with any tool.
@@ -29,8 +27,8 @@ The page opens on a cat that the ants are already at work on. Add to it, or pres
 1. Draw with **Scent**, starting at the nest. It glistens at first, and dries invisible once the
    ants are out. **Show scent** turns on a lamp that reveals it.
 2. Drop **Crumbs** on the parts that matter, 250 to a pinch.
-3. Ring a favorite detail with a **Fence**. A ring that nearly meets is closed for you, and any
-   other fence that ends just short of the paper's edge is carried to it.
+3. Ring a favorite detail with a **Fence**, and leave the nest outside. A ring that nearly meets is
+   closed for you, and any other fence that ends just short of the paper's edge is carried to it.
 4. **Release the ants.** Every tool still works while they run.
 5. Portraits are taken at 0:30, 1:00, 1:30, 2:00 and 3:00, and whenever you ask, up to seven. Black
    is what was kept, blue was cut, and red is the ants' own. **Save strip** downloads them as a PNG.
@@ -132,7 +130,9 @@ lost as soon as the eraser opens a way in.
   so a ring shelters whatever is on its far side. Sheltered paper is always a pen.
 - Proved: a tick never changes the scent there, or lets an ant in or out. A tool changes scent only
   under the brush or the eraser.
-- Only tested: that the page makes that search when a drag ends.
+- Proved: while more than half of the paper is sheltered, as it is by a ring round the nest, the
+  advice is that the nest is fenced in, ahead of any other. It's never that otherwise.
+- Only tested: that the page makes that search when a drag ends, and shows the advice.
 
 **Scent stays between 0 and 1.**
 This is proved of every cell. That each amount which is laid, and each share which is left by

@@ -12,13 +12,13 @@ pub view Help() {
     <dialog.Dialog aria-label="How it works" on.close={@is_open = false}>
       <h2>"How it works"</h2>
       <p>
-        "No ant can see your picture. Each one knows only the scent just ahead of it, and which "
-        "way home lies."
+        "No ant can see your picture. Each one knows only the scent just ahead of it, which "
+        "way home lies, and what it has bumped into."
       </p>
       <p>
         "An ant that finds a crumb lays fresh scent as it carries it back, and leans toward the "
-        "nest as it goes. Unfenced scent fades, so the lines that feed nobody vanish, and the rest "
-        "creep toward shortcuts."
+        "nest as it goes. Scent fades wherever the ants can reach, so the lines that feed nobody "
+        "vanish, and the rest creep toward shortcuts."
       </p>
       <p>"To draw without a pointer, Tab to the paper, and use the arrow keys and Space."</p>
       <shortcuts.Sheet commands={keys.commands}/>

@@ -51,7 +51,7 @@ fn explain(tool: Tool) -> Text {
     :scent =>
       "Drag to draw. The scent dries invisible, and the ants bring your picture back as traffic."
     :crumbs => "Drop {crumbs_per_pinch} crumbs on a part that matters. The ants refresh the lines that feed them."
-    :fence => "Ring a favorite detail. No ant can get in or out, and what's inside never fades."
+    :fence => "Ring a favorite detail, and leave the nest outside. No ant can cross, and what they can't reach never fades."
     :eraser => "Rub out scent and fences. Only the ants can clear away crumbs."
   }
 }

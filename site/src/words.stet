@@ -1,4 +1,5 @@
 // What the page says about a sheet.
+import ./grid { cell_count }
 import ./portrait { Revision }
 import ./sheet { Sheet }
 
@@ -14,6 +15,8 @@ pub fn advice(sheet: Sheet, has_lines: Bool) -> Text? {
   // Whatever else is on the sheet, the doodler is warned just when most of it is out of reach.
   claim (result == nest_warning)
     == (sheet.is_sheltered.count(it => it) > sheet.is_sheltered.count(it => not it))
+
+  if 2 * sheet.is_sheltered.count(it => it) > cell_count { return nest_warning }
 
   colony = sheet.colony
   if not has_lines {
