@@ -82,6 +82,34 @@ test "a searching ant makes no detour, and a new errand forgets the last one's b
   expect carrier.detour is none and not carrier.is_wary
 }
 
+test "once an ant has made a detour, no line leads it away from home" {
+  away = Senses { left: 0.0, ahead: 1.0, right: 0.0, home: pi }
+  is_wary = each(true, false)
+  var ant = Ant { spot: at(50, 50), heading: 0.0, errand: :carrying, is_wary }
+  ant.steer(away, 0.0)
+  expect ant.heading.is_near(if is_wary { pi } else { 0.0 }, 1e-9)
+}
+
+// This can happen when the eraser parts the piece that an ant is following from the rest.
+test "an ant gives up circling a fence that gets it no nearer home, and will try the other way" {
+  var fences = Fences()
+  fences.build(line(240, 150, 240, 250))
+  home = at(350, 600)
+  var ant = Ant {
+    spot: at(238, 200),
+    heading: 0.0,
+    errand: :carrying,
+    detour: Detour { strides_behind: 500.0, deadline: 15 * ticks_per_second },
+  }
+
+  while ant.spot.distance_to(home) >= 14.0 and ant.seconds_on_errand() < 25.0 {
+    ant.steer(Senses { ..nothing, home: ant.spot.bearing_to(home) - ant.heading }, 0.0)
+    ant.walk(fences)
+  }
+
+  expect 15.0 < ant.seconds_on_errand() < 25.0 and not ant.veers_right
+}
+
 // That the amount is a Share is checked as the page runs, and a bad one would stop the colony.
 test "an ant lays a small amount, wherever it is and however long it has walked" (
   spot: Spot,
