@@ -10,16 +10,6 @@ It's a web page written in Stet, whose pages are experimental. It has been tried
     stet prove
     stet release        # writes the site to site/dist
 
-## Questions for the owner
-
-The brief doesn't settle these. Each says what the page does today.
-
-4. **Should a ring shelter as soon as it closes?** Its inside fades until the drag ends.
-5. **Should a fence divide a pile?** The whole pile counts as being on its center's side.
-6. **Should a drag that leaves the paper stop marking?** It runs along the edge, with any tool.
-7. **Should more be kept?** Portraits don't outlast a reload, though the browser asks first. Nothing
-   asks before losing a portrait to its ✕, a title when its dialog closes, or the steps of Redo.
-
 ## How to use it
 
 The page opens on a cat that the ants are already at work on. Add to it, or press **Draw your own**.
@@ -39,6 +29,8 @@ and the eraser leaves crumbs alone, so that no crumb goes missing from a running
 The browser remembers each of your drawings until you discard it, but not its run or portraits. The
 page opens on the one that you last worked on. If work in several tabs has left more than one,
 **Open another of your drawings** goes through them.
+
+A drag that leaves the paper runs along its edge, with any tool.
 
 To draw with a keyboard, Tab to the paper. The arrows move a nib, by less if Shift is held, and
 Space or Enter presses it down or lifts it. **How it works** lists the keys for the rest.
@@ -88,8 +80,10 @@ A fence doesn't snap to another fence, and a saved drawing opens as it was.
 **No crumb goes through a fence.**
 - Proved: a tick leaves each pen with as many crumbs as it had, counting those on the ground, in
   jaws and in the nest. No tool moves a crumb.
-- Only tested: that a fence which makes no pen stops a crumb from being handed in across it. A pile or
-  the nest counts as being at its center, though it may be drawn on both sides of a fence.
+- Only tested: that a fence which makes no pen stops a crumb from being handed in at the nest.
+
+A fence doesn't divide a pile. A pile or the nest goes with its center, though it may be drawn on
+both sides of a fence.
 
 **Ants steer only by the scent just ahead of them and their own sense of home.**
 An ant also wobbles at random, turns aside when it bumps into a fence or the paper's edge, turns
@@ -124,13 +118,13 @@ patrols its pen, and keeps its crumb.
 
 **A detail that's fenced off stays as it is.**
 The brief doesn't say what a fence does to scent. Here, paper that can't be reached from the nest
-is sheltered, and its lines are shown in green. Shelter begins when the fence's drag ends, and is
-lost as soon as the eraser opens a way in.
+is sheltered, and its lines are shown in green. Shelter begins when the fence's drag ends, even if
+its ring closed sooner, and is lost as soon as the eraser opens a way in.
 - Proved: the search for shelter finds all the paper that a pen parts from the nest, and no other,
   so a ring shelters whatever is on its far side. Sheltered paper is always a pen.
 - Proved: a tick never changes the scent there, or lets an ant in or out. A tool changes scent only
   under the brush or the eraser.
-- Proved: while more than half of the paper is sheltered, as it is by a ring round the nest, the
+- Proved: while more than half of the paper is sheltered, as by a small ring round the nest, the
   advice is that the nest is fenced in, ahead of any other. It's never that otherwise.
 - Only tested: that the page makes that search when a drag ends, and shows the advice.
 
@@ -150,8 +144,12 @@ That the page goes through that list, and has the browser ask before it leaves a
 portrait, is only tested. It doesn't ask about a sample's automatic portraits. If two tabs save
 within a few milliseconds of each other, the browser may lose one save.
 
-The rest is only tested: that useful lines grow stronger, neglected ones fade and corners are cut
-(on a few drawings and seeds), a portrait's colors and percentages, and the controls.
+No more than the drawings is kept. Portraits don't outlast a reload, and nothing asks before losing
+a portrait to its ✕, a title when its dialog closes, or the steps of Redo.
+
+The rest is only tested: that useful lines grow stronger and neglected ones fade (on a few drawings
+and seeds), that corners are cut (on one drawing, over 40 seeds), a portrait's colors and
+percentages, and the controls.
 
 ## The code
 
