@@ -16,7 +16,8 @@ The page opens on a cat that the ants are already at work on. Add to it, or pres
 
 1. Draw with **Scent**, starting at the nest. It glistens at first, and dries invisible once the
    ants are out. **Show scent** turns on a lamp that reveals it.
-2. Drop **Crumbs** on the parts that matter, 250 to a pinch.
+2. Drop **Crumbs** on the parts that matter, 250 to a pinch. A pinch is soon gone, so to mark a part
+   for good, put down a **Cracker**. It sheds two crumbs a second for as long as the ants keep coming.
 3. Ring a favorite detail with a **Fence**, and leave the nest outside. A ring that nearly meets is
    closed for you, and any other fence that ends just short of the paper's edge is carried to it.
 4. **Release the ants.** Every tool still works while they run.
@@ -53,6 +54,25 @@ It's proved that in a tick, the piles at each spot lose at most one crumb for ea
 picked one up within 20 pixels of that spot, with no fence in the way. That means that the ant could
 walk there in as few cells as on open paper, so it can reach just past the end of a fence. It's also
 proved that no tool takes a crumb from a pile.
+
+**A cracker sheds only on its turn, only onto its own heap, never past 50, and never while it's
+sheltered.**
+A cracker isn't crumbs, comes with none, and never runs out. Its turn is each half second on the
+colony's clock, after the ants have moved. It then sheds one crumb onto its *heap*, at its center,
+and that crumb counts as dropped. A turn that it skips is never made up. A heap is a pile, under all
+the rules for piles. A pinch on the same spot stays separate, and an ant that touches both takes
+from the heap. Ants can't smell or see a cracker, and it doesn't block them.
+
+**There are at most twelve crackers, at least 40 pixels apart.**
+A press puts down one, and a drag adds no more. A press that's refused says why, and isn't a mark.
+The eraser removes a cracker when it passes less than 18 pixels from its center. The heap stays, as
+an ordinary pile that no later cracker adopts. A new colony gets the crackers that weren't erased,
+with empty heaps.
+
+**A neglected cracker is flagged.**
+That's one which isn't sheltered, and whose heap has been full for the last 15 seconds. The advice
+says so if no other applies. For all other advice, a cracker counts as a pile and as crumbs dropped,
+even when its heap is empty.
 
 **No ant crosses a fence.**
 A *pen* is a patch of paper, of any shape, that has a fence wherever it meets the rest.
@@ -136,7 +156,8 @@ fading, is also from 0 to 1 is checked at run time.
 It's proved that a portrait holds the scent, drawing, stakes and time of its moment, and that
 taking or removing one leaves the others as they were. That the gallery and the saved strip show
 them so is only tested. Rewind empties the album. The **Original** isn't one of these portraits,
-and follows all that you draw.
+and follows all that you draw. Each picture shows its crackers, small, and they don't change its
+percentages.
 
 **A drawing isn't lost without a question.**
 It's proved that saving or discarding one drawing leaves all the others in the list that's stored.
