@@ -19,7 +19,10 @@ const ticks_to_turn_out = 8 * ticks_per_second
 // would get to the rest of the drawing.
 pub const chance_of_noticing = 0.01
 
-pub data Pile { spot: Spot, crumbs: Int }
+pub const heap_limit = 50
+
+// A heap is the pile that a cracker sheds onto.
+pub data Pile { spot: Spot, crumbs: Int, is_heap: Bool = false }
 
 pub type Colony {
   pub readonly nest: Spot,
@@ -31,6 +34,7 @@ pub type Colony {
   claim @dropped == @piles.sum(pile => pile.crumbs) + @ants.count(ant => ant.has_crumb()) + @in_nest
   // The sum is never made to work by a debt.
   claim @in_nest >= 0 and every pile in @piles { pile.crumbs > 0 }
+  claim every spot: Spot { heaped_at(@piles, spot) <= 50 }
   // A crumb that's in jaws is on the paper, where it can be seen.
   claim every ant in @ants { ant.is_outside() or not ant.has_crumb() }
   claim every method { @nest == old @nest }
@@ -56,6 +60,12 @@ pub fn Colony.new(nest: Spot, size: Size, edit rng: Rng) -> Colony {
 
 pub fn Colony.on_ground(self) -> Int { @piles.sum(pile => pile.crumbs) }
 pub fn Colony.in_jaws(self) -> Int { @ants.count(ant => ant.has_crumb()) }
+
+pub fn Colony.heap_at(self, spot: Spot) -> Int {
+  claim result == heaped_at(@piles, spot)
+
+  @piles.sum(pile => if pile.is_heap and pile.spot == spot { pile.crumbs } else { 0 })
+}
 
 // The crumbs on a patch of paper, whether they're on the ground, in jaws or in the nest.
 pub spec fn Colony.crumbs_in(self, patch: [Bool]) -> Int {
@@ -84,8 +94,12 @@ pub spec fn piles_shrink_only_by_touch(before: Colony, after: Colony, fences: Fe
   }
 }
 
-spec fn piled_at(piles: [Pile], spot: Spot) -> Int {
+pub spec fn piled_at(piles: [Pile], spot: Spot) -> Int {
   piles.sum(pile => if pile.spot == spot { pile.crumbs } else { 0 })
+}
+
+pub spec fn heaped_at(piles: [Pile], spot: Spot) -> Int {
+  piles.sum(pile => if pile.is_heap and pile.spot == spot { pile.crumbs } else { 0 })
 }
 
 // How many of the first `count` ants have picked up a crumb while they touched a pile at this spot.
@@ -114,6 +128,20 @@ pub fn Colony.drop_crumbs(edit self, spot: Spot, crumbs: Int) {
 
   @piles.push(Pile { spot, crumbs })
   @dropped += crumbs
+}
+
+// Adds one crumb to the heap at this spot. An empty heap isn't among the piles.
+pub fn Colony.add_to_heap(edit self, spot: Spot) {
+  require @heap_at(spot) < heap_limit
+  claim @dropped == old @dropped + 1 and identical(@ants, old @ants)
+
+  if @piles.find_where(pile => pile.is_heap and pile.spot == spot) is some(index) {
+    @piles[index].crumbs += 1
+  } else {
+    @piles.push(Pile { spot, crumbs: 1, is_heap: true })
+  }
+
+  @dropped += 1
 }
 
 // Gives every ant one turn.
@@ -218,7 +246,9 @@ fn take_crumb(edit piles: List<Pile>, ant: Ant, fences: Fences, edit rng: Rng) -
   if not rng.chance(chance_of_noticing) or not ant.is_outside() { return false }
 
   spot = ant.spot
-  index = piles.find_where(pile => is_at(spot, pile.spot, pile_radius, fences)) else return false
+  first = piles.find_where(pile => is_at(spot, pile.spot, pile_radius, fences)) else return false
+  heap = piles.find_where(pile => pile.is_heap and is_at(spot, pile.spot, pile_radius, fences))
+  index = heap else first
   if piles[index].crumbs == 1 { _ = piles.remove(index) } else { piles[index].crumbs -= 1 }
   true
 }

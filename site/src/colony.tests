@@ -80,6 +80,53 @@ test "an ant takes its crumb from the pile that it's standing on, and not from a
   expect colony.in_jaws() == 1 and colony.piles.map(pile => pile.crumbs) == [250, 249]
 }
 
+// Runs one ant that can't move until it has picked up a crumb.
+fn take_one(edit colony: Colony, fences: Fences) {
+  var rng = random.new(1)
+  scent = Layer()
+  for _ in 0..2000 { colony.tick(scent, fences, edit rng) }
+  expect colony.in_jaws() == 1
+}
+
+fn rooted_at(spot: Spot) -> Colony {
+  Colony { nest: at(360, 640), ants: [Ant { spot, heading: 0.0, pace: 0.0 }] }
+}
+
+test "an ant that touches both a heap and a pinch takes from the heap, whichever came first" {
+  (heap, pinch) = (at(each(360, 379), 500), at(360, 500))
+  var colony = rooted_at(pinch)
+  colony.drop_crumbs(pinch, 250)
+  for _ in 0..50 { colony.add_to_heap(heap) }
+  colony.drop_crumbs(pinch, 250)
+
+  take_one(edit colony, Fences())
+  expect colony.piles.map(pile => pile.crumbs) == [250, 49, 250] and colony.heap_at(heap) == 49
+}
+
+test "a heap that's out of reach, or behind a fence, doesn't keep an ant from a pinch" {
+  (heap, fence_x) = each((at(380, 500), 600), (at(370, 500), 364))
+  var colony = rooted_at(at(360, 500)), fences = Fences()
+  fences.build(line(fence_x, 400, fence_x, 600))
+  colony.add_to_heap(heap)
+  colony.drop_crumbs(at(360, 500), 250)
+
+  take_one(edit colony, fences)
+  expect colony.piles.map(pile => pile.crumbs) == [1, 249]
+}
+
+test "a heap that has been emptied starts again, apart from the pinch under it" {
+  spot = at(360, 500)
+  var colony = rooted_at(spot)
+  colony.add_to_heap(spot)
+  colony.drop_crumbs(spot, 250)
+  take_one(edit colony, Fences())
+  expect colony.heap_at(spot) == 0
+
+  colony.add_to_heap(spot)
+  expect colony.piles == [Pile { spot, crumbs: 250 }, Pile { spot, crumbs: 1, is_heap: true }]
+  expect colony.dropped == 252
+}
+
 // A fence on this lattice leaves no gap that's narrower than 60 pixels. It may meet the paper's
 // edge, or cross itself and make pens.
 type Notch = Int where 0 <= it <= 12
