@@ -8,6 +8,7 @@ pub type Shortcut = pick_up(Tool) | run_or_pause | lamp | portrait | undo | redo
 pub const commands: List<Command<Shortcut>> = [
   Command { id: :pick_up(:scent), label: "Scent", keys: "s" },
   Command { id: :pick_up(:crumbs), label: "Crumbs", keys: "c" },
+  Command { id: :pick_up(:cracker), label: "Cracker", keys: "k" },
   Command { id: :pick_up(:fence), label: "Fence", keys: "f" },
   Command { id: :pick_up(:eraser), label: "Eraser", keys: "e" },
   Command { id: :run_or_pause, label: "Release or pause the ants", keys: "p" },

@@ -10,7 +10,9 @@ test "each shortcut does what the help says" {
   expect tab.has_text(css("dl.shortcuts"), "Release or pause the ants")
   tab.click("Close")
 
-  for (key, tool) in [("c", "Crumbs"), ("f", "Fence"), ("e", "Eraser"), ("s", "Scent")] {
+  for (key, tool) in [
+    ("c", "Crumbs"), ("k", "Cracker"), ("f", "Fence"), ("e", "Eraser"), ("s", "Scent"),
+  ] {
     tab.press(key)
     expect tab.attribute(tool, "aria-pressed") == "true"
   }

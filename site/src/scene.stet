@@ -2,6 +2,7 @@
 import browser
 import ./ant_sprites { draw_sprites, stamp_ant }
 import ./colony { Pile, pile_radius }
+import ./cracker_art { draw_cracker }
 import ./grid { Spot, cells_across, pixels_across }
 import ./pens { Pen, fill_oval, pen_of, put_pixels, scratch_pen }
 import ./sheet { Sheet, crumbs_per_pinch }
@@ -29,6 +30,7 @@ pub fn Scene.draw(self, sheet: Sheet, shows_scent: Bool) {
   put_pixels(@wash_pen, wash(sheet, shows_scent))
   @pen.draw_image(@wash_pen.canvas, 0, 0, pixels_across, pixels_across)
   draw_nest(@pen, sheet.colony.nest)
+  for cracker in sheet.crackers.all { draw_cracker(@pen, cracker.spot) }
   for pile in sheet.colony.piles { draw_pile(@pen, pile) }
   for ant in sheet.colony.ants {
     if ant.is_outside() { stamp_ant(@pen, @sprites, ant) }

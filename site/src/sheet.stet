@@ -2,6 +2,7 @@
 import random { Rng }
 import ./ant { Ant, ticks_per_second }
 import ./colony { Colony, Pile, is_one_stride, pens_keep_their_crumbs, piles_shrink_only_by_touch }
+import ./crackers { Cracker, Crackers }
 import ./fences { Fences, pens_hold }
 import ./grid { Cell, Segment, cell_count }
 import ./instinct { follows_instinct }
@@ -28,6 +29,7 @@ const no_shelter = List.filled(cell_count, false)
 
 pub type Sheet {
   pub readonly colony: Colony,
+  pub readonly crackers: Crackers = Crackers(),
   pub readonly scent: Layer = Layer(),
   // The scent as the doodler drew it, before any of it faded or was refreshed.
   pub readonly drawn: Layer = Layer(),
@@ -44,9 +46,11 @@ pub type Sheet {
   claim @is_sheltered.size == cell_count
   // Sheltered paper always has a fence all the way round it, with the nest on the other side.
   claim @fences.surrounds(@is_sheltered) and not @colony.nest.cell().is_in(@is_sheltered)
-  // Only a tool or time changes the colony or the scent, and nothing moves the nest.
+  // Only a tool or time changes the colony, the crackers or the scent, and nothing moves the nest.
   claim every pub method except [apply, tick] {
-    identical(@colony, old @colony) and identical(@scent, old @scent)
+    identical(@colony, old @colony)
+      and identical(@scent, old @scent)
+      and identical(@crackers, old @crackers)
   }
   claim every pub method { @colony.nest == old @colony.nest }
   // Only a tool changes the fences, or the record of what was drawn.
@@ -118,16 +122,22 @@ pub fn Sheet.apply(edit self, tool: Tool, segment: Segment) {
     @colony.piles == old @colony.piles
   }
 
+  claim match tool {
+    :cracker if (old @crackers).refusal_at(segment.to) is none =>
+      @crackers.all == old @crackers.all + [Cracker { spot: segment.to }]
+    else => @crackers.all == old @crackers.all
+  }
+
   // Only the eraser takes a fence down, and only beside a cell that it passed over.
   claim match tool {
-    :scent | :crumbs => identical(@fences, old @fences)
+    :scent | :crumbs | :cracker => identical(@fences, old @fences)
     :fence => @fences.keeps(old @fences) and @fences.runs_along(segment)
     :eraser => opens_only_near(segment, old @fences, @fences)
   }
 
   // Scent changes only under the brush or the eraser, so a sheltered detail elsewhere is safe.
   claim match tool {
-    :crumbs | :fence => identical(@scent, old @scent) and identical(@drawn, old @drawn)
+    :crumbs | :cracker | :fence => identical(@scent, old @scent) and identical(@drawn, old @drawn)
     :scent => @scent.differs_only_near(segment, brush_radius, old @scent)
     :eraser => @scent.differs_only_near(segment, eraser_radius, old @scent)
   }
@@ -143,6 +153,7 @@ pub fn Sheet.apply(edit self, tool: Tool, segment: Segment) {
       @wetness.paint(segment, 1.0)
     }
     :crumbs => @colony.drop_crumbs(segment.to, crumbs_per_pinch)
+    :cracker => @crackers.put_down(segment.to)
     :fence => @fences.build(segment)
     :eraser => @erase(segment)
   }

@@ -4,9 +4,11 @@ import ./grid { Segment, Spot, grains_across, grains_per_pixel }
 import ./posts { Post }
 
 // `spacing` is how many pixels a drag goes before it marks another point. A fence may do so sooner.
-pub table Tool | label: Str | spacing: F64 {
+// It's none for a tool that marks only where it's pressed.
+pub table Tool | label: Str | spacing: F64? {
   scent        | "Scent"    | 3.0
   crumbs       | "Crumbs"   | 60.0
+  cracker      | "Cracker"  | none
   fence        | "Fence"    | 3.0
   eraser       | "Eraser"   | 3.0
 }
@@ -68,6 +70,7 @@ pub fn Mark.segments(self) -> List<Segment> {
 // Returns the segment that was added, or none if the drag hasn't gone far enough yet.
 pub fn Mark.extend(edit self, to: Spot) -> Segment? {
   claim @grew_by(result, old self)
+  claim if @tool == :cracker { result is none }
 
   // However slowly the hand moves, a fence gets as far as it does, and as near to the edge.
   claim if @tool == :fence { Post.nearest(@corner(@points.size)) == Post.nearest(to) }
@@ -75,8 +78,9 @@ pub fn Mark.extend(edit self, to: Spot) -> Segment? {
     Post.nearest(carried_to_edge(@corner(@points.size))) == Post.nearest(carried_to_edge(to))
   }
 
+  spacing = @tool.spacing else return none
   is_new_post = @tool == :fence and posts_for(to) != posts_for(@end())
-  if is_new_post or @end().distance_to(to) >= @tool.spacing { @add(to) } else { none }
+  if is_new_post or @end().distance_to(to) >= spacing { @add(to) } else { none }
 }
 
 // The post that a fence has reached, and the one that it would be carried to if it ended there.

@@ -3,6 +3,7 @@ import router
 import storage
 import extra/undo { History }
 import widgets/dialog
+import widgets/toasts
 import ./album { Album, Draft, is_sitting_time }
 import ./ant { ticks_per_second }
 import ./grid { Segment, Spot }
@@ -11,6 +12,7 @@ import ./samples { Sample }
 import ./sheet { Sheet }
 import ./shelf { Shelf }
 import ./sketch { Mark, Sketch, Tool }
+import ./words
 
 // A hidden tab gets no frames, and the colony doesn't try to make up for a gap longer than this.
 const longest_frame_ms = 250.0
@@ -216,6 +218,11 @@ pub fn press(hand: Hand, spot: Spot) {
   if @drawing_hand is some(:pointer(_)) and @drawing_hand != hand { return }
 
   finish_stroke()
+  if @tool == :cracker and @sheet.crackers.refusal_at(spot) is some(refusal) {
+    toasts.show(words.explain_refusal(refusal))
+    return
+  }
+
   mark = Mark { tool: @tool, start: spot }
   for segment in mark.segments() { apply(mark.tool, segment) }
   @stroke = Stroke { hand, mark }

@@ -1,12 +1,13 @@
-.tools { display: grid; grid-template-columns: repeat(4, 1fr); gap: 0.35rem }
+.tools { display: grid; grid-template-columns: repeat(5, 1fr); gap: 0.2rem }
 
-.tools button { flex-direction: column; gap: 0.3rem; height: auto; padding: 0.6rem 0; font-size: 0.8rem }
+.tools button { flex-direction: column; gap: 0.3rem; height: auto; padding: 0.6rem 0; font-size: 0.75rem }
 .tools button :global(svg) { width: 1.4rem; height: 1.4rem; color: var(--tool) }
 .tools button[aria-pressed="true"] { border-color: var(--tool); background: var(--tool); color: #20150e }
 .tools button[aria-pressed="true"] :global(svg) { color: inherit }
 
 .tool-scent { --tool: #a5cbe8 }
 .tool-crumbs { --tool: #f7c65c }
+.tool-cracker { --tool: #f0b482 }
 .tool-fence { --tool: #a3cc9c }
 .tool-eraser { --tool: #f2aaa4 }
 

@@ -1,4 +1,4 @@
-// The four tools, and what the chosen one does.
+// The five tools, and what the chosen one does.
 import icons { Icon }
 import ./sheet { crumbs_per_pinch }
 import ./sketch { Tool }
@@ -15,6 +15,7 @@ pub view Toolbox() {
         match tool {
           :scent => <Icon name={icons.brush}/>
           :crumbs => <Icon name={icons.cookie}/>
+          :cracker => <Icon name={icons.dice_5}/>
           :fence => <Icon name={icons.fence}/>
           :eraser => <Icon name={icons.eraser}/>
         }
@@ -51,6 +52,8 @@ fn explain(tool: Tool) -> Text {
     :scent =>
       "Drag to draw. The scent dries invisible, and the ants bring your picture back as traffic."
     :crumbs => "Drop {crumbs_per_pinch} crumbs on a part that matters. The ants refresh the lines that feed them."
+    :cracker =>
+      "Put down a cracker. It sheds two crumbs a second for as long as the ants keep coming."
     :fence => "Ring a favorite detail, and leave the nest outside. No ant can cross, and what they can't reach never fades."
     :eraser => "Rub out scent and fences. Only the ants can clear away crumbs."
   }

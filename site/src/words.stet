@@ -1,4 +1,5 @@
 // What the page says about a sheet.
+import ./crackers { Refusal }
 import ./grid { cell_count }
 import ./portrait { Revision }
 import ./sheet { Sheet }
@@ -36,6 +37,11 @@ pub fn advice(sheet: Sheet, has_lines: Bool) -> Text? {
   }
 
   if sheet.ticks == 0 { "Fence off anything precious, and then release the ants." } else { none }
+}
+
+pub table explain_refusal(refusal: Refusal) -> Str {
+  :too_close => "There's a cracker there already."
+  :none_left => "Twelve crackers is the whole packet. Erase one first."
 }
 
 pub fn tally(revision: Revision) -> Text { "{revision.kept}% kept · {revision.added}% new" }

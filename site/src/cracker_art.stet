@@ -1,0 +1,39 @@
+// Draws a cracker. All lengths are in the paper's pixels.
+import browser
+import math { pi }
+import ./grid { Spot }
+import ./pens { Pen, fill_oval }
+
+// A side is a row of scallops. The whole cracker is 32 pixels wide, so no two overlap by much.
+const scallops = 5
+const scallop_radius = 2.7
+const half_side = F64(scallops) * scallop_radius
+
+// It's pale and a little see-through, so that its heap, the ants and their trail all show on it.
+pub fn draw_cracker(pen: Pen, spot: Spot) {
+  (x, y) = spot.pixels()
+  pen.save()
+  pen.translate(x, y)
+  pen.begin_path()
+  for _ in 0..4 {
+    for index in 0..scallops {
+      pen.arc(F64(2 * index + 1) * scallop_radius - half_side, -half_side, scallop_radius, pi, 0)
+    }
+
+    pen.rotate(pi / 2.0)
+  }
+
+  pen.fill_style = "#fbe6b8cc"
+  pen.fill()
+  pen.stroke_style = "#b8732a"
+  pen.line_width = 1.6
+  pen.line_join = :round
+  pen.stroke()
+
+  pen.fill_style = "#b8732a"
+  for across in [-8.5, 0.0, 8.5] {
+    for down in [-8.5, 0.0, 8.5] { fill_oval(pen, across, down, 1.2, 1.2) }
+  }
+
+  pen.restore()
+}

@@ -1,0 +1,92 @@
+// Crackers, as a doodler meets them on the page.
+import test_tabs { BrowserTab, css }
+import ./doodling { color_at, draw, ledger, open_blank_sheet, wait_for_frame }
+
+with test_tabs
+
+const too_close = "There's a cracker there already."
+const none_left = "Twelve crackers is the whole packet. Erase one first."
+
+// A cracker has less blue in it than the paper has, and far more than a crumb.
+fn shows_cracker(tab: BrowserTab, x: Int, y: Int) -> Bool {
+  color = color_at(tab, x - 11, y + 4)
+  color.r > 240 and 170 < color.b < 205
+}
+
+test "a press puts down one cracker, unless it's too near another or the packet is empty" {
+  set_time_limit(5m)
+  tab = open_blank_sheet()
+
+  // At this size, the screen has one pixel for each of the paper's.
+  tab.resize(1600, 820)
+  draw(tab, "Cracker", [(100, 100)])
+  expect not tab.is_visible(too_close)
+  draw(tab, "Cracker", [(139, 100)])
+  expect tab.is_visible(too_close) and not shows_cracker(tab, 139, 100)
+  draw(tab, "Cracker", [(140, 100)])
+  draw(tab, "Cracker", [(300, 300), (400, 300), (500, 300)])
+  expect not shows_cracker(tab, 400, 300) and not shows_cracker(tab, 500, 300)
+
+  row = List.filled_by(9, index => (100 + 60 * index, 450))
+  for place in row { draw(tab, "Cracker", [place]) }
+  expect not tab.is_visible(none_left)
+  draw(tab, "Cracker", [(600, 200)])
+  expect tab.is_visible(none_left) and not shows_cracker(tab, 600, 200)
+
+  places = [(100, 100), (140, 100), (300, 300)] + row
+  expect places.all(((x, y)) => shows_cracker(tab, x, y)) and ledger(tab) == [0, 0, 0, 0]
+  tab.click("Undo")
+  for _ in 0..2 {
+    wait_for_frame()
+    expect places.filter(((x, y)) => shows_cracker(tab, x, y)) == places[..11]
+    tab.reload()
+  }
+}
+
+test "a refused press isn't saved, and leaves Redo as it was" {
+  set_time_limit(3m)
+  tab = open_blank_sheet()
+  for x in [100, 300] { draw(tab, "Cracker", [(x, 300)]) }
+  tab.click("Undo")
+  saved = tab.stored(:local, "sketch")
+  draw(tab, "Cracker", [(110, 300), (500, 300)])
+  expect tab.stored(:local, "sketch") == saved and not shows_cracker(tab, 500, 300)
+
+  tab.click("Redo")
+  wait_for_frame()
+  expect shows_cracker(tab, 100, 300) and shows_cracker(tab, 300, 300)
+}
+
+test "the Cracker tool comes after Crumbs, says what it does, and works from the keyboard" {
+  set_time_limit(3m)
+  tab = open_blank_sheet()
+  expect tab.texts(css(".tools button")) == ["Scent", "Crumbs", "Cracker", "Fence", "Eraser"]
+  tab.press_in("Release the ants", "shift+tab")
+  for key in ["k", "up", "up", "up", "up", "space", "left", "left", "left", "space"] {
+    tab.press(key)
+  }
+
+  wait_for_frame()
+  expect shows_cracker(tab, 360, 576) and not shows_cracker(tab, 312, 576)
+  expect tab.is_visible(
+    "Put down a cracker. It sheds two crumbs a second for as long as the ants keep coming."
+  )
+
+  for key in ["right", "space"] { tab.press(key) }
+  expect tab.is_visible(too_close)
+  expect tab.attribute("Draw with the keyboard", "aria-pressed") == "false"
+}
+
+test "the five tools fit in one row, with their labels" {
+  set_time_limit(3m)
+  tab = open_blank_sheet()
+  for width in [320, 390, 1100] {
+    tab.resize(width, 800)
+    expect not tab.overflows_horizontally(css("html"))
+    expect not tab.overflows_horizontally(css(".tools"))
+    for tool in ["Crumbs", "Cracker", "Fence", "Eraser"] {
+      expect tab.bounding_box(tool).y == tab.bounding_box("Scent").y
+      expect not tab.overflows_horizontally(tool)
+    }
+  }
+}
