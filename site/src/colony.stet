@@ -102,8 +102,21 @@ pub spec fn heaped_at(piles: [Pile], spot: Spot) -> Int {
   piles.sum(pile => if pile.is_heap and pile.spot == spot { pile.crumbs } else { 0 })
 }
 
+// The crumbs at this spot that are in ordinary piles.
+pub spec fn loose_at(piles: [Pile], spot: Spot) -> Int {
+  piled_at(piles, spot) - heaped_at(piles, spot)
+}
+
+// No heap has grown, and nor has any other pile.
+spec fn has_no_growth(before: [Pile], after: [Pile]) -> Bool {
+  every spot: Spot {
+    heaped_at(after, spot) <= heaped_at(before, spot)
+      and loose_at(after, spot) <= loose_at(before, spot)
+  }
+}
+
 // How many of the first `count` ants have picked up a crumb while they touched a pile at this spot.
-spec fn takers(before: [Ant], after: [Ant], count: Int, spot: Spot, fences: Fences) -> Int {
+pub spec fn takers(before: [Ant], after: [Ant], count: Int, spot: Spot, fences: Fences) -> Int {
   require 0 <= count <= before.size and count <= after.size
 
   range_list(0, count).sum(index => crumbs_taken(before[index], after[index], spot, fences))
@@ -150,7 +163,7 @@ pub fn Colony.tick(edit self, scent: Layer, fences: Fences, edit rng: Rng) {
   claim @in_nest == old @in_nest + deliveries(old @ants, @ants, @ants.size)
   claim is_one_stride(old @ants, @ants, fences)
   claim pens_keep_their_crumbs(old self, self, fences)
-  claim piles_shrink_only_by_touch(old self, self, fences)
+  claim piles_shrink_only_by_touch(old self, self, fences) and has_no_growth(old @piles, @piles)
   claim every index, ant in @ants {
     follows_instinct(ant, index, old self, scent, fences, old rng)
   }
@@ -190,6 +203,8 @@ fn Colony.give_turn(edit self, index: Int, scent: Layer, fences: Fences, edit rn
       <= piled_at(old @piles, spot) - piled_at(@piles, spot)
       <= crumbs_taken(old @ants[index], @ants[index], spot, fences)
   }
+
+  claim has_no_growth(old @piles, @piles)
 
   spec turn = blind_turn(old @ants[index], old @nest, scent, fences, old rng)
   claim identical(rng, turn.rng) and turn.may_end_as(@ants[index], old @piles, fences)

@@ -1,6 +1,6 @@
 import ./ant { Errand }
 import ./grid { Segment }
-import ./helpers { at, line }
+import ./helpers { at, line, mark, run, without_ants }
 
 // Runs forty ants for two minutes, on a line from their nest to a pile of ten crumbs.
 fn forage(fences: Fences) -> Colony {
@@ -101,6 +101,19 @@ test "an ant that touches both a heap and a pinch takes from the heap, whichever
 
   take_one(edit colony, Fences())
   expect colony.piles.map(pile => pile.crumbs) == [250, 49, 250] and colony.heap_at(heap) == 49
+}
+
+test "a pinch under a cracker doesn't count toward its 50, and is left until the heap is gone" {
+  var sheet = without_ants([mark(:crumbs, [(360, 500)]), mark(:cracker, [(360, 500)])])
+  run(edit sheet, 10)
+  expect sheet.colony.dropped == 270
+  run(edit sheet, 50)
+  expect sheet.colony.dropped == 300
+
+  spot = at(360, 500)
+  var colony = Colony { ..sheet.colony, ants: rooted_at(spot).ants }
+  take_one(edit colony, Fences())
+  expect colony.piles == [Pile { spot, crumbs: 250 }, Pile { spot, crumbs: 49, is_heap: true }]
 }
 
 test "a heap that's out of reach, or behind a fence, doesn't keep an ant from a pinch" {

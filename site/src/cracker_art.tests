@@ -1,5 +1,5 @@
 // Crackers, as a doodler meets them on the page.
-import test_tabs { BrowserTab, css }
+import test_tabs { BrowserTab, css, role, wait }
 import ./doodling { color_at, draw, ledger, open_blank_sheet, wait_for_frame }
 
 with test_tabs
@@ -89,4 +89,30 @@ test "the five tools fit in one row, with their labels" {
       expect not tab.overflows_horizontally(tool)
     }
   }
+}
+
+test "a cracker sheds by the colony's clock at any speed, and its heap shows on top of it" {
+  set_time_limit(3m)
+  (speed, time) = each(("1×", 5s), ("5×", 1s))
+  tab = open_blank_sheet()
+  draw(tab, "Cracker", [(100, 100)])
+  expect not shows_heap(tab, 100, 100)
+  tab.click(speed)
+  tab.click("Release the ants")
+  wait(time)
+  tab.click("Pause")
+  wait(2s)
+  expect tab.texts(role(:timer)) == ["0:05"] and ledger(tab) == [10, 0, 0, 10]
+  expect shows_heap(tab, 100, 100)
+
+  tab.click("Rewind")
+  wait_for_frame()
+  expect shows_cracker(tab, 100, 100) and ledger(tab) == [0, 0, 0, 0]
+}
+
+// Only a crumb is this yellow.
+fn shows_heap(tab: BrowserTab, x: Int, y: Int) -> Bool {
+  List
+    .filled_by(9, step => color_at(tab, x - 4 + step, y))
+    .any(color => color.r > 215 and color.b < 100)
 }

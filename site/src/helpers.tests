@@ -1,6 +1,6 @@
 import ./grid { Segment, Spot }
 import ./sheet { Sheet }
-import ./sketch { Mark, Tool }
+import ./sketch { Mark, Sketch, Tool }
 
 pub fn at(x: Int, y: Int) -> Spot { Spot.from_pixels(F64(x), F64(y)) }
 
@@ -15,4 +15,20 @@ pub fn mark(tool: Tool, corners: [(Int, Int)]) -> Mark {
 
 pub fn run(edit sheet: Sheet, seconds: Int) {
   for _ in 0..seconds * 60 { sheet.tick() }
+}
+
+// The crumbs on the ground, in jaws, in the nest and dropped.
+pub fn counts(sheet: Sheet) -> List<Int> {
+  [sheet.colony.on_ground(), sheet.colony.in_jaws(), sheet.colony.in_nest, sheet.colony.dropped]
+}
+
+pub fn without_ants(marks: [Mark]) -> Sheet { Sheet(Sketch { ..Sketch.blank(), marks }, 1, ants: 0) }
+
+pub fn scent_near(sheet: Sheet, x: Int, y: Int, radius: F64 = 20.0) -> F64 {
+  var strongest = 0.0
+  for cell in line(x, y, x, y).cells_within(radius) {
+    strongest = max(strongest, sheet.scent.at(cell))
+  }
+
+  strongest
 }

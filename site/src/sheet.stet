@@ -1,10 +1,10 @@
 // A sheet of paper with a colony on it. The page changes it only through the methods here.
 import random { Rng }
 import ./ant { Ant, ticks_per_second }
-import ./colony { Colony, Pile, is_one_stride, pens_keep_their_crumbs, piles_shrink_only_by_touch }
+import ./colony { Colony, Pile, heaped_at, is_one_stride, loose_at, piled_at, takers }
 import ./crackers { Cracker, Crackers }
 import ./fences { Fences, pens_hold }
-import ./grid { Cell, Segment, cell_count }
+import ./grid { Cell, Segment, Spot, cell_count }
 import ./instinct { follows_instinct }
 import ./layer { Layer, Share, brush_radius }
 import ./rings { is_fenced }
@@ -46,6 +46,7 @@ pub type Sheet {
   claim @is_sheltered.size == cell_count
   // Sheltered paper always has a fence all the way round it, with the nest on the other side.
   claim @fences.surrounds(@is_sheltered) and not @colony.nest.cell().is_in(@is_sheltered)
+  claim @ticks >= 0 and every cracker in @crackers.all { cracker.last_shed <= @ticks }
   // Only a tool or time changes the colony, the crackers or the scent, and nothing moves the nest.
   claim every pub method except [apply, tick] {
     identical(@colony, old @colony)
@@ -205,13 +206,38 @@ pub fn Sheet.find_shelter(edit self) {
 }
 
 pub fn Sheet.tick(edit self) {
-  claim @colony.dropped == old @colony.dropped and identical(@fences, old @fences)
+  claim @ticks == old @ticks + 1 and identical(@fences, old @fences)
   claim identical(@is_sheltered, old @is_sheltered)
   claim is_one_stride(old @colony.ants, @colony.ants, @fences)
-  claim pens_keep_their_crumbs(old @colony, @colony, @fences)
-  claim piles_shrink_only_by_touch(old @colony, @colony, @fences)
   claim every index, ant in @colony.ants {
     follows_instinct(ant, index, old @colony, old @scent, @fences, old @rng)
+  }
+
+  // The only new crumbs are those that the crackers shed on their turn.
+  claim @crackers.have_taken_turns(old @crackers, @colony, @ticks, @is_sheltered)
+  claim @colony.dropped == old @colony.dropped + @crackers.shed_in_all(@ticks)
+
+  // Each goes onto its own cracker's heap.
+  claim every spot: Spot {
+    heaped_at(@colony.piles, spot)
+        <= heaped_at(old @colony.piles, spot) + @crackers.shed_at(spot, @ticks)
+      and loose_at(@colony.piles, spot) <= loose_at(old @colony.piles, spot)
+  }
+
+  // No crumb has been carried, picked up, handed in or shed through the fence of any pen.
+  claim every pen: List<Bool> {
+    if @fences.surrounds(pen) {
+      @colony.crumbs_in(pen) == (old @colony).crumbs_in(pen) + @crackers.shed_in(pen, @ticks)
+    }
+  }
+
+  // The piles at each spot lose a crumb only for each ant that touches them and has just got one.
+  claim every spot: Spot {
+    0
+      <= piled_at(old @colony.piles, spot)
+        + @crackers.shed_at(spot, @ticks)
+        - piled_at(@colony.piles, spot)
+      <= takers(old @colony.ants, @colony.ants, @colony.ants.size, spot, @fences)
   }
 
   // No ant gets into sheltered paper, or out of it.
@@ -240,6 +266,7 @@ pub fn Sheet.tick(edit self) {
   leave_footprints(edit @footprints, @colony, @is_sheltered)
 
   @ticks += 1
+  @crackers.shed(edit @colony, @ticks, @is_sheltered)
   if @ticks % ticks_between_fades == 0 {
     @scent.fade(share_left(scent_half_life), @is_sheltered)
     @footprints.fade(share_left(footprints_half_life), no_shelter)

@@ -1,19 +1,10 @@
 import ./grid { Spot }
-import ./helpers { at, line, mark, run }
+import ./helpers { at, line, mark, run, scent_near }
 import ./sketch { Mark }
 
 // A small colony keeps these tests quick.
 fn sheet_with(marks: [Mark], seed: Int = 1) -> Sheet {
   Sheet(Sketch { nest: at(102, 402), marks }, seed, ants: 200)
-}
-
-fn scent_near(sheet: Sheet, x: Int, y: Int, radius: F64 = 20.0) -> F64 {
-  var strongest = 0.0
-  for cell in line(x, y, x, y).cells_within(radius) {
-    strongest = max(strongest, sheet.scent.at(cell))
-  }
-
-  strongest
 }
 
 test "the picture appears as traffic" {
@@ -119,9 +110,9 @@ test "a pen loses its shelter as soon as the eraser opens it, and another keeps 
   expect not is_sheltered_at(sheet, 300, 300) and is_sheltered_at(sheet, 700, 300)
 }
 
-test "crumbs, scent and fences that no ant has come near make no difference to any ant" {
+test "crumbs, crackers, scent and fences that no ant has come near make no difference to any ant" {
   near = [mark(:scent, [(102, 302), (102, 402), (202, 402)]), mark(:crumbs, [(202, 402)])]
-  far = mark(each(Tool.crumbs, Tool.scent, Tool.fence), [(700, 20), (700, 100)])
+  far = mark(each(Tool.crumbs, Tool.cracker, Tool.scent, Tool.fence), [(700, 20), (700, 100)])
   var plain = sheet_with(near), tempted = sheet_with([far, near[0], near[1], far])
   run(edit plain, 6)
   run(edit tempted, 6)
