@@ -3,7 +3,7 @@ import math { tau }
 import random { Rng }
 import ./ant { Ant, ticks_per_second }
 import ./fences { Fences, strides_keep_their_side }
-import ./grid { Spot }
+import ./grid { Segment, Spot }
 import ./instinct { blind_turn, follows_instinct, luck_of }
 import ./layer { Layer }
 import ./senses { sense }
@@ -155,6 +155,13 @@ pub fn Colony.add_to_heap(edit self, spot: Spot) {
   }
 
   @dropped += 1
+}
+
+// Makes ordinary piles of the heaps whose centers are less than `radius` pixels from the segment.
+pub fn Colony.loosen_heaps_near(edit self, segment: Segment, radius: F64) {
+  for edit pile in @piles {
+    if segment.distance_to(pile.spot) < radius { pile.is_heap = false }
+  }
 }
 
 // Gives every ant one turn.

@@ -116,6 +116,17 @@ test "a pinch under a cracker doesn't count toward its 50, and is left until the
   expect colony.piles == [Pile { spot, crumbs: 250 }, Pile { spot, crumbs: 49, is_heap: true }]
 }
 
+test "an ant takes from a new cracker's heap before the pile that an erased one left" {
+  spot = at(360, 500)
+  var colony = rooted_at(spot)
+  for _ in 0..5 { colony.add_to_heap(spot) }
+  colony.loosen_heaps_near(line(360, 500, 360, 500), 18.0)
+  for _ in 0..3 { colony.add_to_heap(spot) }
+
+  take_one(edit colony, Fences())
+  expect colony.piles == [Pile { spot, crumbs: 5 }, Pile { spot, crumbs: 2, is_heap: true }]
+}
+
 test "a heap that's out of reach, or behind a fence, doesn't keep an ant from a pinch" {
   (heap, fence_x) = each((at(380, 500), 600), (at(370, 500), 364))
   var colony = rooted_at(at(360, 500)), fences = Fences()

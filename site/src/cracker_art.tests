@@ -116,3 +116,23 @@ fn shows_heap(tab: BrowserTab, x: Int, y: Int) -> Bool {
     .filled_by(9, step => color_at(tab, x - 4 + step, y))
     .any(color => color.r > 215 and color.b < 100)
 }
+
+test "the eraser removes a cracker and leaves its heap, and Undo brings the cracker back" {
+  set_time_limit(3m)
+  tab = open_blank_sheet()
+  draw(tab, "Cracker", [(100, 100)])
+  tab.click("5×")
+  tab.click("Release the ants")
+  wait(1s)
+  tab.click("Pause")
+  draw(tab, "Eraser", [(100, 100)])
+  expect tab.is_visible("Rub out scent, fences and crackers. Only the ants can clear away crumbs.")
+  expect not shows_cracker(tab, 100, 100) and shows_heap(tab, 100, 100)
+  expect ledger(tab) == [10, 0, 0, 10]
+
+  for (button, is_shown) in [("Rewind", false), ("Undo", true), ("Redo", false)] {
+    tab.click(button)
+    wait_for_frame()
+    expect shows_cracker(tab, 100, 100) == is_shown and ledger(tab) == [0, 0, 0, 0]
+  }
+}

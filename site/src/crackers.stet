@@ -1,7 +1,7 @@
 // The crackers on the paper. Their heaps are among the colony's piles, and no ant is told of them.
 import ./ant { ticks_per_second }
 import ./colony { Colony, heap_limit, heaped_at, loose_at }
-import ./grid { Spot, cell_count }
+import ./grid { Segment, Spot, cell_count }
 
 const packet_size = 12
 
@@ -40,6 +40,10 @@ pub fn Crackers.refusal_at(self, spot: Spot) -> Refusal? {
 
 pub fn Crackers.put_down(edit self, spot: Spot) {
   if @refusal_at(spot) is none { @all.push(Cracker { spot }) }
+}
+
+pub fn Crackers.remove_near(edit self, segment: Segment, radius: F64) {
+  @all.retain(cracker => not (segment.distance_to(cracker.spot) < radius))
 }
 
 // Gives each cracker its turn, if the colony's clock has just reached a half second.

@@ -1,7 +1,7 @@
 import ./helpers { at, counts, line, mark, run, scent_near, without_ants }
 import ./shapes { ring_fence }
 import ./sheet { Sheet }
-import ./sketch { Sketch }
+import ./sketch { Mark, Sketch }
 
 test "a press that's too near a cracker is refused as that, even when the packet is empty" {
   var crackers = Crackers()
@@ -60,4 +60,85 @@ test "a cracker keeps its line alive for five minutes, and never has to skip a t
   run(edit sheet, 300)
   expect sheet.colony.dropped == 600 and counts(sheet)[..3].sum() == 600
   expect scent_near(sheet, 360, 490) >= 0.3
+}
+
+test "an erased cracker leaves its heap, which a new one on the same spot doesn't adopt" {
+  marks = [
+    mark(:cracker, [(360, 300)]),
+    mark(:eraser, [(378, 300)]),
+    mark(:eraser, [(377, 300)]),
+    mark(:cracker, [(360, 300)]),
+  ]
+  var sheet = without_ants(marks[..1])
+  run(edit sheet, 10)
+  make(edit sheet, marks[1])
+  expect sheet.crackers.spots() == [at(360, 300)]
+  make(edit sheet, marks[2])
+  expect sheet.crackers.spots() == []
+  run(edit sheet, 10)
+  expect counts(sheet) == [20, 0, 0, 20]
+
+  make(edit sheet, marks[3])
+  run(edit sheet, 40)
+  expect counts(sheet) == [70, 0, 0, 70]
+  rewound = without_ants(marks)
+  expect rewound.crackers.spots() == [at(360, 300)] and counts(rewound) == [0, 0, 0, 0]
+}
+
+fn make(edit sheet: Sheet, made: Mark) {
+  for segment in made.segments() { sheet.apply(made.tool, segment) }
+  sheet.find_shelter()
+}
+
+test "the eraser removes the crackers that it passes between two points of its drag" {
+  crackers = [(200, 283), (300, 318), (400, 300)].map(place => mark(:cracker, [place]))
+  sheet = without_ants(crackers + [mark(:eraser, [(100, 300), (500, 300)])])
+  expect sheet.crackers.spots() == [at(300, 318)]
+}
+
+// Every step is along one row, at a few places that are 10 pixels apart, so that they often meet.
+type Place = Int where 0 <= it <= 12
+type Ticks = Int where 0 <= it <= 1000
+type Step = cracker(Place) | pinch(Place) | erase(Place) | pass(Ticks)
+type Steps = List<Step> where it.size <= 12
+data ModelCracker { x: Int, heap: Int = 0 }
+
+test "crackers agree with a plain model, and a new colony gets those that are left" (steps: Steps) {
+  set_time_limit(3m)
+  var sheet = without_ants([]), marks = List<Mark>()
+  var model = List<ModelCracker>(), loose = 0, ticks = 0
+  for step in steps {
+    match step {
+      :cracker(place) => {
+        x = 10 * place
+        marks.push(mark(:cracker, [(x, 300)]))
+        if model.all(it => (it.x - x).abs() >= 40) { model.push(ModelCracker { x }) }
+      }
+      :pinch(place) => {
+        marks.push(mark(:crumbs, [(10 * place, 300)]))
+        loose += 250
+      }
+      :erase(place) => {
+        x = 10 * place
+        marks.push(mark(:eraser, [(x, 300)]))
+        loose += model.filter(it => (it.x - x).abs() < 18).sum(it => it.heap)
+        model.retain(it => (it.x - x).abs() >= 18)
+      }
+      :pass(more) => {
+        turns = (ticks + more) / 30 - ticks / 30
+        for edit it in model { it.heap = min(it.heap + turns, 50) }
+        ticks += more
+      }
+    }
+
+    if step is not :pass(_) { make(edit sheet, marks[marks.size - 1]) }
+    while sheet.ticks < ticks { sheet.tick() }
+
+    expect sheet.crackers.spots() == model.map(it => at(it.x, 300))
+    expect model.all(it => sheet.colony.heap_at(at(it.x, 300)) == it.heap)
+    total = loose + model.sum(it => it.heap)
+    expect counts(sheet) == [total, 0, 0, total]
+  }
+
+  expect without_ants(marks).crackers.spots() == sheet.crackers.spots()
 }

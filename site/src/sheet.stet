@@ -46,6 +46,10 @@ pub type Sheet {
   claim @is_sheltered.size == cell_count
   // Sheltered paper always has a fence all the way round it, with the nest on the other side.
   claim @fences.surrounds(@is_sheltered) and not @colony.nest.cell().is_in(@is_sheltered)
+  // Every heap has its cracker, so there's none for a new cracker to adopt.
+  claim every spot: Spot {
+    heaped_at(@colony.piles, spot) == 0 or any cracker in @crackers.all { cracker.spot == spot }
+  }
   claim @ticks >= 0 and every cracker in @crackers.all { cracker.last_shed <= @ticks }
   // Only a tool or time changes the colony, the crackers or the scent, and nothing moves the nest.
   claim every pub method except [apply, tick] {
@@ -67,6 +71,7 @@ pub fn Sheet.new(sketch: Sketch, seed: Int, ants: Size = colony_size) -> Sheet {
   claim result.shelters_every_pen()
   claim every ant in result.colony.ants { ant.spot == sketch.nest }
   claim result.colony.dropped == sketch.marks.sum(crumbs_of)
+  claim every pile in result.colony.piles { not pile.is_heap }
 
   // Every fence in the sketch is standing, unless the eraser was used after it.
   claim has_its_fences(sketch.marks, result.fences)
@@ -117,15 +122,17 @@ pub fn Sheet.apply(edit self, tool: Tool, segment: Segment) {
 
   // Nor does a tool move a crumb. A pinch lands where it was dropped.
   claim @colony.in_nest == old @colony.in_nest
-  claim if tool == :crumbs {
-    @colony.piles == old @colony.piles + [Pile { spot: segment.to, crumbs: crumbs_per_pinch }]
-  } else {
-    @colony.piles == old @colony.piles
+  claim match tool {
+    :crumbs => @colony.piles == old @colony.piles + [Pile { spot: segment.to, crumbs: crumbs_per_pinch }]
+    :eraser => loosens_only_near(segment, old @colony.piles, @colony.piles)
+    :scent | :cracker | :fence => @colony.piles == old @colony.piles
   }
 
+  // A cracker is put down unless it's refused, and stays until the eraser passes over it.
   claim match tool {
     :cracker if (old @crackers).refusal_at(segment.to) is none =>
       @crackers.all == old @crackers.all + [Cracker { spot: segment.to }]
+    :eraser => @crackers.all == spared_by(segment, old @crackers.all)
     else => @crackers.all == old @crackers.all
   }
 
@@ -174,11 +181,26 @@ pub spec fn is_under_eraser(segment: Segment, cell: Cell) -> Bool {
   segment.distance_to(cell.center()) < eraser_radius
 }
 
+// The 18 pixels are written out, so that a slip in eraser_radius can't change the rule too.
+pub spec fn spared_by(segment: Segment, crackers: [Cracker]) -> [Cracker] {
+  crackers.filter(cracker => not (segment.distance_to(cracker.spot) < 18.0))
+}
+
+// Each pile keeps its place and its crumbs, and a heap stays one unless its cracker is erased.
+pub spec fn loosens_only_near(segment: Segment, before: [Pile], after: [Pile]) -> Bool {
+  after.size == before.size and every index, pile in before {
+    after[index] == if segment.distance_to(pile.spot) < 18.0 { Pile { ..pile, is_heap: false } } else { pile }
+  }
+}
+
 // Crumbs are left where they lie, since each one has to stay accounted for.
 fn Sheet.erase(edit self, segment: Segment) {
   claim opens_only_near(segment, old @fences, @fences)
   claim @scent.differs_only_near(segment, eraser_radius, old @scent)
   claim if old @shelters_every_pen() { @shelters_every_pen() }
+
+  @crackers.remove_near(segment, eraser_radius)
+  @colony.loosen_heaps_near(segment, eraser_radius)
 
   var has_opened_shelter = false
   for cell in segment.cells_within(eraser_radius) {

@@ -55,6 +55,6 @@ fn explain(tool: Tool) -> Text {
     :cracker =>
       "Put down a cracker. It sheds two crumbs a second for as long as the ants keep coming."
     :fence => "Ring a favorite detail, and leave the nest outside. No ant can cross, and what they can't reach never fades."
-    :eraser => "Rub out scent and fences. Only the ants can clear away crumbs."
+    :eraser => "Rub out scent, fences and crackers. Only the ants can clear away crumbs."
   }
 }
