@@ -1,7 +1,7 @@
-// Draws a cracker. All lengths are in the paper's pixels.
+// Draws a cracker, and the flag on one that's neglected. All lengths are in the paper's pixels.
 import browser
 import math { pi }
-import ./grid { Spot }
+import ./grid { Spot, pixels_across }
 import ./pens { Pen, fill_oval }
 
 // A side is a row of scallops. The whole cracker is 32 pixels wide, so no two overlap by much.
@@ -36,4 +36,24 @@ pub fn draw_cracker(pen: Pen, spot: Spot) {
   }
 
   pen.restore()
+}
+
+// An exclamation mark on a disc. It's at the corner that faces the middle of the paper, so that it
+// shows even on a cracker at the edge.
+pub fn draw_neglect(pen: Pen, spot: Spot) {
+  (x, y) = spot.pixels()
+  pen.save()
+  pen.translate(toward_middle(x, 21.0), toward_middle(y, 21.0))
+  pen.fill_style = "#fffbf2"
+  fill_oval(pen, 0.0, 0.0, 14.0, 14.0)
+  pen.fill_style = "#a5321c"
+  fill_oval(pen, 0.0, 0.0, 12.5, 12.5)
+  pen.fill_style = "#fffbf2"
+  pen.fill_rect(-2, -8.5, 4, 10.5)
+  fill_oval(pen, 0.0, 6.5, 2.4, 2.4)
+  pen.restore()
+}
+
+fn toward_middle(from: F64, pixels: F64) -> F64 {
+  if from < F64(pixels_across / 2) { from + pixels } else { from - pixels }
 }

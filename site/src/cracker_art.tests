@@ -136,3 +136,27 @@ test "the eraser removes a cracker and leaves its heap, and Undo brings the crac
     expect shows_cracker(tab, 100, 100) == is_shown and ledger(tab) == [0, 0, 0, 0]
   }
 }
+
+// Only the flag has a white mark between two red sides.
+fn shows_flag(tab: BrowserTab, x: Int, y: Int) -> Bool {
+  color_at(tab, x, y - 3).g > 230 and [x - 7, x + 7].all(side => color_at(tab, side, y - 3).g == 50)
+}
+
+test "a neglected cracker is flagged, even in a corner, and the advice says what to do" {
+  set_time_limit(5m)
+  tab = open_blank_sheet()
+  draw(tab, "Scent", [(360, 640), (360, 700)])
+  for place in [(2, 100), (717, 2)] { draw(tab, "Cracker", [place]) }
+  advice = css("#advice p")
+  expect tab.texts(advice) == ["Fence off anything precious, and then release the ants."]
+  tab.click("5×")
+  tab.click("Release the ants")
+  wait(7750ms)
+  expect tab.texts(role(:timer)) == ["0:38"] and tab.texts(advice) == []
+  expect not shows_flag(tab, 23, 121) and not shows_flag(tab, 696, 23)
+
+  wait(500ms)
+  expect tab.texts(advice)
+    == ["The ants are neglecting a cracker. Draw a line from it to their traffic."]
+  expect shows_flag(tab, 23, 121) and shows_flag(tab, 696, 23)
+}

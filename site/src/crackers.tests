@@ -1,4 +1,4 @@
-import ./helpers { at, counts, line, mark, run, scent_near, without_ants }
+import ./helpers { at, counts, line, make, mark, run, scent_near, without_ants }
 import ./shapes { ring_fence }
 import ./sheet { Sheet }
 import ./sketch { Mark, Sketch }
@@ -44,8 +44,7 @@ test "a cracker's turns are by the colony's clock, whenever it was put down" {
 test "a cracker sheds nothing while it's sheltered, and doesn't make that up" {
   var sheet = without_ants([mark(:cracker, [(200, 200)])])
   run(edit sheet, 5)
-  for segment in ring_fence(200.0, 200.0, 60.0, 60.0).segments() { sheet.apply(:fence, segment) }
-  sheet.find_shelter()
+  make(edit sheet, ring_fence(200.0, 200.0, 60.0, 60.0))
   run(edit sheet, 10)
   expect counts(sheet) == [10, 0, 0, 10]
   sheet.apply(:eraser, line(260, 200, 260, 200))
@@ -83,11 +82,6 @@ test "an erased cracker leaves its heap, which a new one on the same spot doesn'
   expect counts(sheet) == [70, 0, 0, 70]
   rewound = without_ants(marks)
   expect rewound.crackers.spots() == [at(360, 300)] and counts(rewound) == [0, 0, 0, 0]
-}
-
-fn make(edit sheet: Sheet, made: Mark) {
-  for segment in made.segments() { sheet.apply(made.tool, segment) }
-  sheet.find_shelter()
 }
 
 test "the eraser removes the crackers that it passes between two points of its drag" {
@@ -141,4 +135,30 @@ test "crackers agree with a plain model, and a new colony gets those that are le
   }
 
   expect without_ants(marks).crackers.spots() == sheet.crackers.spots()
+}
+
+// A few ants on a long line come now and then, so the heap is full for stretches of many lengths.
+test "a cracker is neglected just when its heap has been full at every tick for 15 seconds" {
+  set_time_limit(3m)
+  marks = [mark(:scent, [(360, 640), (360, 200)]), mark(:cracker, [(360, 200)])]
+  var sheet = Sheet(Sketch { ..Sketch.blank(), marks }, each(1, 2, 3), ants: 4)
+  var full_since: Int? = none, was_neglected = false, recoveries = 0
+  for tick in 1..=180 * 60 {
+    (heap, dropped) = (sheet.colony.on_ground(), sheet.colony.dropped)
+    sheet.tick()
+    is_unchanged = sheet.colony.on_ground() == heap and sheet.colony.dropped == dropped
+    if not is_unchanged {
+      full_since = if sheet.colony.on_ground() == 50 { tick } else { none }
+    }
+
+    is_neglected = full_since is some(since) and tick - since >= 900
+    expect sheet.is_neglected(sheet.crackers.all[0]) == is_neglected
+    if was_neglected and not is_neglected { recoveries += 1 }
+    was_neglected = is_neglected
+
+    // A fresh line keeps the ants coming.
+    if tick % 1200 == 0 { make(edit sheet, marks[0]) }
+  }
+
+  expect recoveries > 0
 }

@@ -32,3 +32,9 @@ pub fn scent_near(sheet: Sheet, x: Int, y: Int, radius: F64 = 20.0) -> F64 {
 
   strongest
 }
+
+// Makes a whole mark, as the page does.
+pub fn make(edit sheet: Sheet, made: Mark) {
+  for segment in made.segments() { sheet.apply(made.tool, segment) }
+  sheet.find_shelter()
+}

@@ -2,7 +2,7 @@
 import browser
 import ./ant_sprites { draw_sprites, stamp_ant }
 import ./colony { Pile, pile_radius }
-import ./cracker_art { draw_cracker }
+import ./cracker_art { draw_cracker, draw_neglect }
 import ./grid { Spot, cells_across, pixels_across }
 import ./pens { Pen, fill_oval, pen_of, put_pixels, scratch_pen }
 import ./sheet { Sheet, crumbs_per_pinch }
@@ -32,6 +32,10 @@ pub fn Scene.draw(self, sheet: Sheet, shows_scent: Bool) {
   draw_nest(@pen, sheet.colony.nest)
   for cracker in sheet.crackers.all { draw_cracker(@pen, cracker.spot) }
   for pile in sheet.colony.piles { draw_pile(@pen, pile) }
+  for cracker in sheet.crackers.all {
+    if sheet.is_neglected(cracker) { draw_neglect(@pen, cracker.spot) }
+  }
+
   for ant in sheet.colony.ants {
     if ant.is_outside() { stamp_ant(@pen, @sprites, ant) }
   }

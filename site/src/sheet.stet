@@ -1,7 +1,7 @@
 // A sheet of paper with a colony on it. The page changes it only through the methods here.
 import random { Rng }
 import ./ant { Ant, ticks_per_second }
-import ./colony { Colony, Pile, heaped_at, is_one_stride, loose_at, piled_at, takers }
+import ./colony { Colony, Pile, heap_limit, heaped_at, is_one_stride, loose_at, piled_at, takers }
 import ./crackers { Cracker, Crackers }
 import ./fences { Fences, pens_hold }
 import ./grid { Cell, Segment, Spot, cell_count }
@@ -22,6 +22,8 @@ const scent_half_life = 25.0
 const footprints_half_life = 6.0
 const wetness_half_life = 1.5
 const ticks_between_fades = 10
+
+const ticks_until_neglected = 15 * ticks_per_second
 
 const footprint_strength = 0.006
 
@@ -113,6 +115,15 @@ fn replay(edit sheet: Sheet, mark: Mark) {
 }
 
 pub fn Sheet.seconds(self) -> Int { @ticks / ticks_per_second }
+
+pub fn Sheet.shelters(self, spot: Spot) -> Bool { @is_sheltered[spot.cell().index()] }
+
+// A heap grows only when its cracker sheds, so one that's full has been full ever since.
+pub fn Sheet.is_neglected(self, cracker: Cracker) -> Bool {
+  not @shelters(cracker.spot)
+    and @colony.heap_at(cracker.spot) == heap_limit
+    and @ticks - cracker.last_shed >= ticks_until_neglected
+}
 
 pub fn Sheet.apply(edit self, tool: Tool, segment: Segment) {
   // No tool moves an ant, and only a pinch of crumbs counts as dropped.

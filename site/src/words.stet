@@ -11,32 +11,43 @@ expect clock(5) == "0:05" and clock(754) == "12:34"
 const nest_warning =
   "The nest is fenced in, so the ants can't reach most of the paper. Erase a gap."
 
+const neglect_warning = "The ants are neglecting a cracker. Draw a line from it to their traffic."
+
 // What to do next, or why nothing is happening. It's none while all is going well.
 pub fn advice(sheet: Sheet, has_lines: Bool) -> Text? {
   // Whatever else is on the sheet, the doodler is warned just when most of it is out of reach.
   claim (result == nest_warning)
     == (sheet.is_sheltered.count(it => it) > sheet.is_sheltered.count(it => not it))
 
+  // A neglected cracker is never passed over in silence, and no other is called neglected.
+  spec has_neglect = any cracker in sheet.crackers.all { sheet.is_neglected(cracker) }
+  claim if has_neglect { result is not none } else { result != neglect_warning }
+
   if 2 * sheet.is_sheltered.count(it => it) > cell_count { return nest_warning }
 
-  colony = sheet.colony
+  (colony, crackers) = (sheet.colony, sheet.crackers.all)
   if not has_lines {
     return "Draw anything. Start at the nest, and the ants will find it sooner."
   }
 
-  if colony.dropped == 0 {
+  if colony.dropped == 0 and crackers.is_empty() {
     return "When you've drawn enough, drop crumbs on the parts that matter."
   }
 
-  if colony.piles.is_empty() {
+  if colony.piles.is_empty() and crackers.is_empty() {
     return "The crumbs have run out. Drop more, or the lines will fade."
   }
 
-  if colony.piles.all(pile => sheet.is_sheltered[pile.spot.cell().index()]) {
+  if colony.piles.all(pile => sheet.shelters(pile.spot))
+      and crackers.all(cracker => sheet.shelters(cracker.spot)) {
     return "Every pile is fenced off from the nest. Drop another, or erase a gap."
   }
 
-  if sheet.ticks == 0 { "Fence off anything precious, and then release the ants." } else { none }
+  if sheet.ticks == 0 {
+    return "Fence off anything precious, and then release the ants."
+  }
+
+  if crackers.any(cracker => sheet.is_neglected(cracker)) { neglect_warning } else { none }
 }
 
 pub table explain_refusal(refusal: Refusal) -> Str {
