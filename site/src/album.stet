@@ -18,6 +18,7 @@ pub spec fn Draft.shows(self, sheet: Sheet) -> Bool {
     and identical(@portrait.drawn, sheet.drawn)
     and @portrait.nest == sheet.colony.nest
     and @portrait.stakes == sheet.fences.stakes()
+    and @portrait.crackers == sheet.crackers.all.map(cracker => cracker.spot)
     and @revision == @portrait.revision()
 }
 

@@ -4,16 +4,22 @@ import math { pi }
 import ./grid { Spot, pixels_across }
 import ./pens { Pen, fill_oval }
 
-// A side is a row of scallops. The whole cracker is 32 pixels wide, so no two overlap by much.
+// A side is a row of scallops. The whole cracker is about 32 pixels wide.
 const scallops = 5
 const scallop_radius = 2.7
 const half_side = F64(scallops) * scallop_radius
 
 // It's pale and a little see-through, so that its heap, the ants and their trail all show on it.
-pub fn draw_cracker(pen: Pen, spot: Spot) {
+pub fn draw_cracker(pen: Pen, spot: Spot) { draw_baked(pen, spot, 1.0, "#fbe6b8cc") }
+
+// In a portrait it's golden, or it would be lost at the gallery's size.
+pub fn draw_small_cracker(pen: Pen, spot: Spot) { draw_baked(pen, spot, 0.75, "#f0b95a") }
+
+fn draw_baked(pen: Pen, spot: Spot, scale: F64, color: Str) {
   (x, y) = spot.pixels()
   pen.save()
   pen.translate(x, y)
+  pen.scale(scale, scale)
   pen.begin_path()
   for _ in 0..4 {
     for index in 0..scallops {
@@ -23,7 +29,7 @@ pub fn draw_cracker(pen: Pen, spot: Spot) {
     pen.rotate(pi / 2.0)
   }
 
-  pen.fill_style = "#fbe6b8cc"
+  pen.fill_style = color
   pen.fill()
   pen.stroke_style = "#b8732a"
   pen.line_width = 1.6

@@ -63,3 +63,21 @@ test "the page asks before it discards a portrait that the doodler took" {
   tab.click("Discard")
   expect tab.texts(captions) == ["Original"]
 }
+
+test "a portrait keeps a cracker that's erased later, and the original has the present ones" {
+  set_time_limit(3m)
+  tab = open_blank_sheet()
+  draw(tab, "Cracker", [(200, 200)])
+  expect portrait_color(tab, "The original drawing", 200, 200).b < 120
+  tab.click("5×")
+  tab.click("Release the ants")
+  wait(2s)
+  tab.click("Take portrait")
+  draw(tab, "Eraser", [(200, 200)])
+  draw(tab, "Cracker", [(500, 200)])
+
+  expect portrait_color(tab, "The drawing at 0:10", 200, 200).b < 120
+  expect portrait_color(tab, "The drawing at 0:10", 500, 200).b == 242
+  expect portrait_color(tab, "The original drawing", 200, 200).b == 242
+  expect portrait_color(tab, "The original drawing", 500, 200).b < 120
+}

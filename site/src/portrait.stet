@@ -11,7 +11,14 @@ const faintest_line = 0.05
 const edge_share = 0.6
 const bold_line = 0.17
 
-pub data Portrait { seconds: Int, nest: Spot, drawn: Layer, scent: Layer, stakes: List<Spot> }
+pub data Portrait {
+  seconds: Int,
+  nest: Spot,
+  drawn: Layer,
+  scent: Layer,
+  stakes: List<Spot>,
+  crackers: List<Spot>,
+}
 
 // `kept` is the percentage of the doodler's lines that still have a line on or beside them, and
 // `added` is the percentage of the present lines that lie where the doodler drew nothing.
@@ -24,6 +31,7 @@ pub fn Portrait.of_colony(sheet: Sheet) -> Portrait {
     drawn: sheet.drawn,
     scent: sheet.scent,
     stakes: sheet.fences.stakes(),
+    crackers: sheet.crackers.spots(),
   }
 }
 

@@ -1,5 +1,6 @@
 // Draws portraits on canvases.
 import browser
+import ./cracker_art { draw_small_cracker }
 import ./grid { pixels_across }
 import ./inking { ink, portrait_size }
 import ./pens { fill_oval, pen_of, put_pixels }
@@ -21,4 +22,5 @@ pub fn print_portrait(canvas: HTMLCanvasElement, portrait: Portrait) {
   fill_oval(pen, x, y, 20.0, 20.0)
   pen.fill_style = "#20110a"
   fill_oval(pen, x, y, 10.0, 10.0)
+  for cracker in portrait.crackers { draw_small_cracker(pen, cracker) }
 }

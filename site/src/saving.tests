@@ -1,5 +1,5 @@
 import test_tabs { BrowserTab, TestColor, css, wait }
-import ./doodling { draw, open_page }
+import ./doodling { draw, open_blank_sheet, open_page }
 
 with test_tabs
 
@@ -49,6 +49,24 @@ test "a portrait is saved as it was taken, though the ants work on and a line is
   tab.click("Save strip")
   expect strip_color(tab, 28 + 105, 130 + 327).b == 242
   expect strip_color(tab, 476 + 105, 130 + 327).b < 60
+}
+
+test "the strip shows each cracker in the pictures of its own time" {
+  set_time_limit(3m)
+  tab = open_blank_sheet()
+  draw(tab, "Cracker", [(240, 240)])
+  tab.click("5×")
+  tab.click("Release the ants")
+  wait(2s)
+  tab.click("Take portrait")
+  draw(tab, "Eraser", [(240, 240)])
+  draw(tab, "Cracker", [(480, 240)])
+
+  tab.click("Save strip")
+  expect strip_color(tab, 28 + 140, 130 + 140).b == 242
+  expect strip_color(tab, 28 + 280, 130 + 140).b < 120
+  expect strip_color(tab, 476 + 140, 130 + 140).b < 120
+  expect strip_color(tab, 476 + 280, 130 + 140).b == 242
 }
 
 test "a title is printed on the strip, and a blank one gives the default" {
