@@ -1,6 +1,6 @@
 // Drawings to start from. They're made of the same marks as a doodler's own.
 import math { pi, tau }
-import ./shapes { around, at, corners, curve, pinches, ring_fence, spiral, through }
+import ./shapes { around, at, corners, crackers, curve, pinches, ring_fence, spiral, through }
 import ./sketch { Mark, Sketch }
 
 pub table Sample | label: Str {
@@ -80,6 +80,6 @@ fn castle() -> Sketch {
     corners([(310, 380), (310, 310), (410, 310), (410, 380)]),
     curve([(295, 640), (298, 540), (360, 480), (422, 540), (425, 640)]),
   ]
-  crumbs = pinches([(175, 110), (545, 110), (360, 310), (110, 260), (610, 260)])
-  Sketch { nest: at(360, 640), marks: lines + crumbs }
+  food = crackers([(175, 110), (545, 110), (360, 310), (110, 260), (610, 260)])
+  Sketch { nest: at(360, 640), marks: lines + food }
 }

@@ -17,6 +17,10 @@ pub fn pinches(points: [(Int, Int)]) -> List<Mark> {
   points.map(((x, y)) => Mark { tool: :crumbs, start: at(x, y) })
 }
 
+pub fn crackers(points: [(Int, Int)]) -> List<Mark> {
+  points.map(((x, y)) => Mark { tool: :cracker, start: at(x, y) })
+}
+
 pub fn corners(points: [(Int, Int)]) -> Mark { through(:scent, points.map(((x, y)) => at(x, y))) }
 
 // A smooth line through the points, which is a Catmull-Rom spline.

@@ -50,11 +50,14 @@ test "the page asks before it discards a doodler's own drawing, and not before a
   set_time_limit(3m)
   tab = open_page()
   tab.click("Castle")
-  expect ledger(tab)[3] == 5 * 250 and tab.is_visible("Pause")
+  expect ledger(tab)[3] == 0 and tab.is_visible("Pause")
+
+  // By the time that the pinch is down, each of the five crackers has shed two crumbs.
+  wait(750ms)
   draw(tab, "Crumbs", [(50, 50)])
   tab.click("Draw your own")
   tab.click("Keep")
-  expect ledger(tab)[3] == 6 * 250
+  expect ledger(tab)[3] == 250 + 5 * 2
   tab.click("Draw your own")
   tab.click("Discard")
   expect ledger(tab)[3] == 0 and tab.is_disabled("Undo")
