@@ -20,6 +20,12 @@ pub view Help() {
         "nest as it goes. Scent fades wherever the ants can reach, so the lines that feed nobody "
         "vanish, and the rest creep toward shortcuts."
       </p>
+      <p>
+        "A pinch of crumbs is soon gone, but a cracker never runs out. It sheds two crumbs a second "
+        "onto its own heap, and waits while that has 50 or is fenced off. The ants can't smell it, "
+        "so draw a line to it. If its heap stays full for 15 seconds, it's flagged as neglected. A "
+        "packet has twelve."
+      </p>
       <p>"To draw without a pointer, Tab to the paper, and use the arrow keys and Space."</p>
       <shortcuts.Sheet commands={keys.commands}/>
       <footer><button on.click={@is_open = false}>"Close"</button></footer>

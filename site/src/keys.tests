@@ -8,6 +8,8 @@ test "each shortcut does what the help says" {
   tab = open_blank_sheet()
   tab.click("How it works")
   expect tab.has_text(css("dl.shortcuts"), "Release or pause the ants")
+  expect tab.has_text(css("dl.shortcuts"), "Cracker")
+  expect tab.has_text(css("dialog"), "a cracker never runs out")
   tab.click("Close")
 
   for (key, tool) in [
