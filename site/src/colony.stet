@@ -213,6 +213,11 @@ fn Colony.give_turn(edit self, index: Int, scent: Layer, fences: Fences, edit rn
 
   claim has_no_growth(old @piles, @piles)
 
+  // An ant that touches a heap leaves every other pile alone.
+  claim if touches_heap(@ants[index].spot, old @piles, fences) {
+    every spot: Spot { loose_at(@piles, spot) == loose_at(old @piles, spot) }
+  }
+
   spec turn = blind_turn(old @ants[index], old @nest, scent, fences, old rng)
   claim identical(rng, turn.rng) and turn.may_end_as(@ants[index], old @piles, fences)
 
@@ -239,6 +244,12 @@ pub spec fn deliveries(before: [Ant], after: [Ant], count: Int) -> Int {
 
 spec fn crumbs_let_go(before: Ant, after: Ant) -> Int {
   if before.has_crumb() and not after.has_crumb() { 1 } else { 0 }
+}
+
+spec fn touches_heap(spot: Spot, piles: [Pile], fences: Fences) -> Bool {
+  opaque  // Looking inside this slows the proof of Colony.tick.
+
+  any pile in piles { pile.is_heap and is_at(spot, pile.spot, 20.0, fences) }
 }
 
 spec fn has_no_new_pile(before: [Pile], after: [Pile]) -> Bool {

@@ -22,7 +22,9 @@ pub fn counts(sheet: Sheet) -> List<Int> {
   [sheet.colony.on_ground(), sheet.colony.in_jaws(), sheet.colony.in_nest, sheet.colony.dropped]
 }
 
-pub fn without_ants(marks: [Mark]) -> Sheet { Sheet(Sketch { ..Sketch.blank(), marks }, 1, ants: 0) }
+pub fn without_ants(marks: [Mark]) -> Sheet {
+  Sheet(Sketch { ..Sketch.blank(), marks }, 1, ants: 0)
+}
 
 pub fn scent_near(sheet: Sheet, x: Int, y: Int, radius: F64 = 20.0) -> F64 {
   var strongest = 0.0

@@ -120,6 +120,11 @@ pub fn Sheet.shelters(self, spot: Spot) -> Bool { @is_sheltered[spot.cell().inde
 
 // A heap grows only when its cracker sheds, so one that's full has been full ever since.
 pub fn Sheet.is_neglected(self, cracker: Cracker) -> Bool {
+  claim result
+    == (not cracker.spot.cell().is_in(@is_sheltered)
+      and heaped_at(@colony.piles, cracker.spot) == 50
+      and @ticks >= cracker.last_shed + 15 * 60)
+
   not @shelters(cracker.spot)
     and @colony.heap_at(cracker.spot) == heap_limit
     and @ticks - cracker.last_shed >= ticks_until_neglected
@@ -134,7 +139,8 @@ pub fn Sheet.apply(edit self, tool: Tool, segment: Segment) {
   // Nor does a tool move a crumb. A pinch lands where it was dropped.
   claim @colony.in_nest == old @colony.in_nest
   claim match tool {
-    :crumbs => @colony.piles == old @colony.piles + [Pile { spot: segment.to, crumbs: crumbs_per_pinch }]
+    :crumbs =>
+      @colony.piles == old @colony.piles + [Pile { spot: segment.to, crumbs: crumbs_per_pinch }]
     :eraser => loosens_only_near(segment, old @colony.piles, @colony.piles)
     :scent | :cracker | :fence => @colony.piles == old @colony.piles
   }
@@ -200,7 +206,8 @@ pub spec fn spared_by(segment: Segment, crackers: [Cracker]) -> [Cracker] {
 // Each pile keeps its place and its crumbs, and a heap stays one unless its cracker is erased.
 pub spec fn loosens_only_near(segment: Segment, before: [Pile], after: [Pile]) -> Bool {
   after.size == before.size and every index, pile in before {
-    after[index] == if segment.distance_to(pile.spot) < 18.0 { Pile { ..pile, is_heap: false } } else { pile }
+    after[index]
+      == if segment.distance_to(pile.spot) < 18.0 { Pile { ..pile, is_heap: false } } else { pile }
   }
 }
 
@@ -209,9 +216,6 @@ fn Sheet.erase(edit self, segment: Segment) {
   claim opens_only_near(segment, old @fences, @fences)
   claim @scent.differs_only_near(segment, eraser_radius, old @scent)
   claim if old @shelters_every_pen() { @shelters_every_pen() }
-
-  @crackers.remove_near(segment, eraser_radius)
-  @colony.loosen_heaps_near(segment, eraser_radius)
 
   var has_opened_shelter = false
   for cell in segment.cells_within(eraser_radius) {
@@ -228,6 +232,9 @@ fn Sheet.erase(edit self, segment: Segment) {
 
   // The ants don't wait for the mark to end before they walk in.
   if has_opened_shelter { @is_sheltered = @fences.cut_off_from(@colony.nest.cell()) }
+
+  @crackers.remove_near(segment, eraser_radius)
+  @colony.loosen_heaps_near(segment, eraser_radius)
 }
 
 // This searches the whole sheet, so it's done when a mark ends, and not for each of its segments.
