@@ -1,6 +1,6 @@
 // Crackers, as a doodler meets them on the page.
 import test_tabs { BrowserTab, css, role, wait }
-import ./doodling { color_at, draw, ledger, open_blank_sheet, wait_for_frame }
+import ./doodling { color_at, draw, ledger, open_blank_sheet, paper, wait_for_frame }
 
 with test_tabs
 
@@ -153,10 +153,21 @@ test "a neglected cracker is flagged, even in a corner, and the advice says what
   tab.click("Release the ants")
   wait(7750ms)
   expect tab.texts(role(:timer)) == ["0:38"] and tab.texts(advice) == []
+  expect advice_top(tab) < 30.0
   expect not shows_flag(tab, 23, 121) and not shows_flag(tab, 696, 23)
 
   wait(500ms)
   expect tab.texts(advice)
     == ["The ants are neglecting a cracker. Draw a line from it to their traffic."]
   expect shows_flag(tab, 23, 121) and shows_flag(tab, 696, 23)
+
+  // The advice has moved below the flags.
+  tab.resize(340, 800)
+  expect advice_top(tab) > 121.0 + 14.0
+}
+
+// In the paper's pixels.
+fn advice_top(tab: BrowserTab) -> F64 {
+  sheet = tab.bounding_box(paper)
+  (tab.bounding_box(css("#advice")).y - sheet.y) * 720.0 / sheet.height
 }

@@ -21,6 +21,7 @@ canvas {
 }
 
 #advice { position: absolute; inset: 0.75rem 0.75rem auto; pointer-events: none }
+#advice.lowered { top: 25% }
 
 #advice p {
   width: fit-content;

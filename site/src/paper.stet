@@ -7,9 +7,13 @@ import ./sheet { eraser_radius }
 import ./studio
 import ./words
 
+// On a phone, the advice would cover the flag of a cracker that's this many pixels from the top.
+const advice_depth = 140.0
+
 pub view Paper() {
   var pointer: Spot? = none
   live advice = words.advice(studio.sheet, studio.has_lines)
+  live has_flag_at_top = studio.sheet.crackers.all.any(cracker => cracker.spot.pixels().1 < advice_depth and studio.sheet.is_neglected(cracker))
 
   <div class="paper">
     <canvas
@@ -26,7 +30,7 @@ pub view Paper() {
       on.pointercancel={studio.lift(:pointer(event.id))}
       on.pointerleave={@pointer = none}
     ></canvas>
-    <div id="advice" role="status">
+    <div id="advice" role="status" class.lowered={@has_flag_at_top}>
       if @advice is some(advice) { <p>{advice}</p> }
     </div>
     <Nib key={studio.sheet.colony.nest}/>
