@@ -10,7 +10,8 @@ pub view Help() {
   <button class="ghost" on.click={@is_open = true}><Icon name={icons.info}/>"How it works"</button>
   if @is_open {
     <dialog.Dialog aria-label="How it works" on.close={@is_open = false}>
-      <h2>"How it works"</h2>
+      // With the focus on Close, a phone would open this scrolled to its end.
+      <h2 tabindex="-1" autofocus>"How it works"</h2>
       <p>
         "No ant can see your picture. Each one knows only the scent just ahead of it, which "
         "way home lies, and what it has bumped into."

@@ -37,6 +37,15 @@ test "each shortcut does what the help says" {
   expect tab.is_checked("Show scent") and tab.is_visible("Pause")
 }
 
+test "the help opens at its top on a phone" {
+  set_time_limit(3m)
+  tab = open_blank_sheet()
+  tab.resize(360, 640)
+  tab.click("How it works")
+  wait(1s)
+  expect tab.bounding_box(css("dialog h2")).y > tab.bounding_box(css("dialog")).y
+}
+
 fn hold(tab: BrowserTab, key: Str, repeats: Int) {
   tab.key_down(key)
   for _ in 0..repeats {
