@@ -17,7 +17,8 @@ The page opens on a cat that the ants are already at work on. Add to it, or pres
 1. Draw with **Scent**, starting at the nest. It glistens at first, and dries invisible once the
    ants are out. **Show scent** turns on a lamp that reveals it.
 2. Drop **Crumbs** on the parts that matter, 250 to a pinch. A pinch is soon gone, so to mark a part
-   for good, put down a **Cracker**. It sheds two crumbs a second for as long as the ants keep coming.
+   for good, put down a **Cracker**. It sheds two crumbs a second for as long as the ants keep
+   coming. The Castle has five.
 3. Ring a favorite detail with a **Fence**, and leave the nest outside. A ring that nearly meets is
    closed for you, and any other fence that ends just short of the paper's edge is carried to it.
 4. **Release the ants.** Every tool still works while they run.
@@ -44,7 +45,8 @@ distance in pixels. No proof rules out a panic.
 
 **Crumbs on the ground, in jaws and in the nest always add up to the number dropped.**
 This is proved of every colony. It's also proved that none of those counts is negative, and that
-the number dropped grows by 250 with each pinch, and isn't changed by another tool or by time.
+the number dropped grows by 250 with each pinch and by one with each crumb that a cracker sheds, and
+isn't otherwise changed by a tool or by time.
 A new colony gets every pinch of its drawing, an ant has no crumb until it has left the nest, and
 the nest gains only the crumbs that ants let go of, all of which is proved too. That ants do pick
 crumbs up, and that the page shows those numbers, is only tested.
@@ -62,17 +64,36 @@ colony's clock, after the ants have moved. It then sheds one crumb onto its *hea
 and that crumb counts as dropped. A turn that it skips is never made up. A heap is a pile, under all
 the rules for piles. A pinch on the same spot stays separate, and an ant that touches both takes
 from the heap. Ants can't smell or see a cracker, and it doesn't block them.
+- Proved: an unsheltered cracker sheds on each turn unless its heap has 50, and no cracker sheds at
+  any other time. The crumb goes onto its own heap, no other pile grows with time, and no heap ever
+  has more than 50.
+- Proved: in its turn, an ant that touches a heap takes nothing from an ordinary pile. Putting down
+  a cracker changes no pile, scent or fence, and an ant's turn isn't given the crackers.
+- Only tested: that the colony's clock follows the speed, and that crackers keep their lines alive
+  for five minutes (on one line and the Castle, with three seeds each).
 
 **There are at most twelve crackers, at least 40 pixels apart.**
 A press puts down one, and a drag adds no more. A press that's refused says why, and isn't a mark.
 The eraser removes a cracker when it passes less than 18 pixels from its center. The heap stays, as
 an ordinary pile that no later cracker adopts. A new colony gets the crackers that weren't erased,
 with empty heaps.
+- Proved: both limits, that a press is refused just when it would break one, and which reason it
+  gets. A drag adds no point to a cracker's mark.
+- Proved: only the eraser removes a cracker, and each stretch of its drag removes just those that it
+  passes that near. Their heaps keep their places and crumbs. Every heap has a cracker on it, so
+  there's none to adopt, and a new colony has no heap.
+- Only tested: which crackers a new colony gets, that the page shows a refusal and makes no mark of
+  it, and Undo, Redo and reloading.
 
 **A neglected cracker is flagged.**
 That's one which isn't sheltered, and whose heap has been full for the last 15 seconds. The advice
 says so if no other applies. For all other advice, a cracker counts as a pile and as crumbs dropped,
-even when its heap is empty.
+even when its heap is empty. The flag is an exclamation mark at the cracker's corner. Time spent
+full in a shelter counts, so a cracker may be flagged as soon as its fence is opened.
+- Proved: a cracker is neglected just when it's unsheltered, its heap has 50, and it last shed at
+  least 15 seconds ago. There's then always some advice, and without one it's never about neglect.
+- Only tested: that this matches a watch on the heap at every tick, which advice comes first, and
+  the flag.
 
 **No ant crosses a fence.**
 A *pen* is a patch of paper, of any shape, that has a fence wherever it meets the rest.
@@ -99,11 +120,11 @@ A fence doesn't snap to another fence, and a saved drawing opens as it was.
 
 **No crumb goes through a fence.**
 - Proved: a tick leaves each pen with as many crumbs as it had, counting those on the ground, in
-  jaws and in the nest. No tool moves a crumb.
+  jaws and in the nest, plus those that its own crackers have just shed. No tool moves a crumb.
 - Only tested: that a fence which makes no pen stops a crumb from being handed in at the nest.
 
-A fence doesn't divide a pile. A pile or the nest goes with its center, though it may be drawn on
-both sides of a fence.
+A fence doesn't divide a pile. A pile, a cracker or the nest goes with its center, though it may be
+drawn on both sides of a fence.
 
 **Ants steer only by the scent just ahead of them and their own sense of home.**
 An ant also wobbles at random, turns aside when it bumps into a fence or the paper's edge, turns
@@ -153,11 +174,11 @@ This is proved of every cell. That each amount which is laid, and each share whi
 fading, is also from 0 to 1 is checked at run time.
 
 **A portrait stays as it was taken.**
-It's proved that a portrait holds the scent, drawing, stakes and time of its moment, and that
-taking or removing one leaves the others as they were. That the gallery and the saved strip show
-them so is only tested. Rewind empties the album. The **Original** isn't one of these portraits,
-and follows all that you draw. Each picture shows its crackers, small, and they don't change its
-percentages.
+It's proved that a portrait holds the scent, drawing, stakes, crackers and time of its moment, and
+that taking or removing one leaves the others as they were. That the gallery and the saved strip
+show them so is only tested. Rewind empties the album. The **Original** isn't one of these
+portraits, and follows all that you draw. Each picture shows its crackers, small, and it's tested
+that they don't change its percentages.
 
 **A drawing isn't lost without a question.**
 It's proved that saving or discarding one drawing leaves all the others in the list that's stored.
@@ -178,10 +199,10 @@ It's all in site/src.
 
 | Part | Files |
 |-|-|
-| The rules, with no vars or views | grid, posts, fences, layer, stride, senses, ant, colony, sketch, sheet, shelf |
+| The rules, with no vars or views | grid, posts, fences, layer, stride, senses, ant, colony, crackers, sketch, sheet, shelf |
 | Only for the proofs | instinct, rings |
 | Samples, portraits and words, also pure | shapes, samples, portrait, album, words |
-| Pixels, and drawing on a canvas | color, wash, inking, pens, ant_sprites, scene, prints, strip |
+| Pixels, and drawing on a canvas | color, wash, inking, pens, ant_sprites, cracker_art, scene, prints, strip |
 | The page's state | studio, keys |
 | Views | app, paper, nib, toolbox, playback, starters, ledger, gallery, saving, help |
 
