@@ -13,7 +13,9 @@ const advice_depth = 140.0
 pub view Paper() {
   var pointer: Spot? = none
   live advice = words.advice(studio.sheet, studio.has_lines)
-  live has_flag_at_top = studio.sheet.crackers.all.any(cracker => cracker.spot.pixels().1 < advice_depth and studio.sheet.is_neglected(cracker))
+  live has_flag_at_top = studio.sheet.crackers.all.any(
+    cracker => cracker.spot.pixels().1 < advice_depth and studio.sheet.is_neglected(cracker)
+  )
 
   <div class="paper">
     <canvas
