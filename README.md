@@ -15,7 +15,8 @@ It's a web page written in Stet, whose pages are experimental. It has been tried
 The page opens on a cat that the ants are already at work on. Add to it, or press **Draw your own**.
 
 1. Draw with **Scent**, starting at the nest. It glistens at first, and dries invisible once the
-   ants are out. **Show scent** turns on a lamp that reveals it.
+   ants are out. **Show scent** turns on a lamp that reveals it. If you draw somewhere else, press
+   with **Nest** to move the nest there. The ants do best when it's on one of your lines.
 2. Drop **Crumbs** on the parts that matter, 250 to a pinch. A pinch is soon gone, so to mark a part
    for good, put down a **Cracker**. It sheds two crumbs a second for as long as the ants keep
    coming. The Castle has five.
@@ -35,7 +36,11 @@ page opens on the one that you last worked on. If work in several tabs has left 
 A drag that leaves the paper runs along its edge, with any tool.
 
 To draw with a keyboard, Tab to the paper. The arrows move a nib, by less if Shift is held, and
-Space or Enter presses it down or lifts it. **How it works** lists the keys for the rest.
+Space or Enter presses it down or lifts it. The nib goes to the nest whenever that changes place.
+**How it works** lists the keys for the rest.
+
+On a phone, or in any window that's narrow enough for the one-column layout, the advice has a place
+of its own off the paper, which is kept for it while there's none.
 
 ## The rules
 
@@ -95,9 +100,22 @@ full in a shelter counts, so a cracker may be flagged as soon as its fence is op
 - Only tested: that this matches a watch on the heap at every tick, which advice comes first, and
   the flag.
 
+**Only the Nest tool moves a colony's nest, and that changes no line, pile, cracker or count.**
+A press moves the nest's center there, and a drag does no more. The crumbs in the nest go with it,
+and so do the ants that haven't come out yet. The others carry on from where they stand, and at once
+take the new place for home, so one that was feeling its way round a fence gives up that detour. A
+move is a mark, and a new colony starts where the nest was last put.
+
+**The nest isn't moved to less than 30 pixels from the paper's edge, or into or out of a pen.**
+Such a press is refused with its reason, and isn't a mark. If both apply, the reason is the edge.
+The second limit wasn't asked for, but three rules below need it. The move would take the nest's
+ants and crumbs through a fence, and even with an empty nest, a detail that's fenced off would lose
+its shelter. It applies before the release too. A fence with any way round it is no obstacle, so
+erasing a gap lets the nest through.
+
 **No ant crosses a fence.**
 A *pen* is a patch of paper, of any shape, that has a fence wherever it meets the rest.
-- Proved: ants start in the nest, and no tool moves one. A tick moves each by at most one stride
+- Proved: ants start in the nest, and no tool moves one that has come out. A tick moves each by at most one stride
   with no fence in its way, and no such stride clips a corner, or leads into or out of a pen.
 - Proved: neither time nor any tool but the eraser takes a fence down, and that does so only beside
   the cells that it passed over.
@@ -120,7 +138,8 @@ A fence doesn't snap to another fence, and a saved drawing opens as it was.
 
 **No crumb goes through a fence.**
 - Proved: a tick leaves each pen with as many crumbs as it had, counting those on the ground, in
-  jaws and in the nest, plus those that its own crackers have just shed. No tool moves a crumb.
+  jaws and in the nest, plus those that its own crackers have just shed. No tool moves a crumb,
+  except with the nest.
 - Only tested: that a fence which makes no pen stops a crumb from being handed in at the nest.
 
 A fence doesn't divide a pile. A pile, a cracker or the nest goes with its center, though it may be
@@ -177,7 +196,8 @@ fading, is also from 0 to 1 is checked at run time.
 It's proved that a portrait holds the scent, drawing, stakes, crackers and time of its moment, and
 that taking or removing one leaves the others as they were. That the gallery and the saved strip
 show them so is only tested. Rewind empties the album. The **Original** isn't one of these
-portraits, and follows all that you draw. Each picture shows its crackers, small, and it's tested
+portraits, and follows all that you draw, so it has the present nest, where each portrait has the
+nest of its moment. Each picture shows its crackers, small, and it's tested
 that they don't change its percentages.
 
 **A drawing isn't lost without a question.**
