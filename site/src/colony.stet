@@ -37,7 +37,9 @@ pub type Colony {
   claim every spot: Spot { heaped_at(@piles, spot) <= 50 }
   // A crumb that's in jaws is on the paper, where it can be seen.
   claim every ant in @ants { ant.is_outside() or not ant.has_crumb() }
-  claim every method { @nest == old @nest }
+  // An ant that hasn't come out yet is in the nest, wherever that is.
+  claim every ant in @ants { ant.is_outside() or ant.spot == @nest }
+  claim every method except [move_nest] { @nest == old @nest }
 
 pub fn Colony.new(nest: Spot, size: Size, edit rng: Rng) -> Colony {
   claim result.dropped == 0 and result.nest == nest
@@ -161,6 +163,28 @@ pub fn Colony.add_to_heap(edit self, spot: Spot) {
 pub fn Colony.loosen_heaps_near(edit self, segment: Segment, radius: F64) {
   for edit pile in @piles {
     if segment.distance_to(pile.spot) < radius { pile.is_heap = false }
+  }
+}
+
+// The crumbs in the nest go with it, and so do the ants that haven't come out yet.
+pub fn Colony.move_nest(edit self, spot: Spot) {
+  claim identical(self, Colony { ..old self, nest: spot, ants: @ants })
+  claim are_rehoused(old @ants, @ants, spot)
+
+  @nest = spot
+  for edit ant in @ants {
+    if not ant.is_outside() { ant.spot = spot }
+
+    // A detour is measured from the old place, and would keep the ant at its fence for nothing.
+    ant.detour = none
+  }
+}
+
+// The ants that are inside are at the new nest. No other has moved, and none is on a detour.
+pub spec fn are_rehoused(before: [Ant], after: [Ant], nest: Spot) -> Bool {
+  after.size == before.size and every index, ant in before {
+    spot = if ant.is_outside() { ant.spot } else { nest }
+    identical(after[index], Ant { ..ant, spot, detour: none })
   }
 }
 

@@ -221,3 +221,28 @@ test "an ant goes straight home if the fence that it's following is erased" {
   expect colony.ants[0].detour is not none
   expect gets_home(edit colony, Layer(), Fences(), 6, 1)
 }
+
+test "an ant that's feeling its way round a fence makes straight for a nest that has moved" {
+  fences = lattice_fence([4, 2, 4, 8, 8, 2])
+  var colony = lone_ant(:carrying, at(360, 360), at(360, 640), each(true, false))
+  expect not gets_home(edit colony, Layer(), fences, 6, 1)
+  expect colony.ants[0].detour is not none
+
+  // This is in the ant's own dead end, so the fence is no longer in its way.
+  colony.move_nest(at(360, 400))
+  expect gets_home(edit colony, Layer(), fences, 4, 1) and ledger(colony) == (0, 0, 1)
+}
+
+test "the ants that are inside come out of a nest that has moved" {
+  var rng = random.new(1)
+  var colony = Colony(at(100, 100), 40, edit rng)
+  (scent, fences) = (Layer(), Fences())
+  for _ in 0..4 * ticks_per_second { colony.tick(scent, fences, edit rng) }
+  inside = colony.ants.count(ant => not ant.is_outside())
+  expect 10 < inside < 30
+
+  colony.move_nest(at(600, 600))
+  expect colony.ants.count(ant => ant.spot == at(600, 600)) == inside
+  for _ in 0..4 * ticks_per_second { colony.tick(scent, fences, edit rng) }
+  expect colony.ants.all(ant => ant.is_outside())
+}
