@@ -103,7 +103,7 @@ test "the page fits its window, and choosing a tool doesn't move the paper" {
     tab.resize(width, 800)
     expect not tab.overflows_horizontally(css("html"))
     place = tab.bounding_box(paper)
-    for tool in ["Crumbs", "Cracker", "Fence", "Eraser", "Scent"] {
+    for tool in ["Crumbs", "Cracker", "Fence", "Eraser", "Nest", "Scent"] {
       tab.click(tool)
       expect tab.bounding_box(paper) == place
     }

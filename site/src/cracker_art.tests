@@ -60,7 +60,8 @@ test "a refused press isn't saved, and leaves Redo as it was" {
 test "the Cracker tool comes after Crumbs, says what it does, and works from the keyboard" {
   set_time_limit(3m)
   tab = open_blank_sheet()
-  expect tab.texts(css(".tools button")) == ["Scent", "Crumbs", "Cracker", "Fence", "Eraser"]
+  expect tab.texts(css(".tools button"))
+    == ["Scent", "Crumbs", "Cracker", "Fence", "Eraser", "Nest"]
   tab.press_in("Release the ants", "shift+tab")
   for key in ["k", "up", "up", "up", "up", "space", "left", "left", "left", "space"] {
     tab.press(key)
@@ -77,15 +78,17 @@ test "the Cracker tool comes after Crumbs, says what it does, and works from the
   expect tab.attribute("Draw with the keyboard", "aria-pressed") == "false"
 }
 
-test "the five tools fit in one row, with their labels" {
+test "the six tools fit in one row or two, with their labels" {
   set_time_limit(3m)
   tab = open_blank_sheet()
-  for width in [320, 390, 1100] {
+  for (width, rows) in [(320, 2), (352, 1), (390, 1), (1100, 2)] {
     tab.resize(width, 800)
     expect not tab.overflows_horizontally(css("html"))
     expect not tab.overflows_horizontally(css(".tools"))
-    for tool in ["Crumbs", "Cracker", "Fence", "Eraser"] {
-      expect tab.bounding_box(tool).y == tab.bounding_box("Scent").y
+    tools = ["Scent", "Crumbs", "Cracker", "Fence", "Eraser", "Nest"]
+    for index, tool in tools {
+      first_in_row = tools[index - index % (6 / rows)]
+      expect tab.bounding_box(tool).y == tab.bounding_box(first_in_row).y
       expect not tab.overflows_horizontally(tool)
     }
   }

@@ -11,6 +11,7 @@ pub const commands: List<Command<Shortcut>> = [
   Command { id: :pick_up(:cracker), label: "Cracker", keys: "k" },
   Command { id: :pick_up(:fence), label: "Fence", keys: "f" },
   Command { id: :pick_up(:eraser), label: "Eraser", keys: "e" },
+  Command { id: :pick_up(:nest), label: "Nest", keys: "n" },
   Command { id: :run_or_pause, label: "Release or pause the ants", keys: "p" },
   Command { id: :lamp, label: "Show scent", keys: "l" },
   Command { id: :portrait, label: "Take portrait", keys: "t" },

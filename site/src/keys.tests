@@ -13,7 +13,8 @@ test "each shortcut does what the help says" {
   tab.click("Close")
 
   for (key, tool) in [
-    ("c", "Crumbs"), ("k", "Cracker"), ("f", "Fence"), ("e", "Eraser"), ("s", "Scent"),
+    ("c", "Crumbs"), ("k", "Cracker"), ("f", "Fence"), ("e", "Eraser"), ("n", "Nest"),
+    ("s", "Scent"),
   ] {
     tab.press(key)
     expect tab.attribute(tool, "aria-pressed") == "true"

@@ -5,11 +5,11 @@ import ./grid { Spot, grains_across, grains_per_pixel }
 // In grains, from the nest's center to the paper's edge.
 const least_margin = 30 * grains_per_pixel
 
-pub type Refusal = no_room | fenced_off
+pub type NestRefusal = no_room | fenced_off
 
 // Why the nest can't be moved to this spot, or none if it can. A move into or out of a pen would
 // take ants and crumbs through its fence, and end the shelter of what's beyond that.
-pub fn refusal_to_move(nest: Spot, spot: Spot, fences: Fences) -> Refusal? {
+pub fn refusal_to_move(nest: Spot, spot: Spot, fences: Fences) -> NestRefusal? {
   // The limits are written out, so that a slip in least_margin can't change the rule too.
   spec has_room = 30 * 16 <= spot.x <= 690 * 16 and 30 * 16 <= spot.y <= 690 * 16
   claim (result == :no_room) == not has_room

@@ -14,6 +14,13 @@ pub view Nib() {
   live is_down = studio.drawing_hand == :keyboard
   live radius = if studio.tool == :eraser { eraser_radius } else { nib_radius }
 
+  // A key on the view would do this too, but would lose the focus when the nib moves the nest.
+  task follow_nest {
+    restart on studio.sheet.colony.nest
+
+    @spot = studio.sheet.colony.nest
+  }
+
   fn hear_key(event: KeyEvent) {
     // A held Enter would click again and again, and drop a pinch each time.
     if event.key == "Enter" and event.repeat { event.prevent_default() }

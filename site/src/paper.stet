@@ -35,7 +35,7 @@ pub view Paper() {
     <div id="advice" role="status" class.lowered={@has_flag_at_top}>
       if @advice is some(advice) { <p>{advice}</p> }
     </div>
-    <Nib key={studio.sheet.colony.nest}/>
+    <Nib/>
     if studio.tool == :eraser and @pointer is some(spot) {
       (x, y) = spot.pixels()
       <div

@@ -1,12 +1,15 @@
 // A sheet of paper with a colony on it. The page changes it only through the methods here.
 import random { Rng }
 import ./ant { Ant, ticks_per_second }
-import ./colony { Colony, Pile, heap_limit, heaped_at, is_one_stride, loose_at, piled_at, takers }
+import ./colony {
+  Colony, Pile, are_rehoused, heap_limit, heaped_at, is_one_stride, loose_at, piled_at, takers,
+}
 import ./crackers { Cracker, Crackers }
 import ./fences { Fences, pens_hold }
 import ./grid { Cell, Segment, Spot, cell_count }
 import ./instinct { follows_instinct }
 import ./layer { Layer, Share, brush_radius }
+import ./nest { refusal_to_move }
 import ./rings { is_fenced }
 import ./sketch { Mark, Sketch, Tool }
 
@@ -53,16 +56,17 @@ pub type Sheet {
     heaped_at(@colony.piles, spot) == 0 or any cracker in @crackers.all { cracker.spot == spot }
   }
   claim @ticks >= 0 and every cracker in @crackers.all { cracker.last_shed <= @ticks }
-  // Only a tool or time changes the colony, the crackers or the scent, and nothing moves the nest.
+  // Only a tool or time changes the colony, the crackers or the scent.
   claim every pub method except [apply, tick] {
     identical(@colony, old @colony)
       and identical(@scent, old @scent)
       and identical(@crackers, old @crackers)
   }
-  claim every pub method { @colony.nest == old @colony.nest }
-  // Only a tool changes the fences, or the record of what was drawn.
+  // Only a tool moves the nest, or changes the fences or the record of what was drawn.
   claim every pub method except [apply] {
-    identical(@fences, old @fences) and identical(@drawn, old @drawn)
+    @colony.nest == old @colony.nest
+      and identical(@fences, old @fences)
+      and identical(@drawn, old @drawn)
   }
 
 pub spec fn Sheet.shelters_every_pen(self) -> Bool {
@@ -71,7 +75,8 @@ pub spec fn Sheet.shelters_every_pen(self) -> Bool {
 
 pub fn Sheet.new(sketch: Sketch, seed: Int, ants: Size = colony_size) -> Sheet {
   claim result.shelters_every_pen()
-  claim every ant in result.colony.ants { ant.spot == sketch.nest }
+  claim result.colony.nest == sketch.latest_nest()
+  claim every ant in result.colony.ants { ant.spot == sketch.latest_nest() }
   claim result.colony.dropped == sketch.marks.sum(crumbs_of)
   claim every pile in result.colony.piles { not pile.is_heap }
 
@@ -79,7 +84,7 @@ pub fn Sheet.new(sketch: Sketch, seed: Int, ants: Size = colony_size) -> Sheet {
   claim has_its_fences(sketch.marks, result.fences)
 
   var rng = random.new(seed)
-  colony = Colony(sketch.nest, ants, edit rng)
+  colony = Colony(sketch.latest_nest(), ants, edit rng)
   var sheet = Sheet { colony, rng }
   for mark in sketch.marks { replay(edit sheet, mark) }
 
@@ -102,6 +107,9 @@ fn replay(edit sheet: Sheet, mark: Mark) {
   claim sheet.colony.dropped == old sheet.colony.dropped + crumbs_of(mark)
   claim if mark.tool != :eraser { sheet.fences.keeps(old sheet.fences) }
   claim if mark.tool == :fence { is_fenced(mark, sheet.fences) }
+
+  // A new colony is already where the last move left the nest.
+  if mark.tool == :nest { return }
 
   for done, segment in mark.segments() {
     invariant sheet.colony.dropped
@@ -131,18 +139,24 @@ pub fn Sheet.is_neglected(self, cracker: Cracker) -> Bool {
 }
 
 pub fn Sheet.apply(edit self, tool: Tool, segment: Segment) {
-  // No tool moves an ant, and only a pinch of crumbs counts as dropped.
-  claim identical(@colony.ants, old @colony.ants)
+  // Only the Nest tool moves the nest, and no ant moves but those that are inside it.
+  claim if tool == :nest and refusal_to_move(old @colony.nest, segment.to, old @fences) is none {
+    @colony.nest == segment.to and are_rehoused(old @colony.ants, @colony.ants, segment.to)
+  } else {
+    @colony.nest == old @colony.nest and identical(@colony.ants, old @colony.ants)
+  }
+
+  // Only a pinch of crumbs counts as dropped.
   claim @colony.dropped
     == old @colony.dropped + (if tool == :crumbs { crumbs_per_pinch } else { 0 })
 
-  // Nor does a tool move a crumb. A pinch lands where it was dropped.
+  // No tool takes a crumb from the nest or a pile. A pinch lands where it was dropped.
   claim @colony.in_nest == old @colony.in_nest
   claim match tool {
     :crumbs =>
       @colony.piles == old @colony.piles + [Pile { spot: segment.to, crumbs: crumbs_per_pinch }]
     :eraser => loosens_only_near(segment, old @colony.piles, @colony.piles)
-    :scent | :cracker | :fence => @colony.piles == old @colony.piles
+    :scent | :cracker | :fence | :nest => @colony.piles == old @colony.piles
   }
 
   // A cracker is put down unless it's refused, and stays until the eraser passes over it.
@@ -155,14 +169,15 @@ pub fn Sheet.apply(edit self, tool: Tool, segment: Segment) {
 
   // Only the eraser takes a fence down, and only beside a cell that it passed over.
   claim match tool {
-    :scent | :crumbs | :cracker => identical(@fences, old @fences)
+    :scent | :crumbs | :cracker | :nest => identical(@fences, old @fences)
     :fence => @fences.keeps(old @fences) and @fences.runs_along(segment)
     :eraser => opens_only_near(segment, old @fences, @fences)
   }
 
   // Scent changes only under the brush or the eraser, so a sheltered detail elsewhere is safe.
   claim match tool {
-    :crumbs | :cracker | :fence => identical(@scent, old @scent) and identical(@drawn, old @drawn)
+    :crumbs | :cracker | :fence | :nest =>
+      identical(@scent, old @scent) and identical(@drawn, old @drawn)
     :scent => @scent.differs_only_near(segment, brush_radius, old @scent)
     :eraser => @scent.differs_only_near(segment, eraser_radius, old @scent)
   }
@@ -181,6 +196,9 @@ pub fn Sheet.apply(edit self, tool: Tool, segment: Segment) {
     :cracker => @crackers.put_down(segment.to)
     :fence => @fences.build(segment)
     :eraser => @erase(segment)
+    :nest => if refusal_to_move(@colony.nest, segment.to, @fences) is none {
+      @colony.move_nest(segment.to)
+    }
   }
 }
 

@@ -11,6 +11,7 @@ pub table Tool | label: Str | spacing: F64? {
   cracker      | "Cracker"  | none
   fence        | "Fence"    | 3.0
   eraser       | "Eraser"   | 3.0
+  nest         | "Nest"     | none
 }
 
 // A fence that ends within this many pixels of its start was meant to be a ring.
@@ -22,6 +23,7 @@ const edge_gap = 12 * grains_per_pixel
 // One press and drag of a tool.
 pub data Mark { tool: Tool, start: Spot, points: List<Spot> = [] }
 
+// `nest` is where the nest was before any mark moved it.
 pub data Sketch { nest: Spot, marks: List<Mark> = [] }
 
 Tool is Json
@@ -29,6 +31,17 @@ Mark is Json
 Sketch is Json
 
 pub fn Sketch.blank() -> Sketch { Sketch { nest: Spot.from_pixels(360.0, 640.0) } }
+
+// Where the nest was last put.
+pub fn Sketch.latest_nest(self) -> Spot {
+  claim if @marks.all(mark => mark.tool != :nest) { result == @nest }
+  claim every index, mark in @marks {
+    is_last = every later in index + 1..@marks.size { @marks[later].tool != :nest }
+    if mark.tool == :nest and is_last { result == mark.start }
+  }
+
+  @marks.last_where(mark => mark.tool == :nest)?.start else @nest
+}
 
 fn Mark.end(self) -> Spot { @points.last() else @start }
 
@@ -70,7 +83,7 @@ pub fn Mark.segments(self) -> List<Segment> {
 // Returns the segment that was added, or none if the drag hasn't gone far enough yet.
 pub fn Mark.extend(edit self, to: Spot) -> Segment? {
   claim @grew_by(result, old self)
-  claim if @tool == :cracker { result is none }
+  claim if @tool is :cracker | :nest { result is none }
 
   // However slowly the hand moves, a fence gets as far as it does, and as near to the edge.
   claim if @tool == :fence { Post.nearest(@corner(@points.size)) == Post.nearest(to) }

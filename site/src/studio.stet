@@ -7,6 +7,7 @@ import widgets/toasts
 import ./album { Album, Draft, is_sitting_time }
 import ./ant { ticks_per_second }
 import ./grid { Segment, Spot }
+import ./nest { refusal_to_move }
 import ./portrait { Portrait }
 import ./samples { Sample }
 import ./sheet { Sheet }
@@ -218,14 +219,23 @@ pub fn press(hand: Hand, spot: Spot) {
   if @drawing_hand is some(:pointer(_)) and @drawing_hand != hand { return }
 
   finish_stroke()
-  if @tool == :cracker and @sheet.crackers.refusal_at(spot) is some(refusal) {
-    toasts.show(words.explain_refusal(refusal))
+  if reason_to_refuse(spot) is some(reason) {
+    toasts.show(reason)
     return
   }
 
   mark = Mark { tool: @tool, start: spot }
   for segment in mark.segments() { apply(mark.tool, segment) }
   @stroke = Stroke { hand, mark }
+}
+
+fn reason_to_refuse(spot: Spot) -> Text? {
+  match @tool {
+    :cracker => words.explain_refusal(try @sheet.crackers.refusal_at(spot))
+    :nest =>
+      words.explain_nest_refusal(try refusal_to_move(@sheet.colony.nest, spot, @sheet.fences))
+    :scent | :crumbs | :fence | :eraser => none
+  }
 }
 
 pub fn drag(hand: Hand, spot: Spot) {

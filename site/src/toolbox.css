@@ -1,4 +1,4 @@
-.tools { display: grid; grid-template-columns: repeat(5, 1fr); gap: 0.2rem }
+.tools { display: grid; grid-template-columns: repeat(6, 1fr); gap: 0.2rem }
 
 .tools button { flex-direction: column; gap: 0.3rem; height: auto; padding: 0.6rem 0; font-size: 0.75rem }
 .tools button :global(svg) { width: 1.4rem; height: 1.4rem; color: var(--tool) }
@@ -10,6 +10,13 @@
 .tool-cracker { --tool: #f0b482 }
 .tool-fence { --tool: #a3cc9c }
 .tool-eraser { --tool: #f2aaa4 }
+.tool-nest { --tool: #cdb6ec }
+
+/* Six labels don't fit side by side on a small phone, or in the column beside the paper. */
+@media (width < 22rem), (68rem <= width) {
+  .tools { grid-template-columns: repeat(3, 1fr) }
+  .tools button { flex-direction: row; padding: 0.5rem 0 }
+}
 
 /* There's room for the longest explanation, so that choosing a tool doesn't move the paper. */
 p { min-height: 3lh; margin: 0.6rem 0 0.5rem }

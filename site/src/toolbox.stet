@@ -1,4 +1,4 @@
-// The five tools, and what the chosen one does.
+// The six tools, and what the chosen one does.
 import icons { Icon }
 import ./sheet { crumbs_per_pinch }
 import ./sketch { Tool }
@@ -18,6 +18,7 @@ pub view Toolbox() {
           :cracker => <Icon name={icons.dice_5}/>
           :fence => <Icon name={icons.fence}/>
           :eraser => <Icon name={icons.eraser}/>
+          :nest => <Icon name={icons.house}/>
         }
         {tool.label}
       </button>
@@ -56,5 +57,6 @@ fn explain(tool: Tool) -> Text {
       "Put down a cracker. It sheds two crumbs a second for as long as the ants keep coming."
     :fence => "Ring a favorite detail, and leave the nest outside. No ant can cross, and what they can't reach never fades."
     :eraser => "Rub out scent, fences and crackers. Only the ants can clear away crumbs."
+    :nest => "Move the nest. The ants do best when it's on one of your lines."
   }
 }

@@ -1,6 +1,7 @@
 // What the page says about a sheet.
 import ./crackers { Refusal }
 import ./grid { cell_count }
+import ./nest { NestRefusal }
 import ./portrait { Revision }
 import ./sheet { Sheet }
 
@@ -53,6 +54,11 @@ pub fn advice(sheet: Sheet, has_lines: Bool) -> Text? {
 pub table explain_refusal(refusal: Refusal) -> Str {
   :too_close => "There's a cracker there already."
   :none_left => "Twelve crackers is the whole packet. Erase one first."
+}
+
+pub table explain_nest_refusal(refusal: NestRefusal) -> Str {
+  :no_room    => "The nest needs more room than that."
+  :fenced_off => "The nest can't cross a fence. Erase a gap first."
 }
 
 pub fn tally(revision: Revision) -> Text { "{revision.kept}% kept · {revision.added}% new" }
