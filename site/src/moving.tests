@@ -1,5 +1,5 @@
 // The Nest tool, as a doodler meets it on the page.
-import test_tabs { BrowserTab, wait }
+import test_tabs { BrowserTab, css, role, wait }
 import ./doodling { color_at, draw, ledger, looks_fenced, open_blank_sheet, wait_for_frame }
 
 with test_tabs
@@ -89,4 +89,43 @@ test "the nib moves the nest and keeps the focus, and goes wherever else the nes
   tab.press_in("Release the ants", "shift+tab")
   for key in ["right", "right", "right", "space", "space"] { tab.press(key) }
   expect shows_nest(tab, 248, 200) and ledger(tab) == [0, 0, 0, 0]
+}
+
+// Which of the nest's two places has a mound, in a picture whose paper starts here and is this
+// wide.
+fn nests_in(tab: BrowserTab, label: Str, left: F64, top: F64, width: F64) -> List<Int> {
+  [640, 500].filter(y => {
+    // This is on the mound, just beside the line.
+    color =
+      tab.color_at(role(:img, label), left + 375.0 / 720.0 * width, top + F64(y) / 720.0 * width)
+    color.b < 180
+  })
+}
+
+test "a portrait keeps the nest of its moment, and the original and Rewind have the present one" {
+  set_time_limit(5m)
+  tab = open_full_size()
+  draw(tab, "Scent", [(360, 640), (360, 340)])
+  draw(tab, "Cracker", [(360, 340)])
+  tab.click("5×")
+  tab.click("Release the ants")
+  wait(2s)
+  tab.click("Take portrait")
+  draw(tab, "Nest", [(360, 500)])
+  tab.click("Pause")
+
+  width = tab.bounding_box(role(:img, "The original drawing")).width
+  expect nests_in(tab, "The drawing at 0:10", 0.0, 0.0, width) == [640]
+  expect nests_in(tab, "The original drawing", 0.0, 0.0, width) == [500]
+
+  tab.click("Save strip")
+  scale = tab.bounding_box(css("#strip")).height / 662.0
+  expect nests_in(tab, "The strip", 476.0 * scale, 130.0 * scale, 420.0 * scale) == [640]
+  expect nests_in(tab, "The strip", 28.0 * scale, 130.0 * scale, 420.0 * scale) == [500]
+  tab.click("Cancel")
+
+  tab.click("Rewind")
+  tab.click("Discard")
+  expect shows_nest(tab, 360, 500) and not shows_nest(tab, 360, 640)
+  expect ledger(tab) == [0, 0, 0, 0]
 }
