@@ -148,6 +148,7 @@ fn shows_flag(tab: BrowserTab, x: Int, y: Int) -> Bool {
 test "a neglected cracker is flagged, even in a corner, and the advice says what to do" {
   set_time_limit(5m)
   tab = open_blank_sheet()
+  tab.resize(1280, 720)
   draw(tab, "Scent", [(360, 640), (360, 700)])
   for place in [(2, 100), (717, 2)] { draw(tab, "Cracker", [place]) }
   advice = css("#advice p")
@@ -156,7 +157,7 @@ test "a neglected cracker is flagged, even in a corner, and the advice says what
   tab.click("Release the ants")
   wait(7750ms)
   expect tab.texts(role(:timer)) == ["0:38"] and tab.texts(advice) == []
-  expect advice_top(tab) < 30.0
+  expect 0.0 < advice_top(tab) < 30.0
   expect not shows_flag(tab, 23, 121) and not shows_flag(tab, 696, 23)
 
   wait(500ms)
@@ -164,9 +165,11 @@ test "a neglected cracker is flagged, even in a corner, and the advice says what
     == ["The ants are neglecting a cracker. Draw a line from it to their traffic."]
   expect shows_flag(tab, 23, 121) and shows_flag(tab, 696, 23)
 
-  // The advice has moved below the flags.
-  tab.resize(340, 800)
+  // The advice has moved below the flags, and on a phone it stays off the paper.
   expect advice_top(tab) > 121.0 + 14.0
+  tab.resize(340, 800)
+  advice_box = tab.bounding_box(advice)
+  expect advice_box.y + advice_box.height <= tab.bounding_box(paper).y
 }
 
 // In the paper's pixels.

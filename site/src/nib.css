@@ -1,4 +1,4 @@
-button, p { position: absolute; opacity: 0; pointer-events: none }
+button, p { position: absolute; z-index: 1; opacity: 0; pointer-events: none }
 button:focus, button:focus + p { opacity: 1 }
 
 button {

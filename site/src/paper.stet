@@ -7,7 +7,7 @@ import ./sheet { eraser_radius }
 import ./studio
 import ./words
 
-// On a phone, the advice would cover the flag of a cracker that's this many pixels from the top.
+// Where the advice lies on the paper, it could cover the flag of a cracker this near the top.
 const advice_depth = 140.0
 
 pub view Paper() {
@@ -17,34 +17,38 @@ pub view Paper() {
     cracker => cracker.spot.pixels().1 < advice_depth and studio.sheet.is_neglected(cracker)
   )
 
-  <div class="paper">
-    <canvas
-      id="paper"
-      role="img"
-      aria-label="The paper, with the ants on it"
-      on.mount={await keep_drawn(element)}
-      on.pointerdown={if event.button == 0 { studio.press(:pointer(event.id), spot_under(event)) }}
-      on.pointermove={
-        @pointer = spot_under(event)
-        studio.drag(:pointer(event.id), spot_under(event))
-      }
-      on.pointerup={studio.lift(:pointer(event.id))}
-      on.pointercancel={studio.lift(:pointer(event.id))}
-      on.pointerleave={@pointer = none}
-    ></canvas>
+  <div class="board">
     <div id="advice" role="status" class.lowered={@has_flag_at_top}>
       if @advice is some(advice) { <p>{advice}</p> }
     </div>
-    <Nib/>
-    if studio.tool == :eraser and @pointer is some(spot) {
-      (x, y) = spot.pixels()
-      <div
-        class="eraser"
-        style.left="{percent(x)}%"
-        style.top="{percent(y)}%"
-        style.width="{percent(2.0 * eraser_radius)}%"
-      ></div>
-    }
+    <div class="paper">
+      <canvas
+        id="paper"
+        role="img"
+        aria-label="The paper, with the ants on it"
+        on.mount={await keep_drawn(element)}
+        on.pointerdown={
+          if event.button == 0 { studio.press(:pointer(event.id), spot_under(event)) }
+        }
+        on.pointermove={
+          @pointer = spot_under(event)
+          studio.drag(:pointer(event.id), spot_under(event))
+        }
+        on.pointerup={studio.lift(:pointer(event.id))}
+        on.pointercancel={studio.lift(:pointer(event.id))}
+        on.pointerleave={@pointer = none}
+      ></canvas>
+      <Nib/>
+      if studio.tool == :eraser and @pointer is some(spot) {
+        (x, y) = spot.pixels()
+        <div
+          class="eraser"
+          style.left="{percent(x)}%"
+          style.top="{percent(y)}%"
+          style.width="{percent(2.0 * eraser_radius)}%"
+        ></div>
+      }
+    </div>
   </div>
 }
 

@@ -1,4 +1,4 @@
-import test_tabs { BrowserTab }
+import test_tabs { BrowserTab, css, wait }
 import ./doodling { draw, ledger, looks_wet, move_to, open_blank_sheet, paper, wait_for_frame }
 import ./sketch { Tool }
 
@@ -70,4 +70,33 @@ test "a nib at the edge doesn't shift the paper, and its unfinished mark isn't l
   tab.press("space")
   tab.reload()
   expect tab.browser_messages() == ["Leave site?"]
+}
+
+// Whether the advice lies wholly between Undo and the paper, and within the window's width.
+fn is_advice_in_the_clear(tab: BrowserTab) -> Bool {
+  (advice, undo) = (tab.bounding_box(css("#advice p")), tab.bounding_box("Undo"))
+  undo.y + undo.height <= advice.y
+    and advice.y + advice.height <= tab.bounding_box(paper).y
+    and not tab.overflows_horizontally(css("html"))
+}
+
+test "on a phone, the advice covers none of the paper, and doesn't shift it" {
+  set_time_limit(5m)
+  tab = open_blank_sheet()
+  (width, height) = each((320, 740), (360, 740), (844, 1100))
+  tab.resize(width, height)
+  place = tab.bounding_box(paper)
+  draw(tab, "Scent", [(360, 640), (100, 100)])
+  draw(tab, "Cracker", [(100, 100)])
+  expect tab.texts(css("#advice p")) == ["Fence off anything precious, and then release the ants."]
+  expect is_advice_in_the_clear(tab) and tab.bounding_box(paper) == place
+
+  tab.click("Release the ants")
+  wait(1s)
+  expect tab.count(css("#advice p")) == 0 and tab.bounding_box(paper) == place
+
+  // This brings on the longest advice.
+  draw(tab, "Fence", [(300, 580), (420, 580), (420, 700), (300, 700), (300, 580)])
+  expect tab.has_text(css("#advice"), "The nest is fenced in")
+  expect is_advice_in_the_clear(tab) and tab.bounding_box(paper) == place
 }
