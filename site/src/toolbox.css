@@ -15,7 +15,8 @@
 /* Six labels don't fit side by side on a small phone, or in the column beside the paper. */
 @media (width < 22rem), (68rem <= width) {
   .tools { grid-template-columns: repeat(3, 1fr) }
-  .tools button { flex-direction: row; padding: 0.5rem 0 }
+  .tools button { flex-direction: row; padding: 0.6rem 0 }
+  .tools button :global(svg) { width: 1.15rem; height: 1.15rem }
 }
 
 /* There's room for the longest explanation, so that choosing a tool doesn't move the paper. */
