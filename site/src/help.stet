@@ -27,6 +27,12 @@ pub view Help() {
         "so draw a line to it. If its heap stays full for 15 seconds, it's flagged as neglected. A "
         "packet has twelve."
       </p>
+      <p>
+        "The ants do best when their nest is on one of your lines, so press with the Nest tool to "
+        "move it there, even while they run. Its crumbs go with it, and so do the ants that haven't "
+        "come out yet. The rest take the new place for home at once. The nest needs some room from "
+        "the paper's edge, and can't be moved into or out of a closed fence."
+      </p>
       <p>"To draw without a pointer, Tab to the paper, and use the arrow keys and Space."</p>
       <shortcuts.Sheet commands={keys.commands}/>
       <footer><button on.click={@is_open = false}>"Close"</button></footer>

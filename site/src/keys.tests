@@ -10,6 +10,8 @@ test "each shortcut does what the help says" {
   expect tab.has_text(css("dl.shortcuts"), "Release or pause the ants")
   expect tab.has_text(css("dl.shortcuts"), "Cracker")
   expect tab.has_text(css("dialog"), "a cracker never runs out")
+  expect tab.has_text(css("dl.shortcuts"), "Nest")
+  expect tab.has_text(css("dialog"), "press with the Nest tool")
   tab.click("Close")
 
   for (key, tool) in [
