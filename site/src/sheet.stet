@@ -146,6 +146,25 @@ pub fn Sheet.apply(edit self, tool: Tool, segment: Segment) {
     @colony.nest == old @colony.nest and identical(@colony.ants, old @colony.ants)
   }
 
+  // Moving the nest changes nothing on the paper, and none of the four counts.
+  claim if tool == :nest {
+    identical(self, Sheet { ..old self, colony: @colony })
+      and @colony.on_ground() == old @colony.on_ground()
+      and @colony.in_jaws() == old @colony.in_jaws()
+  }
+
+  // No tool takes an ant or a crumb into or out of any pen, whether or not it's in the nest.
+  claim every index, ant in old @colony.ants {
+    not (old @fences).separates(ant.spot.cell(), @colony.ants[index].spot.cell())
+  }
+
+  claim every pen: List<Bool> {
+    pinched = if tool == :crumbs and segment.to.cell().is_in(pen) { crumbs_per_pinch } else { 0 }
+    if (old @fences).surrounds(pen) {
+      @colony.crumbs_in(pen) == (old @colony).crumbs_in(pen) + pinched
+    }
+  }
+
   // Only a pinch of crumbs counts as dropped.
   claim @colony.dropped
     == old @colony.dropped + (if tool == :crumbs { crumbs_per_pinch } else { 0 })
