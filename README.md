@@ -10,6 +10,11 @@ It's a web page written in Stet, whose pages are experimental. It has been tried
     stet prove
     stet release        # writes the site to site/dist
 
+## A question for the owner
+
+Should the nest be able to jump a closed fence? It can't now, even before the release, since that
+would break the rules for fences. The doodler is told to erase a gap first.
+
 ## How to use it
 
 The page opens on a cat that the ants are already at work on. Add to it, or press **Draw your own**.
@@ -105,6 +110,13 @@ A press moves the nest's center there, and a drag does no more. The crumbs in th
 and so do the ants that haven't come out yet. The others carry on from where they stand, and at once
 take the new place for home, so one that was feeling its way round a fence gives up that detour. A
 move is a mark, and a new colony starts where the nest was last put.
+- Proved: neither time nor any other tool moves the nest. A press that isn't refused puts it on that
+  spot with the ants that are inside, moves no other ant, and ends every detour. It changes nothing
+  else on the sheet, and none of the four counts. A drag adds no point to the mark.
+- Proved: a new colony's nest and ants are where the drawing's last move put them, or where the
+  drawing began if it has none.
+- Only tested: that crumbs are then handed in at the new place, that a star is redrawn less with
+  the nest on it (on three seeds), the nib, and Undo, Redo, Rewind and reloading.
 
 **The nest isn't moved to less than 30 pixels from the paper's edge, or into or out of a pen.**
 Such a press is refused with its reason, and isn't a mark. If both apply, the reason is the edge.
@@ -112,11 +124,15 @@ The second limit wasn't asked for, but three rules below need it. The move would
 ants and crumbs through a fence, and even with an empty nest, a detail that's fenced off would lose
 its shelter. It applies before the release too. A fence with any way round it is no obstacle, so
 erasing a gap lets the nest through.
+- Proved: a move is refused just when it would break one of those limits, which reason it gets, and
+  that it then changes nothing.
+- Only tested: that the page shows the reason, and makes no mark of the press.
 
 **No ant crosses a fence.**
 A *pen* is a patch of paper, of any shape, that has a fence wherever it meets the rest.
-- Proved: ants start in the nest, and no tool moves one that has come out. A tick moves each by at most one stride
-  with no fence in its way, and no such stride clips a corner, or leads into or out of a pen.
+- Proved: ants start in the nest. No tool moves one that has come out, or takes any into or out of a
+  pen. A tick moves each by at most one stride with no fence in its way, and no such stride clips a
+  corner, or leads into or out of a pen.
 - Proved: neither time nor any tool but the eraser takes a fence down, and that does so only beside
   the cells that it passed over.
 - Proved: each stretch of a drag gets an unbroken fence that joins the last, and a drag that ends
@@ -138,8 +154,8 @@ A fence doesn't snap to another fence, and a saved drawing opens as it was.
 
 **No crumb goes through a fence.**
 - Proved: a tick leaves each pen with as many crumbs as it had, counting those on the ground, in
-  jaws and in the nest, plus those that its own crackers have just shed. No tool moves a crumb,
-  except with the nest.
+  jaws and in the nest, plus those that its own crackers have just shed. No tool takes a crumb
+  into or out of a pen, or moves any but those in the nest.
 - Only tested: that a fence which makes no pen stops a crumb from being handed in at the nest.
 
 A fence doesn't divide a pile. A pile, a cracker or the nest goes with its center, though it may be
@@ -183,7 +199,7 @@ its ring closed sooner, and is lost as soon as the eraser opens a way in.
 - Proved: the search for shelter finds all the paper that a pen parts from the nest, and no other,
   so a ring shelters whatever is on its far side. Sheltered paper is always a pen.
 - Proved: a tick never changes the scent there, or lets an ant in or out. A tool changes scent only
-  under the brush or the eraser.
+  under the brush or the eraser, and moving the nest leaves the same paper sheltered.
 - Proved: while more than half of the paper is sheltered, as by a small ring round the nest, the
   advice is that the nest is fenced in, ahead of any other. It's never that otherwise.
 - Only tested: that the page makes that search when a drag ends, and shows the advice.
@@ -193,12 +209,12 @@ This is proved of every cell. That each amount which is laid, and each share whi
 fading, is also from 0 to 1 is checked at run time.
 
 **A portrait stays as it was taken.**
-It's proved that a portrait holds the scent, drawing, stakes, crackers and time of its moment, and
-that taking or removing one leaves the others as they were. That the gallery and the saved strip
+It's proved that a portrait holds the scent, drawing, nest, stakes, crackers and time of its moment,
+and that taking or removing one leaves the others as they were. That the gallery and the saved strip
 show them so is only tested. Rewind empties the album. The **Original** isn't one of these
 portraits, and follows all that you draw, so it has the present nest, where each portrait has the
-nest of its moment. Each picture shows its crackers, small, and it's tested
-that they don't change its percentages.
+nest of its moment. Each picture shows its crackers, small, and it's tested that they don't change
+its percentages.
 
 **A drawing isn't lost without a question.**
 It's proved that saving or discarding one drawing leaves all the others in the list that's stored.
@@ -211,7 +227,7 @@ a portrait to its ✕, a title when its dialog closes, or the steps of Redo.
 
 The rest is only tested: that useful lines grow stronger and neglected ones fade (on a few drawings
 and seeds), that corners are cut (on one drawing, over 40 seeds), a portrait's colors and
-percentages, and the controls.
+percentages, the controls, and the layout on a phone.
 
 ## The code
 
@@ -219,7 +235,7 @@ It's all in site/src.
 
 | Part | Files |
 |-|-|
-| The rules, with no vars or views | grid, posts, fences, layer, stride, senses, ant, colony, crackers, sketch, sheet, shelf |
+| The rules, with no vars or views | grid, posts, fences, layer, stride, senses, ant, colony, crackers, nest, sketch, sheet, shelf |
 | Only for the proofs | instinct, rings |
 | Samples, portraits and words, also pure | shapes, samples, portrait, album, words |
 | Pixels, and drawing on a canvas | color, wash, inking, pens, ant_sprites, cracker_art, scene, prints, strip |
