@@ -85,8 +85,14 @@ pub fn Sheet.new(sketch: Sketch, seed: Int, ants: Size = colony_size) -> Sheet {
 
   var rng = random.new(seed)
   colony = Colony(sketch.latest_nest(), ants, edit rng)
+  spec first = colony
   var sheet = Sheet { colony, rng }
-  for mark in sketch.marks { replay(edit sheet, mark) }
+  for mark in sketch.marks {
+    invariant sheet.colony.nest == first.nest and identical(sheet.colony.ants, first.ants)
+    invariant every pile in sheet.colony.piles { not pile.is_heap }
+
+    replay(edit sheet, mark)
+  }
 
   sheet.find_shelter()
   sheet
@@ -105,6 +111,8 @@ pub spec fn crumbs_of(mark: Mark) -> Int {
 
 fn replay(edit sheet: Sheet, mark: Mark) {
   claim sheet.colony.dropped == old sheet.colony.dropped + crumbs_of(mark)
+  claim sheet.colony.nest == old sheet.colony.nest
+  claim identical(sheet.colony.ants, old sheet.colony.ants)
   claim if mark.tool != :eraser { sheet.fences.keeps(old sheet.fences) }
   claim if mark.tool == :fence { is_fenced(mark, sheet.fences) }
 
