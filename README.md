@@ -49,23 +49,38 @@ of its own off the paper, which is kept for it while there's none.
 
 ## The rules
 
-The proofs are about the sheet, the colony and the album. That the page passes on each drag with
-the right tool, and draws things where they are, is only tested, and so is the measuring of a
-distance in pixels. No proof rules out a panic.
+A few words are used throughout.
+- A *mark* is one press or drag of a tool.
+- A *tick* is a sixtieth of a second on the colony's clock, in which each ant has one turn.
+- A *cell* is a square of paper, 4 pixels wide. Fences run between cells.
+- A *pen* is a patch of paper, of any shape, that has a fence wherever it meets the rest.
+- Paper is *sheltered* if the fences leave no way to it from the nest.
+
+The proofs are about what the tools and the ants do, and not about the page that shows it. So for
+every rule, these are only tested:
+- that each press and drag reaches the right tool, and that a refused press shows its reason and
+  makes no mark
+- that the page shows the right counts, advice and pictures
+- that Undo, Redo, Rewind and reloading bring back the same drawing, apart from what's said below
+  about a new colony
+- the measuring of a distance in pixels.
+
+No proof rules out a panic, which is an error that stops whatever the page was doing.
 
 **Crumbs on the ground, in jaws and in the nest always add up to the number dropped.**
-This is proved of every colony. It's also proved that none of those counts is negative, and that
-the number dropped grows by 250 with each pinch and by one with each crumb that a cracker sheds, and
-isn't otherwise changed by a tool or by time.
-A new colony gets every pinch of its drawing, an ant has no crumb until it has left the nest, and
-the nest gains only the crumbs that ants let go of, all of which is proved too. That ants do pick
-crumbs up, and that the page shows those numbers, is only tested.
+A pinch is 250 crumbs, and a new colony gets every pinch of its drawing.
+- Proved: the counts add up, and none is negative. The number dropped changes only by a whole pinch,
+  or by a crumb that a cracker sheds. A new colony starts with a pinch's worth for each pinch.
+- Proved: an ant has no crumb until it has left the nest, and the nest gains only the crumbs that
+  ants let go of.
+- Only tested: that a pinch is 250, that a new colony's pinches lie where they were dropped, and that
+  ants do pick crumbs up.
 
 **A pile loses a crumb only to an ant that touches it.**
-It's proved that in a tick, the piles at each spot lose at most one crumb for each ant that has just
-picked one up within 20 pixels of that spot, with no fence in the way. That means that the ant could
-walk there in as few cells as on open paper, so it can reach just past the end of a fence. It's also
-proved that no tool takes a crumb from a pile.
+To touch a pile, an ant must be within 20 pixels, with no fence that makes the walk there longer. So
+it can reach just past the end of a fence.
+- Proved: the piles at a spot lose at most one crumb for each ant that touches them and has just
+  picked one up. No tool takes a crumb from a pile.
 
 **A cracker sheds only on its turn, only onto its own heap, never past 50, and never while it's
 sheltered.**
@@ -78,7 +93,7 @@ from the heap. Ants can't smell or see a cracker, and it doesn't block them.
   any other time. The crumb goes onto its own heap, no other pile grows with time, and no heap ever
   has more than 50.
 - Proved: in its turn, an ant that touches a heap takes nothing from an ordinary pile. Putting down
-  a cracker changes no pile, scent or fence, and an ant's turn isn't given the crackers.
+  a cracker changes no pile, scent or fence, and no ant steers by one.
 - Only tested: that the colony's clock follows the speed, and that crackers keep their lines alive
   for five minutes (on one line and the Castle, with three seeds each).
 
@@ -88,12 +103,11 @@ The eraser removes a cracker when it passes less than 18 pixels from its center.
 an ordinary pile that no later cracker adopts. A new colony gets the crackers that weren't erased,
 with empty heaps.
 - Proved: both limits, that a press is refused just when it would break one, and which reason it
-  gets. A drag adds no point to a cracker's mark.
-- Proved: only the eraser removes a cracker, and each stretch of its drag removes just those that it
-  passes that near. Their heaps keep their places and crumbs. Every heap has a cracker on it, so
-  there's none to adopt, and a new colony has no heap.
-- Only tested: which crackers a new colony gets, that the page shows a refusal and makes no mark of
-  it, and Undo, Redo and reloading.
+  gets. A drag adds nothing to the press.
+- Proved: only the eraser removes a cracker, and it removes just those that it passes that near.
+  What they shed stays where it is, and never becomes another cracker's heap. A new colony has no
+  heap.
+- Only tested: which crackers a new colony gets.
 
 **A neglected cracker is flagged.**
 That's one which isn't sheltered, and whose heap has been full for the last 15 seconds. The advice
@@ -101,9 +115,9 @@ says so if no other applies. For all other advice, a cracker counts as a pile an
 even when its heap is empty. The flag is an exclamation mark at the cracker's corner. Time spent
 full in a shelter counts, so a cracker may be flagged as soon as its fence is opened.
 - Proved: a cracker is neglected just when it's unsheltered, its heap has 50, and it last shed at
-  least 15 seconds ago. There's then always some advice, and without one it's never about neglect.
-- Only tested: that this matches a watch on the heap at every tick, which advice comes first, and
-  the flag.
+  least 15 seconds ago. There's always some advice while one is neglected, and the advice never
+  mentions neglect otherwise.
+- Only tested: that its heap really was full all that time, which advice comes first, and the flag.
 
 **Only the Nest tool moves a colony's nest, and that changes no line, pile, cracker or count.**
 A press moves the nest's center there, and a drag does no more. The crumbs in the nest go with it,
@@ -112,45 +126,42 @@ take the new place for home, so one that was feeling its way round a fence gives
 move is a mark, and a new colony starts where the nest was last put.
 - Proved: neither time nor any other tool moves the nest. A press that isn't refused puts it on that
   spot with the ants that are inside, moves no other ant, and ends every detour. It changes nothing
-  else on the sheet, and none of the four counts. A drag adds no point to the mark.
+  else on the paper, and none of the four counts. A drag adds nothing to the press.
 - Proved: a new colony's nest and ants are where the drawing's last move put them, or where the
   drawing began if it has none.
 - Only tested: that crumbs are then handed in at the new place, that a star is redrawn less with
-  the nest on it (on three seeds), the nib, and Undo, Redo, Rewind and reloading.
+  the nest on it (on three seeds), and the nib.
 
 **The nest isn't moved to less than 30 pixels from the paper's edge, or into or out of a pen.**
 Such a press is refused with its reason, and isn't a mark. If both apply, the reason is the edge.
-The second limit wasn't asked for, but three rules below need it. The move would take the nest's
-ants and crumbs through a fence, and even with an empty nest, a detail that's fenced off would lose
-its shelter. It applies before the release too. A fence with any way round it is no obstacle, so
-erasing a gap lets the nest through.
+The limit on pens wasn't asked for. Without it, a move would take the nest's ants and crumbs through
+a fence, or end the shelter of a detail that's fenced off. It applies before the release too. A fence
+with any way round it is no obstacle, so erasing a gap lets the nest through.
 - Proved: a move is refused just when it would break one of those limits, which reason it gets, and
   that it then changes nothing.
-- Only tested: that the page shows the reason, and makes no mark of the press.
 
 **No ant crosses a fence.**
-A *pen* is a patch of paper, of any shape, that has a fence wherever it meets the rest.
+The rule is about an ant's center, so its legs may overlap a fence on the screen.
 - Proved: ants start in the nest. No tool moves one that has come out, or takes any into or out of a
-  pen. A tick moves each by at most one stride with no fence in its way, and no such stride clips a
-  corner, or leads into or out of a pen.
+  pen. In a tick, an ant goes no farther than a neighboring cell, and never through a fence or across
+  the corner of one.
 - Proved: neither time nor any tool but the eraser takes a fence down, and that does so only beside
   the cells that it passed over.
-- Proved: each stretch of a drag gets an unbroken fence that joins the last, and a drag that ends
-  at its start makes a pen of what it rings, even if it crosses itself. Its points are first moved
-  to the nearest corners of the 4-pixel cells. Rewind builds each fence again, though for one that
-  was drawn before some use of the eraser, the proof doesn't say how much is left.
-- Only tested: when a ring is near enough to be closed for you, that no fence is built away from
-  the drag, and that stakes are shown where the fences are. The rule is about an ant's center, so
-  its legs may overlap a fence on the screen.
+- Proved: a drag builds an unbroken fence, along the nearest sides of cells. One that ends exactly
+  at its start makes a pen of what it rings, even if it crosses itself.
+- Proved: a new colony gets every fence that was drawn since the eraser was last used.
+- Only tested: that it gets what's left of the earlier fences, that no fence is built away from the
+  drag, and that a ring which nearly meets is closed for you.
+- A known bug: a ring that runs on past its start may be left open, though it looks closed
+  (see REVIEWS.md). Its inside turns green only if it's closed.
 
 **A fence that ends within 12 pixels of the paper's edge is carried to it.**
 When the drag ends, each such end goes straight to the nearest edge, or to the left or right one in
 a tie, as part of the same mark. A ring gets no such addition, and nor does a press without a drag.
 A fence doesn't snap to another fence, and a saved drawing opens as it was.
-- Proved: no finished fence but a ring has an end that's short of the edge by 12 pixels or less.
-  Carrying moves each end as that says, and keeps the rest of the drag. Other tools' marks are left
-  as they are.
-- Only tested: that a ring is left alone, and that the page builds, undoes and saves the addition.
+- Proved: unless a fence ends at its own start, each such end is carried like that, and the rest of
+  the drag is kept. Other tools' marks are left as they are.
+- Only tested: that a ring is left alone, and that the page builds the addition.
 
 **No crumb goes through a fence.**
 - Proved: a tick leaves each pen with as many crumbs as it had, counting those on the ground, in
@@ -165,19 +176,19 @@ drawn on both sides of a fence.
 An ant also wobbles at random, turns aside when it bumps into a fence or the paper's edge, turns
 round when it gives up or picks up a crumb, and leaves the nest in a random direction. On its way
 home it remembers its bumps, and which way home lay, as the next rule says.
-- Proved: in every tick, each ant's whole turn is the one in instinct.stet, which isn't given the
-  piles or the original drawing. The only difference that a pile can make is that an ant within 20
-  pixels picks up a crumb. The proof assumes that instinct.stet doesn't panic.
-- Proved: scent that's more than three cells (12 pixels) across or down from an ant, or beyond the
-  fence of a pen, makes no difference to that turn.
+- Proved: no ant steers by the piles or the original drawing. The only difference that a pile can
+  make is that an ant which touches it picks up a crumb. The proof compares each turn with a model
+  in instinct.stet, and assumes that the model doesn't panic.
+- Proved: scent that's more than three cells (12 pixels) away from an ant, or beyond the fence of a
+  pen, makes no difference to its turn.
 - Proved: given the same senses and memories, an ant steers the same way wherever it is.
 - Proved: a stride tells an ant only whether it bumped, and nothing stops one but the paper's edge
   or a fence that it would cross or clip.
 - Proved: a pile has no smell. A pinch leaves the scent alone, and a tick adds scent only under an
   ant that has a crumb.
-- Only tested: that the sniffs point ahead and stop at a fence which makes no pen, that a distant
-  fence makes no difference, that the marks don't affect which way a new ant faces, and that an ant
-  turns toward scent and home.
+- Only tested: that an ant smells only ahead, and not through a fence which makes no pen, that a
+  distant fence makes no difference, that the marks don't affect which way a new ant faces, and that
+  an ant turns toward scent and home.
 
 **An ant that has a way home gets there, with its crumb.**
 If it bumps into something on its way home, it turns to face the nest. If that way is blocked, it
@@ -187,46 +198,48 @@ so far, and 15 seconds more, and then the ant tries the other way round. An ant 
 patrols its pen, and keeps its crumb.
 - The limit: not every maze is solved. An ant can't tell a fence from the paper's edge, so if they
   meet, it may set off round the paper, and each such wall can cost it a minute or more. A spiral
-  can take a minute or two. If the only way is a gap of a cell or two (4 to 8 pixels), or lies
+  can take a few minutes. If the only way is a gap of a cell or two (4 to 8 pixels), or lies
   through a tangle of fences, an ant may take many minutes, or never find it.
 - Only tested: all of this, with whole colonies on three drawings, and with lone ants among fences
   of up to five straight sides, whose gaps are at least 60 pixels wide.
 
 **A detail that's fenced off stays as it is.**
-The brief doesn't say what a fence does to scent. Here, paper that can't be reached from the nest
-is sheltered, and its lines are shown in green. Shelter begins when the fence's drag ends, even if
-its ring closed sooner, and is lost as soon as the eraser opens a way in.
-- Proved: the search for shelter finds all the paper that a pen parts from the nest, and no other,
-  so a ring shelters whatever is on its far side. Sheltered paper is always a pen.
-- Proved: a tick never changes the scent there, or lets an ant in or out. A tool changes scent only
+SPEC.md doesn't say what a fence does to scent. Here, sheltered lines never fade, and are shown in
+green. Shelter begins when the fence's drag ends, even if its ring closed sooner, and is lost as
+soon as the eraser opens a way in.
+- Proved: the search for shelter finds all the paper that's fenced off from the nest, and no other.
+  So a closed ring shelters whichever side of it the nest isn't on.
+- Proved: a tick never changes sheltered scent, or lets an ant in or out. A tool changes scent only
   under the brush or the eraser, and moving the nest leaves the same paper sheltered.
 - Proved: while more than half of the paper is sheltered, as by a small ring round the nest, the
   advice is that the nest is fenced in, ahead of any other. It's never that otherwise.
-- Only tested: that the page makes that search when a drag ends, and shows the advice.
+- Only tested: that the page makes that search when a drag ends.
 
 **Scent stays between 0 and 1.**
-This is proved of every cell. That each amount which is laid, and each share which is left by
-fading, is also from 0 to 1 is checked at run time.
+This is proved of every cell. The amounts by which it's laid and faded are checked as the page runs.
 
 **A portrait stays as it was taken.**
-It's proved that a portrait holds the scent, drawing, nest, stakes, crackers and time of its moment,
-and that taking or removing one leaves the others as they were. That the gallery and the saved strip
-show them so is only tested. Rewind empties the album. The **Original** isn't one of these
-portraits, and follows all that you draw, so it has the present nest, where each portrait has the
-nest of its moment. Each picture shows its crackers, small, and it's tested that they don't change
-its percentages.
+Rewind discards the portraits. The **Original** isn't one of them. It's brought up to date as each
+mark ends, so it has the present nest. Each picture shows its crackers, small.
+- Proved: a portrait holds the scent, drawing, nest, crackers and time of its moment. Taking or
+  removing one leaves the others as they were.
+- Only tested: that a portrait is taken when it's due or asked for, that its fences are in the right
+  places, and that crackers don't change its percentages.
 
 **A drawing isn't lost without a question.**
-It's proved that saving or discarding one drawing leaves all the others in the list that's stored.
-That the page goes through that list, and has the browser ask before it leaves an unsaved drawing or
-portrait, is only tested. It doesn't ask about a sample's automatic portraits. If two tabs save
-within a few milliseconds of each other, the browser may lose one save.
+- Proved: saving or discarding one drawing leaves every different one in the list of drawings.
+- Only tested: storing that list in the browser and reading it back, and that the browser asks before
+  it leaves an unsaved drawing or portrait.
+- The limits: if one stored drawing can't be read, the page silently ignores them all, and the next
+  save replaces the list. Two drawings that become identical, as by Undo, are kept as one. If two
+  tabs save within a few milliseconds of each other, the browser may lose one save.
 
-No more than the drawings is kept. Portraits don't outlast a reload, and nothing asks before losing
-a portrait to its ✕, a title when its dialog closes, or the steps of Redo.
+Only the drawings are kept, so portraits don't outlast a reload. Nothing asks before losing a
+sample's automatic portraits, a portrait to its ✕, a title when its dialog closes, or the steps of
+Redo.
 
-The rest is only tested: that useful lines grow stronger and neglected ones fade (on a few drawings
-and seeds), that corners are cut (on one drawing, over 40 seeds), a portrait's colors and
+**The rest is only tested:** that useful lines grow stronger and neglected ones fade (on a few
+drawings and seeds), that corners are cut (on one drawing, over 40 seeds), a portrait's colors and
 percentages, the controls, and the layout on a phone.
 
 ## The code
