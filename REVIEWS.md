@@ -57,3 +57,58 @@ I saw each of these. They may be deliberate, or need something unusual to have h
 - **In a wide window, the advice washes out a nest near the top,** such as one at (360, 30).
 - **A nest in a maze is slow to reach,** as README.md warns. Two minutes after it was moved into a
   spiral of three turns, 65 ants had been heading home for a minute or more. After four, 2 had.
+
+## 2027-01-08, second review, of 0a9d53e
+
+The code is the same as in the review above, so this one looks elsewhere. Positions and the window
+are as they were there.
+
+**Tried in Chromium, on the released site:** touch, with a second finger and a cancelled drag; mouse
+chords and drags off the paper; the downloaded strip, with a title of Arabic, emoji and markup, and
+with Enter right after typing on a slowed machine; blocked storage; Back after another tab's edit;
+reduced motion and forced colors; a stroke of 4,000 points; and about 1,000 random steps, with keys
+pressed in mid-drag. There was no error, and the crumbs always added up.
+
+**Tried on the rules alone:** each sample for 30 minutes, and 14 odd drawings for 8. They included
+paper that's all scent, circles round the nest, crackers in the corners and on the nest, 40 pinches
+on one spot, fences crossed on the nest, and rings and walls with one erased gap. At each look, no
+ant with a way home had been heading there for three minutes, and at most 9 had for one. Drawing a
+line to a neglected cracker, as the advice says, cleared its flag.
+
+### Bugs
+
+I found only this one, which is minor.
+
+1. **On a phone of a common width, choosing Fence shifts the paper.**
+   - Input: in a window of 390 by 760, with touch emulated, tap Scent, then Fence, then Eraser.
+   - Right answer: the paper stays where it is, as it does with a mouse. app.tests has that rule,
+     "choosing a tool doesn't move the paper", and the ticket asks the same of the advice.
+   - What it did: the paper and the controls under it jump down 23 of the screen's pixels for Fence,
+     and back up for any other tool. It happens at widths from 370 to 405, and not at 360 or 412.
+
+### For the owner to decide
+
+I saw each of these. They may be deliberate.
+
+- **After a reload, a misplaced pinch is there for good.** Drop Crumbs at (100, 100), and reload.
+  Undo is disabled, and the eraser leaves the pinch even before the release, so only discarding the
+  whole drawing gets rid of it. Undo also stops after 100 marks. README.md gives neither limit.
+- **"Rewind to undo a mark." shows when there's nothing to undo.** Release the ants on that reloaded
+  drawing, and do as it says. The run and its portraits are given up, and Undo is still disabled.
+- **A held Undo can lose a whole drawing with no question.** Draw five lines, hold Ctrl+Z until
+  they've gone, and reload. The page opens on the cat, and nothing is stored. README.md does say
+  that nothing asks before the steps of Redo are lost. They're also lost to a click with Fence,
+  which builds nothing but counts as a mark.
+- **A ring of two strokes has to meet exactly.** Drag a Fence through (180, 200), (80, 200),
+  (80, 400) and (180, 400), and another through (184, 200), (280, 200), (280, 400) and (180, 400).
+  The gap is one stake wide, and nothing is sheltered. You ruled that fences don't snap together,
+  but the page doesn't say to draw a ring in one stroke.
+- **The nib keeps its old tool while it's down.** On the paper, press E, Space, S and then the
+  arrows. The toolbox shows Scent, and the nib goes on erasing.
+- **The nib can walk off the screen.** At 800 by 410, as with a zoom of 200%, 30 presses of Up leave
+  it 250 pixels above the window. The page doesn't scroll after it.
+- **On a phone, refusals cover the tools.** At 390 by 760, repeated taps beside a cracker stack three
+  copies of "There's a cracker there already.", which hide five of the six tools while they last.
+- **A drag goes on if the mouse's release is never reported.** The pointer then draws with no button
+  held, until the next click. I saw this only by withholding that event, and couldn't try a real
+  cause, such as a context menu that opens in mid-drag.
