@@ -1,7 +1,11 @@
-// What the page makes of a fence that ends near the paper's edge, or that rings the nest.
+// What the page makes of a fence that ends near the paper's edge, runs on past its start, or rings
+// the nest.
+import json
 import math { tau }
 import test_tabs { BrowserTab, css, open_blank_tab, wait }
 import ./doodling { draw, looks_fenced, open_blank_sheet, wait_for_frame }
+import ./helpers { mark }
+import ./sketch { Sketch }
 
 with test_tabs
 
@@ -43,6 +47,42 @@ test "a saved fence that stops short of the edge opens as it was" {
   tab.store(:local, "sketch", `{"nest":{"x":5760,"y":10240},"marks":[` + fence + "]}")
   tab.visit("/")
   expect not shelters_top(tab) and looks_fenced(tab, 362, 300) and not looks_fenced(tab, 718, 300)
+}
+
+test "a ring that runs on past its start keeps the line inside it, and is one mark" {
+  set_time_limit(5m)
+  tab = open_blank_sheet()
+  draw(tab, "Scent", [(120, 300), (240, 300)])
+  draw(tab, "Fence", [(180, 200), (280, 200), (280, 400), (80, 400), (80, 196), (220, 196)])
+  expect looks_fenced(tab, 180, 350) and looks_fenced(tab, 218, 195)
+
+  tab.click("Undo")
+  wait_for_frame()
+  for (x, y) in [(180, 350), (180, 198), (218, 195), (280, 302)] {
+    expect not looks_fenced(tab, x, y)
+  }
+
+  tab.click("Redo")
+  tab.reload()
+  wait_for_frame()
+  expect looks_fenced(tab, 180, 350)
+
+  draw(tab, "Crumbs", [(360, 560)])
+  tab.click("5×")
+  tab.click("Release the ants")
+  wait(19s)
+  expect tab.texts(css("#portraits b")).last() == "1:30"
+  expect tab.texts(css("#portraits small")).last()?.starts_with("100% kept") == true
+}
+
+test "a saved ring that was left open opens as it was" {
+  set_time_limit(3m)
+  tab = open_blank_tab()
+  ring = mark(:fence, [(180, 200), (280, 200), (280, 400), (80, 400), (80, 196), (220, 196)])
+  tab.store(:local, "sketch", json.encode(Sketch { ..Sketch.blank(), marks: [ring] }))
+  tab.visit("/")
+  wait_for_frame()
+  expect looks_fenced(tab, 280, 302) and not looks_fenced(tab, 180, 350)
 }
 
 test "the Fence tool says to leave the nest outside" {

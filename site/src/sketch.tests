@@ -84,3 +84,20 @@ test "a finished fence is built again just as it stood" (drag: Drag) {
   rewound = Sheet(Sketch { ..Sketch.blank(), marks: [mark] }, 1, ants: 0)
   expect sheet.fences == rewound.fences and sheet.is_sheltered == rewound.is_sheltered
 }
+
+test "a ring that runs on is closed if it passed less than 36 pixels from its start" {
+  (y, is_closed) = each((196, true), (165, true), (164, false))
+  sheet = fenced([at(180, 200), at(280, 200), at(280, 400), at(80, 400), at(80, y), at(260, y)]).1
+  expect if is_closed { sheet.shelters(at(180, 300)) } else { shelters_just(sheet, 0, 0) }
+}
+
+test "a ring that runs on is closed only if it had gone more than 54 pixels from its start" {
+  (x, is_closed) = each((260, true), (250, false))
+  sheet = fenced([at(200, 300), at(x, 300), at(x, 320), at(100, 320)]).1
+  expect sheet.shelters(at(230, 310)) == is_closed
+  expect sheet.is_sheltered.count(it => it) == if is_closed { 15 * 5 } else { 0 }
+}
+
+test "a fence that doubles back past its start still reaches both edges" {
+  expect shelters_just(fenced([at(3, 300), at(100, 300), at(20, 300), at(712, 300)]).1, 720, 300)
+}
