@@ -40,3 +40,15 @@ pub fn make(edit sheet: Sheet, made: Mark) {
   for segment in made.segments() { sheet.apply(made.tool, segment) }
   sheet.find_shelter()
 }
+
+// Drags a fence through the spots and lifts it, as the page does.
+pub fn fenced(spots: [Spot]) -> (Mark, Sheet) {
+  var mark = Mark { tool: :fence, start: spots[0] }, sheet = Sheet(Sketch.blank(), 1, ants: 0)
+  for spot in spots[1..] {
+    if mark.extend(spot) is some(segment) { sheet.apply(:fence, segment) }
+  }
+
+  for segment in mark.finish() { sheet.apply(:fence, segment) }
+  sheet.find_shelter()
+  (mark, sheet)
+}

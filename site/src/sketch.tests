@@ -1,5 +1,5 @@
 import ./grid { Cell }
-import ./helpers { at, line }
+import ./helpers { at, fenced, line }
 import ./sheet { Sheet }
 
 test "a drag with crumbs leaves a pile every sixty pixels" {
@@ -18,18 +18,6 @@ test "only a fence that comes back toward its start is closed into a ring" {
   expect closing(:scent, [at(90, 0), at(90, 90), at(0, 30)]) is none
   expect closing(:fence, [at(90, 0), at(90, 90), at(0, 40)]) is none
   expect closing(:fence, [at(10, 0), at(20, 0)]) is none
-}
-
-// Drags a fence through the spots and lifts it, as the page does.
-fn fenced(spots: [Spot]) -> (Mark, Sheet) {
-  var mark = Mark { tool: :fence, start: spots[0] }, sheet = Sheet(Sketch.blank(), 1, ants: 0)
-  for spot in spots[1..] {
-    if mark.extend(spot) is some(segment) { sheet.apply(:fence, segment) }
-  }
-
-  for segment in mark.finish() { sheet.apply(:fence, segment) }
-  sheet.find_shelter()
-  (mark, sheet)
 }
 
 // Whether the sheltered paper is the box from the top left corner to this one, and nothing else.
