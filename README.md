@@ -25,8 +25,9 @@ The page opens on a cat that the ants are already at work on. Add to it, or pres
 2. Drop **Crumbs** on the parts that matter, 250 to a pinch. A pinch is soon gone, so to mark a part
    for good, put down a **Cracker**. It sheds two crumbs a second for as long as the ants keep
    coming. The Castle has five.
-3. Ring a favorite detail with a **Fence**, and leave the nest outside. A ring that nearly meets is
-   closed for you, and any other fence that ends just short of the paper's edge is carried to it.
+3. Ring a favorite detail with a **Fence**, in one stroke, and leave the nest outside. A ring that
+   nearly meets, or runs on past its start, is closed for you, and its inside turns green. A fence
+   that ends just short of the paper's edge is carried to it.
 4. **Release the ants.** Every tool still works while they run.
 5. Portraits are taken at 0:30, 1:00, 1:30, 2:00 and 3:00, and whenever you ask, up to seven. Black
    is what was kept, blue was cut, and red is the ants' own. **Save strip** downloads them as a PNG.
@@ -150,18 +151,27 @@ The rule is about an ant's center, so its legs may overlap a fence on the screen
 - Proved: a drag builds an unbroken fence, along the nearest sides of cells. One that ends exactly
   at its start makes a pen of what it rings, even if it crosses itself.
 - Proved: a new colony gets every fence that was drawn since the eraser was last used.
-- Only tested: that it gets what's left of the earlier fences, that no fence is built away from the
-  drag, and that a ring which nearly meets is closed for you.
-- A known bug: a ring that runs on past its start may be left open, though it looks closed
-  (see REVIEWS.md). Its inside turns green only if it's closed.
+- Only tested: that it gets what's left of the earlier fences, and that no fence is built away from
+  the drag.
+
+**A fence that comes back to its start, or past it, shelters what it rings, if the nest is outside.**
+Draw a ring in one stroke, since one fence doesn't snap to another. It's closed when the drag ends,
+as part of the same mark, however quickly the hand moved. A saved drawing opens as it was.
+- A drag that ends less than 36 pixels from its start, having been more than half as far again, is
+  closed from its end.
+- Any other drag that goes more than 54 pixels from its start, and later passes less than 36 from
+  it, gets one straight *join*, from the start to where it passed nearest, or to the first such place
+  in a tie. The tail stays. The join ends on the fence itself, so it may be a few pixels from where
+  the hand was.
+- Only tested: all of this.
 
 **A fence that ends within 12 pixels of the paper's edge is carried to it.**
 When the drag ends, each such end goes straight to the nearest edge, or to the left or right one in
-a tie, as part of the same mark. A ring gets no such addition, and nor does a press without a drag.
-A fence doesn't snap to another fence, and a saved drawing opens as it was.
+a tie, as part of the same mark. A ring that's closed from its end gets no such addition, and nor
+does a press without a drag. A ring with a join does. A saved drawing opens as it was.
 - Proved: unless a fence ends at its own start, each such end is carried like that, and the rest of
   the drag is kept. Other tools' marks are left as they are.
-- Only tested: that a ring is left alone, and that the page builds the addition.
+- Only tested: that a ring which is closed from its end is left alone, and that the page builds the addition.
 
 **No crumb goes through a fence.**
 - Proved: a tick leaves each pen with as many crumbs as it had, counting those on the ground, in
@@ -248,7 +258,7 @@ It's all in site/src.
 
 | Part | Files |
 |-|-|
-| The rules, with no vars or views | grid, posts, fences, layer, stride, senses, ant, colony, crackers, nest, sketch, sheet, shelf |
+| The rules, with no vars or views | grid, posts, fences, layer, stride, senses, ant, colony, crackers, nest, sketch, joins, sheet, shelf |
 | Only for the proofs | instinct, rings |
 | Samples, portraits and words, also pure | shapes, samples, portrait, album, words |
 | Pixels, and drawing on a canvas | color, wash, inking, pens, ant_sprites, cracker_art, scene, prints, strip |

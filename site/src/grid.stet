@@ -81,12 +81,24 @@ pub fn Spot.bearing_to(self, other: Spot) -> F64 { F64(other.y - @y).atan2(F64(o
 // One straight piece of a line that was drawn.
 pub data Segment { from: Spot, to: Spot }
 
-// How many pixels the spot is from the nearest point of the segment.
-pub fn Segment.distance_to(self, spot: Spot) -> F64 {
+// The grains across and down to the spot, from the nearest point of the segment.
+fn Segment.offset_to(self, spot: Spot) -> (F64, F64) {
   (across, down) = (F64(@to.x - @from.x), F64(@to.y - @from.y))
   (x, y) = (F64(spot.x - @from.x), F64(spot.y - @from.y))
   along = ((x * across + y * down) / max(across * across + down * down, 1.0)).clamp(0.0, 1.0)
-  (x - along * across).hypot(y - along * down) / F64(grains_per_pixel)
+  (x - along * across, y - along * down)
+}
+
+// How many pixels the spot is from the nearest point of the segment.
+pub fn Segment.distance_to(self, spot: Spot) -> F64 {
+  (across, down) = @offset_to(spot)
+  across.hypot(down) / F64(grains_per_pixel)
+}
+
+pub fn Segment.nearest_to(self, spot: Spot) -> Spot {
+  (across, down) = @offset_to(spot)
+  (x, y) = spot.pixels()
+  Spot.from_pixels(x - across / F64(grains_per_pixel), y - down / F64(grains_per_pixel))
 }
 
 // The cells whose centers are less than `radius` pixels from the segment.

@@ -1,4 +1,5 @@
 import ./grid { Segment, Spot }
+import ./shapes { through }
 import ./sheet { Sheet }
 import ./sketch { Mark, Sketch, Tool }
 
@@ -48,7 +49,7 @@ pub fn fenced(spots: [Spot]) -> (Mark, Sheet) {
     if mark.extend(spot) is some(segment) { sheet.apply(:fence, segment) }
   }
 
-  for segment in mark.finish() { sheet.apply(:fence, segment) }
+  for segment in mark.finish(through(:fence, spots)) { sheet.apply(:fence, segment) }
   sheet.find_shelter()
   (mark, sheet)
 }

@@ -1,5 +1,5 @@
 // The corners of the cells, and the way that a straight fence takes from one to another.
-import ./grid { Cell, Spot, cells_across, grains_per_cell }
+import ./grid { Cell, Segment, Spot, cells_across, grains_across, grains_per_cell }
 
 pub const posts_across = cells_across + 1
 
@@ -11,6 +11,28 @@ pub data Post { column: Line, row: Line }
 pub fn Post.nearest(spot: Spot) -> Post {
   half = grains_per_cell / 2
   Post { column: (spot.x + half) / grains_per_cell, row: (spot.y + half) / grains_per_cell }
+}
+
+// The last posts are on the paper's edge, which is a grain past its last spot.
+pub fn Post.spot(self) -> Spot {
+  claim Post.nearest(result) == self
+
+  last = grains_across - 1
+  Spot { x: min(@column * grains_per_cell, last), y: min(@row * grains_per_cell, last) }
+}
+
+// The posts of a fence that's built along the segment, in order.
+pub fn posts_along(segment: Segment) -> List<Post> {
+  (start, end) = (Post.nearest(segment.from), Post.nearest(segment.to))
+  var post = start, posts: List<Post> = [start]
+  while post != end {
+    invariant is_on_course(post, start, end)
+
+    post = next_post(post, start, end)
+    posts.push(post)
+  }
+
+  posts
 }
 
 // Goes one post toward the end, along whichever axis has fallen behind the straight line.

@@ -1,6 +1,7 @@
 // What the doodler did, mark by mark. The ants never change it, so it can be given to them again.
 import json { Json }
 import ./grid { Segment, Spot, grains_across, grains_per_pixel }
+import ./joins { find_join }
 import ./posts { Post }
 
 // `spacing` is how many pixels a drag goes before it marks another point. A fence may do so sooner.
@@ -14,8 +15,8 @@ pub table Tool | label: Str | spacing: F64? {
   nest         | "Nest"     | none
 }
 
-// A fence that ends within this many pixels of its start was meant to be a ring.
-const closing_gap = 36.0
+// A fence that comes back within this many pixels of its start was meant to be a ring.
+pub const closing_gap = 36.0
 
 // The end of any other fence was meant to reach the paper's edge, if it's within this many grains.
 const edge_gap = 12 * grains_per_pixel
@@ -99,22 +100,49 @@ pub fn Mark.extend(edit self, to: Spot) -> Segment? {
 // The post that a fence has reached, and the one that it would be carried to if it ended there.
 fn posts_for(end: Spot) -> (Post, Post) { (Post.nearest(end), Post.nearest(carried_to_edge(end))) }
 
-// Ends the drag, and returns the segments that this adds to the mark.
-pub fn Mark.finish(edit self) -> List<Segment> {
-  // A fence that isn't a ring never stops just short of the paper's edge.
-  claim if @tool == :fence and not @is_ring() {
-    leaves_no_sliver(@start) and leaves_no_sliver(@corner(@points.size))
+// Ends the drag, and returns the segments that this adds to the mark. `trail` is the same drag with
+// no spot left out.
+pub fn Mark.finish(edit self, trail: Mark) -> List<Segment> {
+  require trail.start == @start
+
+  spec found = find_join(trail)
+
+  // The corner at which the drag's own fence begins, after any join.
+  spec first = if found is none {
+    0
+  } else if carried_to_edge(old @start) == old @start {
+    1
+  } else {
+    2
   }
 
-  claim if @tool == :fence and not @is_ring() {
-    @start == carried_to_edge(old @start) and @end() == carried_to_edge(old @end())
+  // A fence that doesn't end at its start never stops just short of the paper's edge.
+  claim if @tool == :fence and @end() != old @start {
+    leaves_no_sliver(@corner(first)) and leaves_no_sliver(@end())
+  }
+
+  claim if @tool == :fence and @end() != old @start {
+    @corner(first) == carried_to_edge(old @start) and @end() == carried_to_edge(old @end())
+  }
+
+  claim if @tool == :fence and @end() != old @start and found is some(segment) {
+    @segment_at(1) == segment and result.has(segment)
   }
 
   claim @tool == old @tool
   claim if @tool != :fence { identical(self, old self) and result.is_empty() }
 
   if @close_ring() is some(closing) { return [closing] }
-  if @tool == :fence and @end() != @start { @reach_edges() } else { [] }
+  if @tool != :fence or @end() == @start { return [] }
+
+  var added = @reach_edges()
+  join = find_join(trail) else return added
+
+  // A mark is one line, so from the join it goes out to any edge that the start was carried to, and
+  // comes back over the same rails.
+  if @start != join.to { _ = @begin_at(join.to) }
+  added.push(@begin_at(join.from))
+  added
 }
 
 fn Mark.reach_edges(edit self) -> List<Segment> {
@@ -129,11 +157,7 @@ fn Mark.reach_edges(edit self) -> List<Segment> {
   (start, end) = (carried_to_edge(@start), carried_to_edge(@end()))
   var added = List<Segment>()
   if end != @end() { added.push(@add(end)) }
-  if start != @start {
-    added.push(Segment { from: start, to: @start })
-    @points.insert(0, @start)
-    @start = start
-  }
+  if start != @start { added.push(@begin_at(start)) }
 
   added
 }
@@ -186,5 +210,12 @@ pub fn Mark.close_ring(edit self) -> Segment? {
 fn Mark.add(edit self, to: Spot) -> Segment {
   from = @end()
   @points.push(to)
+  Segment { from, to }
+}
+
+fn Mark.begin_at(edit self, from: Spot) -> Segment {
+  to = @start
+  @points.insert(0, to)
+  @start = from
   Segment { from, to }
 }

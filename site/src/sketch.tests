@@ -1,5 +1,6 @@
 import ./grid { Cell }
-import ./helpers { at, fenced, line }
+import ./helpers { at, fenced, line, mark, without_ants }
+import ./shapes { through }
 import ./sheet { Sheet }
 
 test "a drag with crumbs leaves a pile every sixty pixels" {
@@ -88,4 +89,47 @@ test "a ring that runs on is closed only if it had gone more than 54 pixels from
 
 test "a fence that doubles back past its start still reaches both edges" {
   expect shelters_just(fenced([at(3, 300), at(100, 300), at(20, 300), at(712, 300)]).1, 720, 300)
+}
+
+test "a ring that runs on gains only its join, and its ends are still carried to the edge" {
+  corners = [at(200, 300), at(260, 300), at(260, 320), at(100, 320)]
+  expect fenced(corners).0 == Mark { tool: :fence, start: at(200, 320), points: corners }
+
+  (start, rest) = (at(8, 300), [at(100, 300), at(100, 400), at(20, 400), at(20, 8)])
+  sheet = fenced([start] + rest).1
+  drag = through(:fence, [at(0, 300), start] + rest + [at(20, 0)])
+  expect sheet.fences == without_ants([drag]).fences
+
+  ring = fenced([start, at(8, 400), at(100, 400), at(100, 320), at(20, 320), at(20, 8)])
+  expect ring.1.fences
+    == without_ants([
+      mark(:fence, [(0, 300), (8, 300), (8, 400), (100, 400), (100, 320), (20, 320), (20, 0)]),
+      mark(:fence, [(8, 300), (20, 300)]),
+    ]).fences
+  expect without_ants([ring.0]).fences == ring.1.fences
+}
+
+test "the join goes to the nearest of several passes" {
+  corners = [
+    (300, 300), (400, 300), (400, 330), (200, 330), (200, 280), (400, 280), (400, 272), (200, 272),
+  ]
+  expect fenced(corners.map(((x, y)) => at(x, y))).0.start == at(300, 280)
+}
+
+test "a ring that ends near its start is closed from its end, even if it passed nearer" {
+  rest = [at(280, 200), at(280, 400), at(80, 400), at(80, 196), at(210, 196)]
+  expect fenced([at(180, 200)] + rest).0
+    == Mark { tool: :fence, start: at(180, 200), points: rest + [at(180, 200)] }
+}
+
+test "it's where the hand went that makes a ring, however slowly it got there" {
+  for (far, is_closed) in [(254, false), (255, true)] {
+    spots = [at(200, 300), at(254, 300), at(far, 300), at(244, 320), at(100, 320)]
+    expect fenced(spots).1.shelters(at(220, 310)) == is_closed
+  }
+
+  for (near, is_closed) in [(264, false), (265, true)] {
+    spots = [at(200, 300), at(300, 300), at(300, 200), at(200, 264), at(200, near), at(100, 200)]
+    expect (fenced(spots).0.start == at(200, 264)) == is_closed
+  }
 }

@@ -29,8 +29,9 @@ pub table Speed | times: Int {
 
 pub type Hand = pointer(id: Int) | keyboard
 
-// A mark that's still being made, and what's making it.
-data Stroke { hand: Hand, mark: Mark }
+// A mark that's still being made, and what's making it. The mark leaves out a slow hand's smallest
+// moves, and the trail has them all.
+data Stroke { hand: Hand, mark: Mark, trail: Mark }
 
 live shelf = storage.slot("sketch", Shelf {})
 
@@ -226,7 +227,7 @@ pub fn press(hand: Hand, spot: Spot) {
 
   mark = Mark { tool: @tool, start: spot }
   for segment in mark.segments() { apply(mark.tool, segment) }
-  @stroke = Stroke { hand, mark }
+  @stroke = Stroke { hand, mark, trail: mark }
 }
 
 fn reason_to_refuse(spot: Spot) -> Text? {
@@ -240,6 +241,7 @@ fn reason_to_refuse(spot: Spot) -> Text? {
 
 pub fn drag(hand: Hand, spot: Spot) {
   if edit @stroke is some(stroke) and stroke.hand == hand {
+    stroke.trail.points.push(spot)
     segment = stroke.mark.extend(spot) else return
     apply(stroke.mark.tool, segment)
   }
@@ -250,8 +252,9 @@ pub fn lift(hand: Hand) {
 }
 
 fn finish_stroke() {
-  var mark = @stroke.take()?.mark else return
-  for segment in mark.finish() { apply(mark.tool, segment) }
+  ended = @stroke.take() else return
+  var mark = ended.mark
+  for segment in mark.finish(ended.trail) { apply(mark.tool, segment) }
   @sheet.find_shelter()
   before = @sketch
   @sketch.marks.push(mark)
