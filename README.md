@@ -163,7 +163,13 @@ as part of the same mark, however quickly the hand moved. A saved drawing opens 
   it, gets one straight *join*, from the start to where it passed nearest, or to the first such place
   in a tie. The tail stays. The join ends on the fence itself, so it may be a few pixels from where
   the hand was.
-- Only tested: all of this.
+- Proved: a join is found just when the drag meets those limits, and runs to the start from the
+  fence of the nearest pass, between two spots where the hand was seen. It becomes part of the mark,
+  unless the fence ends at its own start.
+- Proved: once the drag and its join are built, their ring shelters whichever side of it the nest
+  isn't on, wherever the tail goes.
+- Only tested: when a drag is closed from its end, where on the nearest pass the join lands, that
+  the tail stays and nothing else is added, and that the page builds it all.
 
 **A fence that ends within 12 pixels of the paper's edge is carried to it.**
 When the drag ends, each such end goes straight to the nearest edge, or to the left or right one in

@@ -1,7 +1,7 @@
 // Fences run along the lines between cells. So an ant is always on one side or the other, even if
 // a fence is built right over it.
 import ./grid { Cell, Segment, Spot, cell_count, pixels_per_cell, sideways }
-import ./posts { Line, Post, crossing, is_on_course, leak, next_post, posts_across }
+import ./posts { Line, Post, crossing, leak, posts_across, posts_along }
 
 const rail_count = 2 * posts_across * posts_across
 
@@ -138,20 +138,21 @@ pub fn Fences.build(edit self, segment: Segment) {
   claim @keeps(old self) and @runs_along(segment)
 
   (start, end) = (Post.nearest(segment.from), Post.nearest(segment.to))
-  var post = start
-  while post != end {
-    invariant is_on_course(post, start, end) and @is_unbroken(start, end, post)
+  posts = posts_along(segment)
+  for index in 1..posts.size {
+    invariant every done in 0..index { @is_unbroken(start, end, posts[done]) }
 
-    next = next_post(post, start, end)
+    (post, next) = (posts[index - 1], posts[index])
     runs_down = next.column == post.column
     @rails[rail_index(min(post.column, next.column), min(post.row, next.row), runs_down)] = true
-    post = next
   }
 }
 
+// Whether the fence is unbroken to its end, and to each post on the way, where another may join it.
 pub spec fn Fences.runs_along(self, segment: Segment) -> Bool {
-  end = Post.nearest(segment.to)
-  @is_unbroken(Post.nearest(segment.from), end, end)
+  (start, end) = (Post.nearest(segment.from), Post.nearest(segment.to))
+  @is_unbroken(start, end, end)
+    and every post in posts_along(segment) { @is_unbroken(start, end, post) }
 }
 
 // Whether the only way past the straight line, as far as `reached`, is round one of its two ends.

@@ -23,16 +23,28 @@ pub fn Post.spot(self) -> Spot {
 
 // The posts of a fence that's built along the segment, in order.
 pub fn posts_along(segment: Segment) -> List<Post> {
+  claim result.last() == Post.nearest(segment.to)
+  claim is_staircase(result, Post.nearest(segment.from), Post.nearest(segment.to))
+
   (start, end) = (Post.nearest(segment.from), Post.nearest(segment.to))
   var post = start, posts: List<Post> = [start]
   while post != end {
-    invariant is_on_course(post, start, end)
+    invariant posts.last() == post
+      and is_on_course(post, start, end)
+      and is_staircase(posts, start, end)
 
     post = next_post(post, start, end)
     posts.push(post)
   }
 
   posts
+}
+
+pub spec fn is_staircase(posts: [Post], start: Post, end: Post) -> Bool {
+  posts.first() == start and every index in 1..posts.size {
+    post = posts[index - 1]
+    post != end and is_on_course(post, start, end) and posts[index] == next_post(post, start, end)
+  }
 }
 
 // Goes one post toward the end, along whichever axis has fallen behind the straight line.

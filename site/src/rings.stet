@@ -1,6 +1,7 @@
 // Why a ring that was dragged is a pen, whatever its shape, and even if it crosses itself.
 import ./fences { Fences }
-import ./grid { Cell, Spot, cell_count }
+import ./grid { Cell, Segment, Spot, cell_count }
+import ./joins { meets }
 import ./posts { Post, crossing, leak }
 import ./sheet { Sheet }
 import ./sketch { Mark }
@@ -60,6 +61,75 @@ pub proof fn rings_give_shelter(ring: Mark, sheet: Sheet, cell: Cell) {
   claim cell.is_in(sheet.is_sheltered)
 
   rings_make_pens(ring, sheet.fences, cell, sheet.colony.nest.cell())
+}
+
+// The same count, for the ring that follows the trail into this segment, and turns off at the join.
+pub spec fn turns_with_join(trail: Mark, pass: Int, join: Segment, cell: Cell) -> Int {
+  require 0 <= pass <= trail.points.size
+
+  before = max(pass - 1, 0)
+  (from, to) = (Post.nearest(trail.corner(before)), Post.nearest(trail.corner(pass)))
+  (turn, start) = (Post.nearest(join.from), Post.nearest(join.to))
+  crossings(trail, before, cell)
+    + crossing(from, to, turn, cell)
+    + crossing(turn, start, start, cell)
+}
+
+// Such a ring shelters whatever is on the other side of it from the nest, wherever its tail goes.
+pub proof fn joins_give_shelter(trail: Mark, pass: Int, join: Segment, sheet: Sheet, cell: Cell) {
+  require 0 <= pass <= trail.points.size and meets(join, trail, pass)
+  require is_fenced(trail, sheet.fences) and sheet.fences.runs_along(join)
+  require sheet.shelters_every_pen()
+
+  spec turns = turns_with_join(trail, pass, join, cell)
+
+  require turns != turns_with_join(trail, pass, join, sheet.colony.nest.cell())
+
+  claim cell.is_in(sheet.is_sheltered)
+
+  pen = range_list(0, cell_count)
+    .map(index => turns_with_join(trail, pass, join, Cell.at_index(index)) == turns)
+  prove every other: Cell {
+    other.is_in(pen) == (turns_with_join(trail, pass, join, other) == turns)
+  }
+
+  prove every a: Cell {
+    every b: Cell {
+      if is_open_step(sheet.fences, a, b) { a.is_in(pen) == b.is_in(pen) }
+    }
+  } by {
+    joins_do_not_leak(trail, pass, join, sheet.fences, a, b)
+  }
+
+  prove sheet.fences.surrounds(pen)
+}
+
+spec fn is_open_step(fences: Fences, a: Cell, b: Cell) -> Bool {
+  fences.allows(a, b) and a.is_beside(b) and a.row <= b.row and a.column <= b.column
+}
+
+proof fn joins_do_not_leak(
+  trail: Mark,
+  pass: Int,
+  join: Segment,
+  fences: Fences,
+  a: Cell,
+  b: Cell,
+) {
+  require 0 <= pass <= trail.points.size and meets(join, trail, pass)
+  require is_fenced(trail, fences) and fences.runs_along(join)
+  claim if is_open_step(fences, a, b) {
+    turns_with_join(trail, pass, join, a) == turns_with_join(trail, pass, join, b)
+  }
+
+  leaks_only_at_its_ends(trail, max(pass - 1, 0), fences)
+  segment = trail.segment_at(pass)
+  prove fences.runs_along(segment)
+  prove fences.is_unbroken(
+    Post.nearest(segment.from),
+    Post.nearest(segment.to),
+    Post.nearest(join.from),
+  )
 }
 
 // Each segment begins where the last one ended, and stops its leak.
