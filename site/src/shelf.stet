@@ -14,6 +14,9 @@ pub Shelf is Json {
   }
 }
 
+pub fn read_shelf(text: Str) -> Shelf? { json.try_decode<Shelf>(text) }
+pub fn write_shelf(shelf: Shelf) -> Text { json.encode(shelf) }
+
 // A tab has changed its drawing from `before` to `after`, or discarded it if that's none.
 pub fn Shelf.revise(edit self, before: Sketch, after: Sketch?) {
   // No other drawing is lost, and none appears.

@@ -11,7 +11,7 @@ import ./nest { refusal_to_move }
 import ./portrait { Portrait }
 import ./samples { Sample }
 import ./sheet { Sheet }
-import ./shelf { Shelf }
+import ./shelf { Shelf, read_shelf, write_shelf }
 import ./sketch { Mark, Sketch, Tool }
 import ./words
 
@@ -33,7 +33,7 @@ pub type Hand = pointer(id: Int) | keyboard
 // moves, and the trail has them all.
 data Stroke { hand: Hand, mark: Mark, trail: Mark }
 
-live shelf = storage.slot("sketch", Shelf {})
+live shelf = storage.slot("sketch", Shelf {}, from_text: read_shelf, to_text: write_shelf)
 
 var sketch = @shelf.value.sketches.last() else Sample.cat.sketch()
 var history = History<Sketch>.new(max_steps: 100)
