@@ -246,13 +246,24 @@ mark ends, so it has the present nest. Each picture shows its crackers, small.
 - Proved: saving or discarding one drawing leaves every different one in the list of drawings.
 - Only tested: storing that list in the browser and reading it back, and that the browser asks before
   it leaves an unsaved drawing or portrait.
-- The limits: if one stored drawing can't be read, the page silently ignores them all, and the next
-  save replaces the list. Two drawings that become identical, as by Undo, are kept as one. If two
-  tabs save within a few milliseconds of each other, the browser may lose one save.
+- The limits: two drawings that become identical, as by Undo, are kept as one. If two tabs save
+  within a few milliseconds of each other, the browser may lose one save.
 
 Only the drawings are kept, so portraits don't outlast a reload. Nothing asks before losing a
 sample's automatic portraits, a portrait to its ✕, a title when its dialog closes, or the steps of
 Redo.
+
+**A drawing that can't be read never costs another.**
+The others open as usual, and its text stays in the stored list, for a version of the page that can
+read it. If the stored text isn't a list that this version knows, the page opens on the cat, and the
+next save moves that text to "sketch.unread", or to a numbered key after it. Either way, the page
+says "A saved drawing couldn't be opened." It says so once for each such text, in a tab that's in
+view, and not again after a reload.
+- Proved: each drawing in the list is either opened or kept as unreadable, and saving or discarding
+  a drawing leaves the unreadable ones alone.
+- Only tested: splitting the stored text into drawings, writing them back, and the message.
+- The limit: if the browser has no room to copy text that isn't a list, it stays where it is, and
+  the page says that new marks couldn't be saved.
 
 **The rest is only tested:** that useful lines grow stronger and neglected ones fade (on a few
 drawings and seeds), that corners are cut (on one drawing, over 40 seeds), a portrait's colors and

@@ -1,21 +1,57 @@
 // The drawings that the browser remembers, with the one that was last worked on at the end. All
 // tabs share it, so there can be one from each.
-import json { Json }
+import json { Json, RawJson }
 import ./sketch { Sketch }
 
-pub data Shelf { sketches: List<Sketch> = [] }
+// An unreadable drawing may be a later version's, so it's kept as it was written.
+pub data Shelf { sketches: List<Sketch> = [], unreadable: List<RawJson> = [] }
 
 pub Shelf is Json {
   is_saved = true
   version = 2
+  skip unreadable
 
   fn upgrade(take old: Sketch) -> Shelf {
     Shelf { sketches: if old.marks.is_empty() { [] } else { [old] } }
   }
 }
 
-pub fn read_shelf(text: Str) -> Shelf? { json.try_decode<Shelf>(text) }
-pub fn write_shelf(shelf: Shelf) -> Text { json.encode(shelf) }
+// A Shelf's JSON, in which both kinds of drawing share one list, and none has been read yet.
+data Stored is Json { stet_version: Int where it == 2, sketches: List<RawJson> }
+
+// It's none only if the text isn't even a list of drawings. The slot then keeps a copy of it.
+pub fn read_shelf(text: Str) -> Shelf? {
+  if json.try_decode<Shelf>(text) is some(whole) { return whole }
+
+  sort_out((try json.try_decode<Stored>(text)).sketches)
+}
+
+fn sort_out(drawings: [RawJson]) -> Shelf {
+  // Each drawing is either opened or kept, whatever is wrong with the others.
+  claim every drawing in drawings {
+    match json.try_decode<Sketch>(drawing.text()) {
+      some(sketch) => result.sketches.has(sketch)
+      none => result.unreadable.has(drawing)
+    }
+  }
+
+  var shelf = Shelf {}
+  for drawing in drawings {
+    match json.try_decode<Sketch>(drawing.text()) {
+      some(sketch) => shelf.sketches.push(sketch)
+      none => shelf.unreadable.push(drawing)
+    }
+  }
+
+  shelf
+}
+
+pub fn write_shelf(shelf: Shelf) -> Text {
+  // Encoding a Stored would take the spaces out of an unreadable drawing.
+  unreadable = shelf.unreadable.map(drawing => Text(drawing.text()))
+  drawings = unreadable + shelf.sketches.map(sketch => json.encode(sketch))
+  `{"stet_version":2,"sketches":[` + drawings.join(",") + "]}"
+}
 
 // A tab has changed its drawing from `before` to `after`, or discarded it if that's none.
 pub fn Shelf.revise(edit self, before: Sketch, after: Sketch?) {
@@ -24,6 +60,7 @@ pub fn Shelf.revise(edit self, before: Sketch, after: Sketch?) {
     if other != before and other != after { @sketches.has(other) == old @sketches.has(other) }
   }
 
+  claim identical(@unreadable, old @unreadable)
   claim if after is some(kept) { @sketches.last() == kept }
   claim if before != after { not @sketches.has(before) }
 

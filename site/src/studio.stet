@@ -1,6 +1,8 @@
 // The page's state, and everything that a doodler can do to it.
+import crc
 import router
 import storage
+import tab
 import extra/undo { History }
 import widgets/dialog
 import widgets/toasts
@@ -21,6 +23,11 @@ const longest_frame_ms = 250.0
 // The first screen opens this far into a run, so that there's already a picture to see.
 const head_start_seconds = 14
 
+const shelf_key = "sketch"
+
+// This has a checksum of each unreadable text that the doodler has been told about.
+const reported_key = "sketch.reported"
+
 pub table Speed | times: Int {
   stroll        | 1
   scurry        | 2
@@ -33,7 +40,7 @@ pub type Hand = pointer(id: Int) | keyboard
 // moves, and the trail has them all.
 data Stroke { hand: Hand, mark: Mark, trail: Mark }
 
-live shelf = storage.slot("sketch", Shelf {}, from_text: read_shelf, to_text: write_shelf)
+live shelf = storage.slot(shelf_key, Shelf {}, from_text: read_shelf, to_text: write_shelf)
 
 var sketch = @shelf.value.sketches.last() else Sample.cat.sketch()
 var history = History<Sketch>.new(max_steps: 100)
@@ -86,6 +93,26 @@ task guard_unsaved_work {
   run while @has_unsaved_work
 
   await router.ask_before_leaving("Discard what hasn't been saved?")
+}
+
+task report_unreadable {
+  run while tab.visible
+  restart on @shelf.is_unreadable, @shelf.value.unreadable
+
+  texts: List<Text> = if @shelf.is_unreadable and Storage.get(:local, shelf_key) is some(text) {
+    [text]
+  } else {
+    @shelf.value.unreadable.map(drawing => drawing.json())
+  }
+
+  checksums = texts.map(text => crc.crc32(0, text).hex(8))
+  reported = Storage.get(:local, reported_key) else ""
+  if checksums.any(checksum => not reported.contains(checksum)) {
+    toasts.show("A saved drawing couldn't be opened.", kind: :warning)
+  }
+
+  // If there's no room for this, the doodler is just told again.
+  _ = Storage.set(:local, reported_key, if texts.is_empty() { none } else { checksums.join(" ") })
 }
 
 task keep_time {

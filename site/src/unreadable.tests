@@ -1,5 +1,5 @@
 // What the page does when the browser has a drawing that it can't read.
-import test_tabs { BrowserTab, open_blank_tab }
+import test_tabs { BrowserTab, open_blank_tab, wait }
 import ./doodling { draw, ledger }
 
 with test_tabs
@@ -53,4 +53,36 @@ test "if nothing stored can be read, the page says so, keeps the text and opens 
   draw(tab, "Crumbs", [(100, 100)])
   tab.reload()
   expect ledger(tab)[3] == 1750 and is_in_storage(tab, text) and not tab.is_visible(warning)
+}
+
+test "each unreadable drawing that another tab stores is reported once, when this one is in view" {
+  set_time_limit(5m)
+  tab = open_with(shelf_of([drawing("crumbs", 1)]))
+  var drawings: List<Text> = [drawing("crumbs", 1)]
+  for tool in ["honey", "jam"] {
+    tab.hide()
+    drawings.push(drawing(tool, 1))
+    tab.store(:local, "sketch", shelf_of(drawings))
+    wait(20s)
+    tab.show()
+    expect tab.is_visible(warning)
+
+    wait(20s)
+    tab.hide()
+    tab.show()
+    expect not tab.is_visible(warning)
+  }
+}
+
+test "a save keeps unreadable text that its tab hadn't heard of, and any that was kept before" {
+  set_time_limit(5m)
+  tab = open_with(shelf_of([drawing("crumbs", 1)]))
+  texts: List<Text> = [`{broken`, `{"stet_version":3,"sketches":[]}`, drawing("honey", 1)]
+  for text in [texts[0], texts[1], shelf_of([texts[2]])] {
+    tab.store(:local, "sketch", text, is_heard: false)
+    draw(tab, "Crumbs", [(300, 300)])
+  }
+
+  tab.reload()
+  expect ledger(tab)[3] == 1000 and texts.all(text => is_in_storage(tab, text))
 }
