@@ -55,3 +55,13 @@ pub fn open_blank_sheet() -> BrowserTab {
   tab.click("Draw your own")
   tab
 }
+
+pub fn hold(tab: BrowserTab, key: Str, repeats: Int) {
+  tab.key_down(key)
+  for _ in 0..repeats {
+    wait_for_frame()
+    tab.key_repeat(key)
+  }
+
+  tab.key_up(key)
+}

@@ -1,5 +1,5 @@
 import test_tabs { BrowserTab, css, wait }
-import ./doodling { draw, ledger, open_blank_sheet, open_page, wait_for_frame }
+import ./doodling { draw, hold, ledger, open_blank_sheet, open_page, wait_for_frame }
 
 with test_tabs
 
@@ -47,16 +47,6 @@ test "the help opens at its top on a phone" {
   tab.click("How it works")
   wait(1s)
   expect tab.bounding_box(css("dialog h2")).y > tab.bounding_box(css("dialog")).y
-}
-
-fn hold(tab: BrowserTab, key: Str, repeats: Int) {
-  tab.key_down(key)
-  for _ in 0..repeats {
-    wait_for_frame()
-    tab.key_repeat(key)
-  }
-
-  tab.key_up(key)
 }
 
 test "holding the portrait's key takes one portrait" {
