@@ -27,7 +27,7 @@ pub fn run(shortcut: Shortcut, event: KeyEvent) {
     :run_or_pause => studio.toggle_running()
     :lamp => studio.toggle_lamp()
     :portrait => studio.take_portrait()
-    :undo => studio.undo()
+    :undo => studio.undo(is_repeat: event.repeat)
     :redo => studio.redo()
   }
 }

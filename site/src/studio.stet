@@ -3,12 +3,12 @@ import crc
 import router
 import storage
 import tab
-import extra/undo { History }
 import widgets/dialog
 import widgets/toasts
 import ./album { Album, Draft, is_sitting_time }
 import ./ant { ticks_per_second }
 import ./grid { Segment, Spot }
+import ./history { History }
 import ./nest { refusal_to_move }
 import ./portrait { Portrait }
 import ./samples { Sample }
@@ -42,8 +42,8 @@ data Stroke { hand: Hand, mark: Mark, trail: Mark }
 
 live shelf = storage.slot(shelf_key, Shelf {}, from_text: read_shelf, to_text: write_shelf)
 
-var sketch = @shelf.value.sketches.last() else Sample.cat.sketch()
-var history = History<Sketch>.new(max_steps: 100)
+var history = History(@shelf.value.sketches.last() else Sample.cat.sketch())
+live sketch = @history.sketch
 pub var sheet = opening_sheet(@sketch)
 pub var tool = Tool.scent
 var stroke: Stroke? = none
@@ -192,8 +192,7 @@ pub action start_from(sample: Sample?) {
   if has_work and not await may_discard("this drawing and its portraits") { return }
 
   if @is_on_shelf { revise_shelf(@sketch, none) }
-  @sketch = sample?.sketch() else Sketch.blank()
-  @history.clear()
+  @history = History(sample?.sketch() else Sketch.blank())
   @tool = :scent
   lay_out()
   @is_running = sample is not none
@@ -206,9 +205,9 @@ pub action open_other_drawing() {
   finish_stroke()
   if @has_unsaved_work and not await may_discard("what hasn't been saved") { return }
 
-  @sketch = @shelf.value.oldest_besides(@sketch) else return
+  other = @shelf.value.oldest_besides(@sketch) else return
+  @history = History(other)
   remember(@sketch)
-  @history.clear()
   lay_out()
 }
 
@@ -223,16 +222,17 @@ fn may_discard(what: Str) -> Bool {
   await dialog.confirm("Discard {what}?", accept: "Discard", decline: "Keep", is_destructive: true)
 }
 
-pub fn undo() {
+// `is_repeat` is for a key that's being held down.
+pub fn undo(is_repeat: Bool = false) {
   finish_stroke()
   before = @sketch
-  if @can_undo and @history.undo(edit @sketch) { restore_version(before) }
+  if @can_undo and @history.undo(is_repeat) { restore_version(before) }
 }
 
 pub fn redo() {
   finish_stroke()
   before = @sketch
-  if @can_redo and @history.redo(edit @sketch) { restore_version(before) }
+  if @can_redo and @history.redo() { restore_version(before) }
 }
 
 fn restore_version(before: Sketch) {
@@ -284,9 +284,8 @@ fn finish_stroke() {
   for segment in mark.finish(ended.trail) { apply(mark.tool, segment) }
   @sheet.find_shelter()
   before = @sketch
-  @sketch.marks.push(mark)
+  @history.add(mark)
   remember(before)
-  @history.record(before)
   show_sketch()
 }
 
