@@ -33,7 +33,8 @@ The page opens on a cat that the ants are already at work on. Add to it, or pres
    is what was kept, blue was cut, and red is the ants' own. **Save strip** downloads them as a PNG.
 
 **Rewind** gives all your marks to a new colony. Undo works only while the ants are in the nest,
-and the eraser leaves crumbs alone, so that no crumb goes missing from a running colony.
+and the eraser leaves crumbs alone, so that no crumb goes missing from a running colony. **Undo**
+takes back any of your marks, even after a reload.
 
 The browser remembers each of your drawings until you discard it, but not its run or portraits. The
 page opens on the one that you last worked on. If work in several tabs has left more than one,
@@ -242,6 +243,18 @@ mark ends, so it has the present nest. Each picture shows its crackers, small.
 - Only tested: that a portrait is taken when it's due or asked for, that its fences are in the right
   places, and that crackers don't change its percentages.
 
+**Undo takes back the doodler's marks, latest first, and never takes a crumb from a running colony.**
+It works while the ants are in the nest, however many marks there are and whenever they were made,
+and stops at a blank sheet or a sample's own marks. A held Ctrl+Z, or a held Enter on the button,
+doesn't repeat onto marks from before the drawing was opened, even ones that Redo has brought back.
+Each of those takes a press of its own. Redo lasts until the next mark, or until a drawing is opened.
+"Rewind to undo a mark." shows just while the ants are out and there's a mark to take back.
+- Proved: a press of Undo takes back just the latest mark, unless only a sample's are left, and a
+  repeat does so just when that mark is newer than the opening. Redo brings back the latest that was
+  taken. Nothing changes the marks that were found to be a sample's.
+- Only tested: finding which marks are a sample's, telling a repeat from a press, the hint, and that
+  Undo and Redo do nothing while the ants are out.
+
 **A drawing isn't lost without a question.**
 - Proved: saving or discarding one drawing leaves every different one in the list of drawings.
 - Only tested: storing that list in the browser and reading it back, and that the browser asks before
@@ -251,7 +264,7 @@ mark ends, so it has the present nest. Each picture shows its crackers, small.
 
 Only the drawings are kept, so portraits don't outlast a reload. Nothing asks before losing a
 sample's automatic portraits, a portrait to its ✕, a title when its dialog closes, or the steps of
-Redo.
+Redo. Undo is saved at once, so a drawing whose marks have all been undone is no longer stored.
 
 **A drawing that can't be read never costs another.**
 The others open as usual, and its text stays in the stored list, for a version of the page that can
@@ -275,13 +288,13 @@ It's all in site/src.
 
 | Part | Files |
 |-|-|
-| The rules, with no vars or views | grid, posts, fences, layer, stride, senses, ant, colony, crackers, nest, sketch, joins, sheet, shelf |
+| The rules, with no vars or views | grid, posts, fences, layer, stride, senses, ant, colony, crackers, nest, sketch, joins, sheet, history, shelf |
 | Only for the proofs | instinct, rings |
 | Samples, portraits and words, also pure | shapes, samples, portrait, album, words |
 | Pixels, and drawing on a canvas | color, wash, inking, pens, ant_sprites, cracker_art, scene, prints, strip |
 | The page's state | studio, keys |
 | Views | app, paper, nib, toolbox, playback, starters, ledger, gallery, saving, help |
 
-It uses Stet's look, icons, dialog, toasts, tooltips, shortcuts and extra/undo. It leaves out
-extra/zoomable, because a drag on the paper has to draw, and the strip's preview only needs to
-scroll sideways.
+It uses Stet's look, icons, dialog, toasts, tooltips and shortcuts. It leaves out extra/zoomable,
+because a drag on the paper has to draw, and the strip's preview only needs to scroll sideways. It
+leaves out extra/undo, which keeps a whole copy for each step, and only since the drawing was opened.

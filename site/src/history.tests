@@ -37,7 +37,19 @@ test "Undo takes back just the doodler's marks, latest first, and repeats only o
     }
 
     expect history.sketch == Sketch { ..base, marks: base.marks + made.map(it => it.mark) }
-    expect history.can_undo() == not made.is_empty()
+    expect history.has_own_marks() == not made.is_empty()
     expect history.can_redo() == not undone.is_empty()
   }
+}
+
+test "Undo stops at the Castle's own marks, in a drawing from when it had pinches" {
+  var marks = Sample.castle.sketch().marks
+  for edit mark in marks {
+    if mark.tool == :cracker { mark.tool = :crumbs }
+  }
+
+  castle = Sketch { nest: at(360, 640), marks }
+  var history =
+    History(Sketch { ..castle, marks: marks + [Mark { tool: :scent, start: at(9, 9) }] })
+  expect history.undo(false) and not history.undo(false) and history.sketch == castle
 }

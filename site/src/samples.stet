@@ -15,8 +15,22 @@ pub fn Sample.sketch(self) -> Sketch {
     :cat => cat()
     :flower => flower()
     :snail => snail()
-    :castle => castle()
+    :castle => castle(crackers(battlements))
   }
+}
+
+// How many of the drawing's first marks came with a sample. It's 0 if it began on a blank sheet.
+pub fn marks_from_sample(sketch: Sketch) -> Int {
+  claim 0 <= result <= sketch.marks.size
+
+  // Drawings are still saved from when the Castle had pinches.
+  for sample in Sample.all.map(it => it.sketch()) + [castle(pinches(battlements))] {
+    count = sample.marks.size
+    if count > sketch.marks.size { continue }
+    if sketch.nest == sample.nest and sketch.marks[..count] == sample.marks { return count }
+  }
+
+  0
 }
 
 fn cat() -> Sketch {
@@ -73,13 +87,14 @@ fn snail() -> Sketch {
   Sketch { nest: at(60, 600), marks: lines + crumbs }
 }
 
-fn castle() -> Sketch {
+const battlements = [(175, 110), (545, 110), (360, 310), (110, 260), (610, 260)]
+
+fn castle(food: [Mark]) -> Sketch {
   lines: List<Mark> = [
     corners([(360, 640), (110, 640), (110, 260), (175, 110), (240, 260), (240, 380), (310, 380)]),
     corners([(360, 640), (610, 640), (610, 260), (545, 110), (480, 260), (480, 380), (410, 380)]),
     corners([(310, 380), (310, 310), (410, 310), (410, 380)]),
     curve([(295, 640), (298, 540), (360, 480), (422, 540), (425, 640)]),
   ]
-  food = crackers([(175, 110), (545, 110), (360, 310), (110, 260), (610, 260)])
   Sketch { nest: at(360, 640), marks: lines + food }
 }

@@ -67,7 +67,7 @@ pub var sketch_changes = 0
 pub live drawing_hand = @stroke?.hand
 pub live is_released = @is_running or @sheet.ticks > 0
 pub live has_lines = @original.drawn.levels.any(level => level > 0.0)
-pub live is_own_work = not @sketch.marks.is_empty() and Sample.all.all(it => it.sketch() != @sketch)
+pub live is_own_work = @history.has_own_marks()
 live is_on_shelf = @shelf.value.sketches.has(@sketch)
 pub live has_other_drawing = @shelf.value.oldest_besides(@sketch) is not none
 
@@ -76,7 +76,8 @@ live has_unsaved_work = @has_unsaved_portraits
   or (@is_own_work and (@shelf.has_failed or not @is_on_shelf))
 
 // Once the ants are out, a pinch can't be taken back, since they may have carried some of it off.
-pub live can_undo = not @is_released and @history.can_undo()
+pub live can_undo = not @is_released and @is_own_work
+pub live can_undo_after_rewind = @is_released and @is_own_work
 pub live can_redo = not @is_released and @history.can_redo()
 
 // A doodler's own drawing opens with the ants still in their nest.

@@ -45,7 +45,7 @@ test "two tabs that change one drawing at the same time each keep their version"
   first.close()
   second.reload()
   for dropped in [750, 500, 750] {
-    expect ledger(second)[3] == dropped and second.is_disabled("Undo")
+    expect ledger(second)[3] == dropped and second.is_enabled("Undo") and second.is_disabled("Redo")
     second.click(open_other)
   }
 

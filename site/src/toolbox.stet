@@ -32,6 +32,7 @@ pub view Toolbox() {
       data-tip="Undo"
       disabled={not studio.can_undo}
       on.click={studio.undo()}
+      on.keydown={repeat_undo(event)}
     >
       <Icon name={icons.undo_2}/>
     </button>
@@ -44,8 +45,16 @@ pub view Toolbox() {
     >
       <Icon name={icons.redo_2}/>
     </button>
-    if studio.is_released { <small class="muted">"Rewind to undo a mark."</small> }
+    if studio.can_undo_after_rewind { <small class="muted">"Rewind to undo a mark."</small> }
   </div>
+}
+
+// A held Enter would click again and again, and each click would count as a press of its own.
+fn repeat_undo(event: KeyEvent) {
+  if event.key == "Enter" and event.repeat {
+    event.prevent_default()
+    studio.undo(is_repeat: true)
+  }
 }
 
 fn explain(tool: Tool) -> Text {
