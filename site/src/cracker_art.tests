@@ -177,3 +177,30 @@ fn advice_top(tab: BrowserTab) -> F64 {
   sheet = tab.bounding_box(paper)
   (tab.bounding_box(css("#advice")).y - sheet.y) * 720.0 / sheet.height
 }
+
+test "in a wide window, the advice about neglect hides neither flag, and doesn't shift the paper" {
+  set_time_limit(5m)
+  tab = open_blank_sheet()
+  (width, height) = each((1600, 820), (1366, 768))
+  tab.resize(width, height)
+  draw(tab, "Scent", [(360, 640), (200, 600)])
+  draw(tab, "Fence", [(0, 400), (700, 400)])
+  for spot in [(300, 20), (340, 175)] { draw(tab, "Cracker", [spot]) }
+  place = tab.bounding_box(paper)
+
+  advice = css("#advice p")
+  tab.click("5×")
+  tab.click("Release the ants")
+  wait(1s)
+  expect tab.texts(role(:timer)) == ["0:05"] and tab.texts(advice) == []
+  expect tab.bounding_box(paper) == place
+
+  wait(8s)
+  expect tab.texts(role(:timer)) == ["0:45"] and tab.has_text(advice, "neglecting a cracker")
+  expect not tab.bounding_box(advice).overlaps(place) and tab.bounding_box(paper) == place
+  expect shows_flag(tab, 321, 41) and shows_flag(tab, 361, 196)
+  for target in [advice, paper, "Pause"] {
+    box = tab.bounding_box(target)
+    expect box.y >= 0.0 and box.y + box.height <= F64(height)
+  }
+}
