@@ -100,3 +100,36 @@ test "on a phone, the advice covers none of the paper, and doesn't shift it" {
   expect tab.has_text(css("#advice"), "The nest is fenced in")
   expect is_advice_in_the_clear(tab) and tab.bounding_box(paper) == place
 }
+
+// These are on both sides of the change of layout. In the wide ones, the paper's size is set by the
+// width or by the height, and its controls take one line or two.
+const windows = [
+  (320, 740), (600, 900), (1087, 800), (1088, 800), (1280, 720), (1366, 657), (1366, 570),
+  (1366, 768), (1600, 820), (2560, 1300),
+]
+
+test "in any window, the advice is in view and off the paper, and the paper stays where it is" {
+  set_time_limit(5m)
+  tab = open_blank_sheet()
+  tab.click("Castle")
+  wait(1s)
+  tab.click("Pause")
+  expect tab.count(css("#advice p")) == 0
+  places = windows.map(((width, height)) => {
+    tab.resize(width, height)
+    tab.bounding_box(paper)
+  })
+
+  // This brings on the longest advice.
+  draw(tab, "Fence", [(300, 580), (420, 580), (420, 700), (300, 700), (300, 580)])
+  expect tab.has_text(css("#advice"), "The nest is fenced in")
+  for index, (width, height) in windows {
+    tab.resize(width, height)
+    advice = tab.bounding_box(css("#advice p"))
+    expect tab.bounding_box(paper) == places[index] and not advice.overlaps(places[index])
+    expect advice.y >= 0.0 and not tab.overflows_horizontally(css("html"))
+
+    controls = tab.bounding_box(css(".easel .row"))
+    if width >= 1088 { expect controls.y + controls.height <= F64(height) }
+  }
+}
