@@ -46,8 +46,8 @@ To draw with a keyboard, Tab to the paper. The arrows move a nib, by less if Shi
 Space or Enter presses it down or lifts it. The nib goes to the nest whenever that changes place.
 **How it works** lists the keys for the rest.
 
-On a phone, or in any window that's narrow enough for the one-column layout, the advice has a place
-of its own off the paper, which is kept for it while there's none.
+At every width, the advice has a place of its own above the paper, which is kept for it while there's
+none.
 
 ## The rules
 
@@ -280,7 +280,7 @@ view, and not again after a reload.
 
 **The rest is only tested:** that useful lines grow stronger and neglected ones fade (on a few
 drawings and seeds), that corners are cut (on one drawing, over 40 seeds), a portrait's colors and
-percentages, the controls, and the layout on a phone.
+percentages, the controls, and the layout.
 
 ## The code
 

@@ -6,7 +6,7 @@
     "tools easel strip" auto
     "starters easel strip" auto
     "ledger easel strip" 1fr
-    / 16rem minmax(0, max(28rem, 100dvh - 6.25rem)) 17.5rem;
+    / 16rem minmax(0, max(28rem, 100dvh - 7.75rem)) 17.5rem;
   justify-content: center;
   gap: 1.1rem 1.5rem;
   min-height: 100dvh;

@@ -18,7 +18,7 @@ test "a press puts down one cracker, unless it's too near another or the packet 
   tab = open_blank_sheet()
 
   // At this size, the screen has one pixel for each of the paper's.
-  tab.resize(1600, 820)
+  tab.resize(1600, 844)
   draw(tab, "Cracker", [(100, 100)])
   expect not tab.is_visible(too_close)
   draw(tab, "Cracker", [(139, 100)])
@@ -157,7 +157,6 @@ test "a neglected cracker is flagged, even in a corner, and the advice says what
   tab.click("Release the ants")
   wait(7750ms)
   expect tab.texts(role(:timer)) == ["0:38"] and tab.texts(advice) == []
-  expect 0.0 < advice_top(tab) < 30.0
   expect not shows_flag(tab, 23, 121) and not shows_flag(tab, 696, 23)
 
   wait(500ms)
@@ -165,17 +164,11 @@ test "a neglected cracker is flagged, even in a corner, and the advice says what
     == ["The ants are neglecting a cracker. Draw a line from it to their traffic."]
   expect shows_flag(tab, 23, 121) and shows_flag(tab, 696, 23)
 
-  // The advice has moved below the flags, and on a phone it stays off the paper.
-  expect advice_top(tab) > 121.0 + 14.0
-  tab.resize(340, 800)
-  advice_box = tab.bounding_box(advice)
-  expect advice_box.y + advice_box.height <= tab.bounding_box(paper).y
-}
-
-// In the paper's pixels.
-fn advice_top(tab: BrowserTab) -> F64 {
-  sheet = tab.bounding_box(paper)
-  (tab.bounding_box(css("#advice")).y - sheet.y) * 720.0 / sheet.height
+  for (width, height) in [(1280, 720), (340, 800)] {
+    tab.resize(width, height)
+    advice_box = tab.bounding_box(advice)
+    expect advice_box.y + advice_box.height <= tab.bounding_box(paper).y
+  }
 }
 
 test "in a wide window, the advice about neglect hides neither flag, and doesn't shift the paper" {

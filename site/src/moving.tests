@@ -10,7 +10,7 @@ const fenced_off = "The nest can't cross a fence. Erase a gap first."
 // At this size, the screen has one pixel for each of the paper's.
 fn open_full_size() -> BrowserTab {
   tab = open_blank_sheet()
-  tab.resize(1600, 820)
+  tab.resize(1600, 844)
   tab
 }
 

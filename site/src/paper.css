@@ -1,4 +1,4 @@
-.board { position: relative; isolation: isolate }
+.board { container-type: inline-size; isolation: isolate }
 .paper { position: relative; overflow: clip; border-radius: 4px; box-shadow: var(--paper-shadow) }
 
 canvas {
@@ -22,23 +22,19 @@ canvas {
   pointer-events: none;
 }
 
-#advice { position: absolute; z-index: 1; inset: 0.75rem 0.75rem auto; pointer-events: none }
-#advice.lowered { top: 25% }
+/* The advice goes above the paper. Its height is fixed, so that the paper never shifts, and a line
+   too many would spill upward. The type follows the paper's width, so that two lines are small. */
+#advice { display: grid; align-content: end; height: 2.1rem; margin: -0.6rem 0 0.4rem }
 
 #advice p {
-  width: fit-content;
-  margin: 0 auto;
-  padding: 0.3rem 0.9rem;
-  border-radius: 1rem;
-  background: #f7efdecc;
-  color: #a5321c;
-  font: italic clamp(0.85rem, 2.5vw, 1.1rem) var(--font-heading);
+  margin: 0;
+  color: #ffb59f;
+  font: italic clamp(0.85rem, 2.65cqi, 1.1rem) var(--font-heading);
   text-align: center;
+  text-wrap: balance;
 }
 
-/* A small paper has no room for the advice, so it goes above. Its height is fixed, so that the
-   paper never shifts, and a line too many would spill upward. */
-@media (width < 68rem) {
-  #advice { position: static; display: grid; align-content: end; height: 2.1rem; margin: -0.6rem 0 0.4rem }
-  #advice p { padding: 0; background: none; color: #ffb59f; text-wrap: balance }
+/* Here it's at the top of the page, and borrows from the margin to leave the paper more room. */
+@media (68rem <= width) {
+  #advice { margin-top: -1rem }
 }

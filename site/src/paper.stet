@@ -7,18 +7,12 @@ import ./sheet { eraser_radius }
 import ./studio
 import ./words
 
-// Where the advice lies on the paper, it could cover the flag of a cracker this near the top.
-const advice_depth = 140.0
-
 pub view Paper() {
   var pointer: Spot? = none
   live advice = words.advice(studio.sheet, studio.has_lines)
-  live has_flag_at_top = studio.sheet.crackers.all.any(
-    cracker => cracker.spot.pixels().1 < advice_depth and studio.sheet.is_neglected(cracker)
-  )
 
   <div class="board">
-    <div id="advice" role="status" class.lowered={@has_flag_at_top}>
+    <div id="advice" role="status">
       if @advice is some(advice) { <p>{advice}</p> }
     </div>
     <div class="paper">

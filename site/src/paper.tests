@@ -20,7 +20,7 @@ test "each tool makes the same mark from the keyboard as it does from the pointe
   tab = open_blank_sheet()
 
   // At this size, the screen has one pixel for each of the paper's.
-  tab.resize(1600, 820)
+  tab.resize(1600, 844)
   for tool in Tool.all {
     before = tab.stored(:local, "sketch")
     tab.click(tool.label)
