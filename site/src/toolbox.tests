@@ -1,5 +1,5 @@
-import test_tabs { BrowserTab, open_blank_tab }
-import ./doodling { paper }
+import test_tabs { BoundingBox, BrowserTab, css, open_blank_tab }
+import ./doodling { draw, paper }
 
 with test_tabs
 
@@ -23,4 +23,38 @@ test "on a phone, tapping a tool doesn't move the paper" {
       expect tab.bounding_box(paper) == place
     }
   }
+}
+
+// The paper's place at each width, once it's been checked that the tool's explanation is all there.
+fn paper_at_each(tab: BrowserTab, widths: [Int], tool: Tool) -> List<BoundingBox> {
+  explanation = css("p", text: explain(tool))
+  widths.map(width => {
+    tab.resize(width, 760)
+    (words, above, below) =
+      (tab.bounding_box(explanation), tab.bounding_box("Nest"), tab.bounding_box("Undo"))
+    expect above.y + above.height <= words.y and words.y + words.height <= below.y
+    expect 0.0 <= words.x and words.x + words.width <= F64(width)
+    tab.bounding_box(paper)
+  })
+}
+
+test "by touch or mouse, at any width, each tool is explained whole and the paper stays still" {
+  set_time_limit(10m)
+  tab = open_blank_sheet_on(each(true, false))
+
+  // The toolbox stops growing at about 700, and moves beside the paper at 1088.
+  widths = List.filled_by(20, step => 320 + 20 * step) + [1087, 1088, 1600]
+  places = paper_at_each(tab, widths, :scent)
+  for tool in Tool.all[1..] {
+    tab.click(tool.label)
+    expect tab.texts(css(".toolbox p")) == [explain(tool)]
+    expect paper_at_each(tab, widths, tool) == places
+  }
+
+  // Nor does the hint beside Undo move it.
+  draw(tab, "Crumbs", [(100, 100)])
+  tab.click("Release the ants")
+  expect tab.is_visible("Rewind to undo a mark.")
+  tab.click("Nest")
+  expect paper_at_each(tab, widths, :nest) == places
 }
