@@ -47,7 +47,7 @@ Space or Enter presses it down or lifts it. The nib goes to the nest whenever th
 **How it works** lists the keys for the rest.
 
 At every width, the advice has a place of its own above the paper, which is kept for it while there's
-none.
+none. Choosing a tool doesn't move the paper either, by touch or mouse, from 320 pixels wide up.
 
 ## The rules
 

@@ -19,9 +19,8 @@
   .tools button :global(svg) { width: 1.15rem; height: 1.15rem }
 }
 
-/* There's room for the longest explanation, so that choosing a tool doesn't move the paper. */
-p { min-height: 3lh; margin: 0.6rem 0 0.5rem }
-
-@media (23rem <= width < 68rem) {
-  p { min-height: 2lh }
-}
+/* The explanations lie on top of each other, so there's always room for the longest, whatever the
+   type and the width, and choosing a tool doesn't move the paper. */
+.explanations { display: grid; margin: 0.6rem 0 0.5rem }
+.explanations p { grid-area: 1 / 1; margin: 0; visibility: hidden }
+.explanations p.chosen { visibility: visible }

@@ -24,7 +24,11 @@ pub view Toolbox() {
       </button>
     }
   </div>
-  <p class="muted">{explain(studio.tool)}</p>
+  <div class="explanations">
+    for tool in Tool.all {
+      <p class="muted" class.chosen={studio.tool == tool}>{explain(tool)}</p>
+    }
+  </div>
   <div class="row">
     <button
       class="icon small"
