@@ -10,11 +10,6 @@ It's a web page written in Stet, whose pages are experimental. It has been tried
     stet prove
     stet release        # writes the site to site/dist
 
-## A question for the owner
-
-Should the nest be able to jump a closed fence? It can't now, even before the release, since that
-would break the rules for fences. The doodler is told to erase a gap first.
-
 ## How to use it
 
 The page opens on a cat that the ants are already at work on. Add to it, or press **Draw your own**.
@@ -136,9 +131,9 @@ move is a mark, and a new colony starts where the nest was last put.
 
 **The nest isn't moved to less than 30 pixels from the paper's edge, or into or out of a pen.**
 Such a press is refused with its reason, and isn't a mark. If both apply, the reason is the edge.
-The limit on pens wasn't asked for. Without it, a move would take the nest's ants and crumbs through
-a fence, or end the shelter of a detail that's fenced off. It applies before the release too. A fence
-with any way round it is no obstacle, so erasing a gap lets the nest through.
+Without the limit on pens, a move would take the nest's ants and crumbs through a fence, or end the
+shelter of a detail that's fenced off. It applies before the release too. A fence with any way round
+it is no obstacle, so erasing a gap lets the nest through.
 - Proved: a move is refused just when it would break one of those limits, which reason it gets, and
   that it then changes nothing.
 
