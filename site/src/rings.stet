@@ -124,7 +124,6 @@ proof fn joins_do_not_leak(
 
   leaks_only_at_its_ends(trail, max(pass - 1, 0), fences)
   segment = trail.segment_at(pass)
-  prove fences.runs_along(segment)
   prove fences.is_unbroken(
     Post.nearest(segment.from),
     Post.nearest(segment.to),
