@@ -2,7 +2,6 @@
 import crc
 import router
 import storage
-import tab
 import widgets/dialog
 import widgets/toasts
 import ./album { Album, Draft, is_sitting_time }
@@ -97,8 +96,10 @@ task guard_unsaved_work {
 }
 
 task report_unreadable {
-  run while tab.visible
   restart on @shelf.is_unreadable, @shelf.value.unreadable
+
+  // It's said only once, so it waits until someone can see it.
+  while not Window.is_visible() { _ = await Window.next_frame() }
 
   texts: List<Text> = if @shelf.is_unreadable and Storage.get(:local, shelf_key) is some(text) {
     [text]

@@ -1,6 +1,6 @@
 // What the page does when the browser has a drawing that it can't read.
 import test_tabs { BrowserTab, open_blank_tab, wait }
-import ./doodling { draw, ledger }
+import ./doodling { draw, ledger, wait_for_frame }
 
 with test_tabs
 
@@ -65,11 +65,13 @@ test "each unreadable drawing that another tab stores is reported once, when thi
     tab.store(:local, "sketch", shelf_of(drawings))
     wait(20s)
     tab.show()
+    wait_for_frame()
     expect tab.is_visible(warning)
 
     wait(20s)
     tab.hide()
     tab.show()
+    wait_for_frame()
     expect not tab.is_visible(warning)
   }
 }
