@@ -41,8 +41,8 @@ To draw with a keyboard, Tab to the paper. The arrows move a nib, by less if Shi
 Space or Enter presses it down or lifts it. The nib goes to the nest whenever that changes place.
 **How it works** lists the keys for the rest.
 
-At every width, the advice has a place of its own above the paper, which is kept for it while there's
-none. Choosing a tool doesn't move the paper either, by touch or mouse, from 320 pixels wide up.
+At every width, the advice has a place of its own above the paper, which is kept for it while
+there's none. Choosing a tool doesn't move the paper, by touch or mouse, from 320 pixels wide up.
 
 ## The rules
 
@@ -156,16 +156,16 @@ as part of the same mark, however quickly the hand moved. A saved drawing opens 
 - A drag that ends less than 36 pixels from its start, having been more than half as far again, is
   closed from its end.
 - Any other drag that goes more than 54 pixels from its start, and later passes less than 36 from
-  it, gets one straight *join*, from the start to where it passed nearest, or to the first such place
-  in a tie. The tail stays. The join ends on the fence itself, so it may be a few pixels from where
-  the hand was.
+  it, gets one straight *join*, from the start to where it passed nearest, or to the first such
+  place in a tie. The tail stays. The join ends on the fence itself, so it may be a few pixels from
+  where the hand was.
 - Proved: a join is found just when the drag meets those limits, and runs to the start from the
-  fence of the nearest pass, between two spots where the hand was seen. It becomes part of the mark,
-  unless the fence ends at its own start.
+  fence of the nearest pass, between two spots where the hand was seen. Unless the fence ends at its
+  own start, the join becomes part of the mark, and the tail stays.
 - Proved: once the drag and its join are built, their ring shelters whichever side of it the nest
   isn't on, wherever the tail goes.
 - Only tested: when a drag is closed from its end, where on the nearest pass the join lands, that
-  the tail stays and nothing else is added, and that the page builds it all.
+  nothing else is added, and that the page builds it all.
 
 **A fence that ends within 12 pixels of the paper's edge is carried to it.**
 When the drag ends, each such end goes straight to the nearest edge, or to the left or right one in
@@ -173,7 +173,8 @@ a tie, as part of the same mark. A ring that's closed from its end gets no such 
 does a press without a drag. A ring with a join does. A saved drawing opens as it was.
 - Proved: unless a fence ends at its own start, each such end is carried like that, and the rest of
   the drag is kept. Other tools' marks are left as they are.
-- Only tested: that a ring which is closed from its end is left alone, and that the page builds the addition.
+- Only tested: that a ring which is closed from its end is left alone, and that the page builds the
+  addition.
 
 **No crumb goes through a fence.**
 - Proved: a tick leaves each pen with as many crumbs as it had, counting those on the ground, in
@@ -242,8 +243,8 @@ mark ends, so it has the present nest. Each picture shows its crackers, small.
 It works while the ants are in the nest, however many marks there are and whenever they were made,
 and stops at a blank sheet or a sample's own marks. A held Ctrl+Z, or a held Enter on the button,
 doesn't repeat onto marks from before the drawing was opened, even ones that Redo has brought back.
-Each of those takes a press of its own. Redo lasts until the next mark, or until a drawing is opened.
-"Rewind to undo a mark." shows just while the ants are out and there's a mark to take back.
+Each of those takes a press of its own. Redo lasts until the next mark, or until a drawing is
+opened. "Rewind to undo a mark." shows just while the ants are out and there's a mark to take back.
 - Proved: a press of Undo takes back just the latest mark, unless only a sample's are left, and a
   repeat does so just when that mark is newer than the opening. Redo brings back the latest that was
   taken. Nothing changes the marks that were found to be a sample's.
@@ -292,4 +293,5 @@ It's all in site/src.
 
 It uses Stet's look, icons, dialog, toasts, tooltips and shortcuts. It leaves out extra/zoomable,
 because a drag on the paper has to draw, and the strip's preview only needs to scroll sideways. It
-leaves out extra/undo, which keeps a whole copy for each step, and only since the drawing was opened.
+leaves out extra/undo, which keeps a whole copy for each step, and knows nothing from before a
+reload.

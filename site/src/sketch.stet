@@ -129,6 +129,12 @@ pub fn Mark.finish(edit self, trail: Mark) -> List<Segment> {
     @segment_at(1) == segment and result.has(segment)
   }
 
+  // The whole drag is kept, after whatever was put before it.
+  spec lead = first + (if carried_to_edge(old @start) == old @start { 0 } else { 1 })
+  claim if @tool == :fence and @end() != old @start {
+    every index in 0..=(old @points).size { @corner(lead + index) == (old self).corner(index) }
+  }
+
   claim @tool == old @tool
   claim if @tool != :fence { identical(self, old self) and result.is_empty() }
 
