@@ -275,6 +275,11 @@ fn Sheet.erase(edit self, segment: Segment) {
     if cell.is_at_border_of(@is_sheltered) { has_opened_shelter = true }
   }
 
+  // Taking rails down makes no new pen.
+  prove every pen: List<Bool> {
+    if @fences.surrounds(pen) { (old @fences).surrounds(pen) }
+  }
+
   // The ants don't wait for the mark to end before they walk in.
   if has_opened_shelter { @is_sheltered = @fences.cut_off_from(@colony.nest.cell()) }
 
