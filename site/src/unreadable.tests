@@ -88,3 +88,16 @@ test "a save keeps unreadable text that its tab hadn't heard of, and any that wa
   tab.reload()
   expect ledger(tab)[3] == 1000 and texts.all(text => is_in_storage(tab, text))
 }
+
+test "discarding the last readable drawing leaves the unreadable one, word for word" {
+  set_time_limit(3m)
+  tab = open_with(shelf_of([drawing("crumbs", 1), drawing("honey", 1)]))
+  expect ledger(tab)[3] == 250 and tab.is_visible(warning)
+  tab.click("Draw your own")
+  expect tab.is_visible("Discard this drawing and its portraits?")
+  tab.click("Discard")
+  expect tab.stored(:local, "sketch") == shelf_of([drawing("honey", 1)])
+
+  tab.reload()
+  expect ledger(tab) == [1305, 177, 18, 1500] and not tab.is_visible(warning)
+}
