@@ -1,14 +1,17 @@
 // The drawings that the browser remembers, with the one that was last worked on at the end. All
-// tabs share it, so there can be one from each.
+// tabs share it, so there can be one from each. This is the list and its text, and storing.stet
+// keeps it in the browser.
 import json { Json, RawJson }
 import ./sketch { Sketch }
+
+const stored_version = 2
 
 // An unreadable drawing may be a later version's, so it's kept as it was written.
 pub data Shelf { sketches: List<Sketch> = [], unreadable: List<RawJson> = [] }
 
 pub Shelf is Json {
   is_saved = true
-  version = 2
+  version = stored_version
   skip unreadable
 
   fn upgrade(take old: Sketch) -> Shelf {
@@ -17,7 +20,7 @@ pub Shelf is Json {
 }
 
 // A Shelf's JSON, in which both kinds of drawing share one list, and none has been read yet.
-data Stored is Json { stet_version: Int where it == 2, sketches: List<RawJson> }
+data Stored is Json { stet_version: Int where it == stored_version, sketches: List<RawJson> }
 
 // It's none only if the text isn't even a list of drawings. The slot then keeps a copy of it.
 pub fn read_shelf(text: Str) -> Shelf? {
@@ -50,7 +53,7 @@ pub fn write_shelf(shelf: Shelf) -> Text {
   // Encoding a Stored would take the spaces out of an unreadable drawing.
   unreadable = shelf.unreadable.map(drawing => Text(drawing.text()))
   drawings = unreadable + shelf.sketches.map(sketch => json.encode(sketch))
-  `{"stet_version":2,"sketches":[` + drawings.join(",") + "]}"
+  "\{\"stet_version\":{stored_version},\"sketches\":[{drawings.join(",")}]}"
 }
 
 // A tab has changed its drawing from `before` to `after`, or discarded it if that's none.

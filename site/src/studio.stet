@@ -1,7 +1,5 @@
 // The page's state, and everything that a doodler can do to it.
-import crc
 import router
-import storage
 import widgets/dialog
 import widgets/toasts
 import ./album { Album, Draft, is_sitting_time }
@@ -12,8 +10,8 @@ import ./nest { refusal_to_move }
 import ./portrait { Portrait }
 import ./samples { Sample }
 import ./sheet { Sheet }
-import ./shelf { Shelf, read_shelf, write_shelf }
 import ./sketch { Mark, Sketch, Tool }
+import ./storing
 import ./words
 
 // A hidden tab gets no frames, and the colony doesn't try to make up for a gap longer than this.
@@ -21,11 +19,6 @@ const longest_frame_ms = 250.0
 
 // The first screen opens this far into a run, so that there's already a picture to see.
 const head_start_seconds = 14
-
-const shelf_key = "sketch"
-
-// This has a checksum of each unreadable text that the doodler has been told about.
-const reported_key = "sketch.reported"
 
 pub table Speed | times: Int {
   stroll        | 1
@@ -39,9 +32,7 @@ pub type Hand = pointer(id: Int) | keyboard
 // moves, and the trail has them all.
 data Stroke { hand: Hand, mark: Mark, trail: Mark }
 
-live shelf = storage.slot(shelf_key, Shelf {}, from_text: read_shelf, to_text: write_shelf)
-
-var history = History(@shelf.value.sketches.last() else Sample.cat.sketch())
+var history = History(storing.shelf.sketches.last() else Sample.cat.sketch())
 live sketch = @history.sketch
 pub var sheet = opening_sheet(@sketch)
 pub var tool = Tool.scent
@@ -67,12 +58,12 @@ pub live drawing_hand = @stroke?.hand
 pub live is_released = @is_running or @sheet.ticks > 0
 pub live has_lines = @original.drawn.levels.any(level => level > 0.0)
 pub live is_own_work = @history.has_own_marks()
-live is_on_shelf = @shelf.value.sketches.has(@sketch)
-pub live has_other_drawing = @shelf.value.oldest_besides(@sketch) is not none
+live is_on_shelf = storing.shelf.sketches.has(@sketch)
+pub live has_other_drawing = storing.shelf.oldest_besides(@sketch) is not none
 
 live has_unsaved_work = @has_unsaved_portraits
   or @drawing_hand is not none
-  or (@is_own_work and (@shelf.has_failed or not @is_on_shelf))
+  or (@is_own_work and (storing.has_failed or not @is_on_shelf))
 
 // Once the ants are out, a pinch can't be taken back, since they may have carried some of it off.
 pub live can_undo = not @is_released and @is_own_work
@@ -93,28 +84,6 @@ task guard_unsaved_work {
   run while @has_unsaved_work
 
   await router.ask_before_leaving("Discard what hasn't been saved?")
-}
-
-task report_unreadable {
-  restart on @shelf.is_unreadable, @shelf.value.unreadable
-
-  // It's said only once, so it waits until someone can see it.
-  while not Window.is_visible() { _ = await Window.next_frame() }
-
-  texts: List<Text> = if @shelf.is_unreadable and Storage.get(:local, shelf_key) is some(text) {
-    [text]
-  } else {
-    @shelf.value.unreadable.map(drawing => drawing.json())
-  }
-
-  checksums = texts.map(text => crc.crc32(0, text).hex(8))
-  reported = Storage.get(:local, reported_key) else ""
-  if checksums.any(checksum => not reported.contains(checksum)) {
-    toasts.show("A saved drawing couldn't be opened.", kind: :warning)
-  }
-
-  // If there's no room for this, the doodler is just told again.
-  _ = Storage.set(:local, reported_key, if texts.is_empty() { none } else { checksums.join(" ") })
 }
 
 task keep_time {
@@ -193,7 +162,7 @@ pub action start_from(sample: Sample?) {
   has_work = @is_own_work or @has_unsaved_portraits
   if has_work and not await may_discard("this drawing and its portraits") { return }
 
-  if @is_on_shelf { revise_shelf(@sketch, none) }
+  if @is_on_shelf { storing.revise(@sketch, none) }
   @history = History(sample?.sketch() else Sketch.blank())
   @tool = :scent
   lay_out()
@@ -207,7 +176,7 @@ pub action open_other_drawing() {
   finish_stroke()
   if @has_unsaved_work and not await may_discard("what hasn't been saved") { return }
 
-  other = @shelf.value.oldest_besides(@sketch) else return
+  other = storing.shelf.oldest_besides(@sketch) else return
   @history = History(other)
   remember(@sketch)
   lay_out()
@@ -215,10 +184,8 @@ pub action open_other_drawing() {
 
 // Saves the drawing in place of its earlier version. A blank sheet or a sample isn't worth keeping.
 fn remember(before: Sketch) {
-  revise_shelf(before, if @is_own_work { @sketch } else { none })
+  storing.revise(before, if @is_own_work { @sketch } else { none })
 }
-
-fn revise_shelf(before: Sketch, after: Sketch?) { @shelf.change(it => it.revise(before, after)) }
 
 fn may_discard(what: Str) -> Bool {
   await dialog.confirm("Discard {what}?", accept: "Discard", decline: "Keep", is_destructive: true)
