@@ -22,7 +22,13 @@ pub spec fn Draft.shows(self, sheet: Sheet) -> Bool {
     and @revision == @portrait.revision()
 }
 
-pub type Album { pub readonly drafts: List<Draft> = [] }
+pub type Album {
+  pub readonly drafts: List<Draft> = [],
+  // This is true from when a portrait that the doodler would miss is added, until the strip is
+  // saved or its last portrait is removed.
+  pub readonly is_unsaved: Bool = false,
+}
+  claim if @drafts.is_empty() { not @is_unsaved }
   claim @drafts.size <= most_drafts
   claim every index in 1..@drafts.size { @drafts[index - 1].ticks < @drafts[index].ticks }
   // A portrait stays as it was taken, until it's removed.
@@ -39,23 +45,31 @@ pub fn Album.can_add(self, ticks: Int) -> Bool {
   not @is_full() and ticks > (@drafts.last()?.ticks else 0)
 }
 
-pub fn Album.add(edit self, sheet: Sheet) -> Bool {
-  claim result == old @can_add(sheet.ticks)
-  claim @drafts.size == old @drafts.size + (if result { 1 } else { 0 })
-  claim if result { @drafts[@drafts.size - 1].shows(sheet) }
+pub fn Album.add(edit self, sheet: Sheet, would_be_missed: Bool) {
+  spec is_added = old @can_add(sheet.ticks)
+  claim @drafts.size == old @drafts.size + (if is_added { 1 } else { 0 })
+  claim if is_added { @drafts[@drafts.size - 1].shows(sheet) }
+  claim @is_unsaved == (old @is_unsaved or (is_added and would_be_missed))
 
-  if not @can_add(sheet.ticks) { return false }
+  if not @can_add(sheet.ticks) { return }
 
   portrait = Portrait.of_colony(sheet)
   revision = portrait.revision()
   @drafts.push(Draft { ticks: sheet.ticks, portrait: Frozen.of(portrait), revision })
-  true
+  if would_be_missed { @is_unsaved = true }
 }
 
 pub fn Album.remove(edit self, ticks: Int) {
   claim identical(@drafts, (old @drafts).filter(draft => draft.ticks != ticks))
+  claim @is_unsaved == (old @is_unsaved and not @drafts.is_empty())
 
   if @drafts.find_where(draft => draft.ticks == ticks) is some(index) { _ = @drafts.remove(index) }
+  if @drafts.is_empty() { @is_unsaved = false }
+}
+
+// Another portrait may have been taken while the strip was being looked at.
+pub fn Album.note_saved(edit self, saved: [Draft]) {
+  if saved.last()?.ticks == @drafts.last()?.ticks { @is_unsaved = false }
 }
 
 pub fn is_sitting_time(ticks: Int) -> Bool {

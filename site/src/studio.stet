@@ -41,9 +41,6 @@ var stroke: Stroke? = none
 pub var original = Frozen.of(Portrait.of_original(@sheet))
 pub var album = Album()
 
-// Portraits that were taken of a sample without being asked for aren't worth a question.
-var has_unsaved_portraits = false
-
 pub var is_running =
   @sheet.ticks > 0 and not Window.matches_media("(prefers-reduced-motion: reduce)")
 
@@ -61,7 +58,7 @@ pub live is_own_work = @history.has_own_marks()
 live is_on_shelf = storing.shelf.sketches.has(@sketch)
 pub live has_other_drawing = storing.shelf.oldest_besides(@sketch) is not none
 
-live has_unsaved_work = @has_unsaved_portraits
+live has_unsaved_work = @album.is_unsaved
   or @drawing_hand is not none
   or (@is_own_work and (storing.has_failed or not @is_on_shelf))
 
@@ -105,24 +102,14 @@ task keep_time {
 fn tick() {
   @sheet.tick()
   @changes += 1
-  if is_sitting_time(@sheet.ticks) and @album.add(@sheet) and @is_own_work {
-    @has_unsaved_portraits = true
-  }
+
+  // A portrait that was taken of a sample without being asked for isn't worth a question.
+  if is_sitting_time(@sheet.ticks) { @album.add(@sheet, would_be_missed: @is_own_work) }
 }
 
-pub fn take_portrait() {
-  if @album.add(@sheet) { @has_unsaved_portraits = true }
-}
-
-pub fn remove_portrait(ticks: Int) {
-  @album.remove(ticks)
-  if @album.drafts.is_empty() { @has_unsaved_portraits = false }
-}
-
-// Another portrait may have been taken while the strip was being looked at.
-pub fn note_saved(drafts: [Draft]) {
-  if drafts.last()?.ticks == @album.drafts.last()?.ticks { @has_unsaved_portraits = false }
-}
+pub fn take_portrait() { @album.add(@sheet, would_be_missed: true) }
+pub fn remove_portrait(ticks: Int) { @album.remove(ticks) }
+pub fn note_saved(drafts: [Draft]) { @album.note_saved(drafts) }
 
 pub fn toggle_running() { @is_running = not @is_running }
 pub fn set_speed(chosen: Speed) { @speed = chosen }
@@ -136,7 +123,7 @@ pub action rewind() {
   skip if running
 
   finish_stroke()
-  if not @has_unsaved_portraits or await may_discard("the unsaved portraits") { lay_out() }
+  if not @album.is_unsaved or await may_discard("the unsaved portraits") { lay_out() }
 }
 
 // Lays the sketch out afresh, for a new colony that's waiting to be released.
@@ -144,7 +131,6 @@ fn lay_out() {
   @sheet = Sheet(@sketch, Random.below(1_000_000))
   @is_running = false
   @album = Album()
-  @has_unsaved_portraits = false
   show_sketch()
 }
 
@@ -159,7 +145,7 @@ pub action start_from(sample: Sample?) {
   skip if running
 
   finish_stroke()
-  has_work = @is_own_work or @has_unsaved_portraits
+  has_work = @is_own_work or @album.is_unsaved
   if has_work and not await may_discard("this drawing and its portraits") { return }
 
   if @is_on_shelf { storing.revise(@sketch, none) }
