@@ -1,5 +1,6 @@
 // The ways to begin another drawing.
 import icons { Icon }
+import ./drawing
 import ./samples { Sample }
 import ./studio
 
@@ -8,7 +9,7 @@ pub view Starters() {
     <h2>"Start another"</h2>
     <button
       class="blank"
-      class.primary={studio.is_running and not studio.is_own_work}
+      class.primary={studio.is_running and not drawing.is_own_work}
       on.click={studio.start_from(none)}
     >
       <Icon name={icons.pencil}/>
@@ -17,7 +18,7 @@ pub view Starters() {
     for sample in Sample.all {
       <button class="small" on.click={studio.start_from(sample)}>{sample.label}</button>
     }
-    if studio.has_other_drawing {
+    if drawing.has_other {
       <button class="other small" on.click={studio.open_other_drawing()}>
         "Open another of your drawings"
       </button>

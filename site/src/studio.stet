@@ -4,14 +4,13 @@ import widgets/dialog
 import widgets/toasts
 import ./album { Album, Draft, is_sitting_time }
 import ./ant { ticks_per_second }
+import ./drawing
 import ./grid { Segment, Spot }
-import ./history { History }
 import ./nest { refusal_to_move }
 import ./portrait { Portrait }
 import ./samples { Sample }
 import ./sheet { Sheet }
 import ./sketch { Mark, Sketch, Tool }
-import ./storing
 import ./words
 
 // A hidden tab gets no frames, and the colony doesn't try to make up for a gap longer than this.
@@ -32,9 +31,7 @@ pub type Hand = pointer(id: Int) | keyboard
 // moves, and the trail has them all.
 data Stroke { hand: Hand, mark: Mark, trail: Mark }
 
-var history = History(storing.shelf.sketches.last() else Sample.cat.sketch())
-live sketch = @history.sketch
-pub var sheet = opening_sheet(@sketch)
+pub var sheet = opening_sheet(drawing.sketch)
 pub var tool = Tool.scent
 var stroke: Stroke? = none
 
@@ -54,18 +51,12 @@ pub var sketch_changes = 0
 pub live drawing_hand = @stroke?.hand
 pub live is_released = @is_running or @sheet.ticks > 0
 pub live has_lines = @original.drawn.levels.any(level => level > 0.0)
-pub live is_own_work = @history.has_own_marks()
-live is_on_shelf = storing.shelf.sketches.has(@sketch)
-pub live has_other_drawing = storing.shelf.oldest_besides(@sketch) is not none
-
-live has_unsaved_work = @album.is_unsaved
-  or @drawing_hand is not none
-  or (@is_own_work and (storing.has_failed or not @is_on_shelf))
+live has_unsaved_work = @album.is_unsaved or @drawing_hand is not none or drawing.is_unsaved
 
 // Once the ants are out, a pinch can't be taken back, since they may have carried some of it off.
-pub live can_undo = not @is_released and @is_own_work
-pub live can_undo_after_rewind = @is_released and @is_own_work
-pub live can_redo = not @is_released and @history.can_redo()
+pub live can_undo = not @is_released and drawing.is_own_work
+pub live can_undo_after_rewind = @is_released and drawing.is_own_work
+pub live can_redo = not @is_released and drawing.has_undone_marks
 
 // A doodler's own drawing opens with the ants still in their nest.
 fn opening_sheet(first: Sketch) -> Sheet {
@@ -104,7 +95,7 @@ fn tick() {
   @changes += 1
 
   // A portrait that was taken of a sample without being asked for isn't worth a question.
-  if is_sitting_time(@sheet.ticks) { @album.add(@sheet, would_be_missed: @is_own_work) }
+  if is_sitting_time(@sheet.ticks) { @album.add(@sheet, would_be_missed: drawing.is_own_work) }
 }
 
 pub fn take_portrait() { @album.add(@sheet, would_be_missed: true) }
@@ -128,7 +119,7 @@ pub action rewind() {
 
 // Lays the sketch out afresh, for a new colony that's waiting to be released.
 fn lay_out() {
-  @sheet = Sheet(@sketch, Random.below(1_000_000))
+  @sheet = Sheet(drawing.sketch, Random.below(1_000_000))
   @is_running = false
   @album = Album()
   show_sketch()
@@ -145,32 +136,22 @@ pub action start_from(sample: Sample?) {
   skip if running
 
   finish_stroke()
-  has_work = @is_own_work or @album.is_unsaved
+  has_work = drawing.is_own_work or @album.is_unsaved
   if has_work and not await may_discard("this drawing and its portraits") { return }
 
-  if @is_on_shelf { storing.revise(@sketch, none) }
-  @history = History(sample?.sketch() else Sketch.blank())
+  drawing.discard_for(sample?.sketch() else Sketch.blank())
   @tool = :scent
   lay_out()
   @is_running = sample is not none
 }
 
-// The drawing that's open now stays on the shelf.
 pub action open_other_drawing() {
   skip if running
 
   finish_stroke()
   if @has_unsaved_work and not await may_discard("what hasn't been saved") { return }
 
-  other = storing.shelf.oldest_besides(@sketch) else return
-  @history = History(other)
-  remember(@sketch)
-  lay_out()
-}
-
-// Saves the drawing in place of its earlier version. A blank sheet or a sample isn't worth keeping.
-fn remember(before: Sketch) {
-  storing.revise(before, if @is_own_work { @sketch } else { none })
+  if drawing.open_other() { lay_out() }
 }
 
 fn may_discard(what: Str) -> Bool {
@@ -180,19 +161,12 @@ fn may_discard(what: Str) -> Bool {
 // `is_repeat` is for a key that's being held down.
 pub fn undo(is_repeat: Bool = false) {
   finish_stroke()
-  before = @sketch
-  if @can_undo and @history.undo(is_repeat) { restore_version(before) }
+  if @can_undo and drawing.undo(is_repeat) { lay_out() }
 }
 
 pub fn redo() {
   finish_stroke()
-  before = @sketch
-  if @can_redo and @history.redo() { restore_version(before) }
-}
-
-fn restore_version(before: Sketch) {
-  remember(before)
-  lay_out()
+  if @can_redo and drawing.redo() { lay_out() }
 }
 
 pub fn pick_up(chosen: Tool) { @tool = chosen }
@@ -238,9 +212,7 @@ fn finish_stroke() {
   var mark = ended.mark
   for segment in mark.finish(ended.trail) { apply(mark.tool, segment) }
   @sheet.find_shelter()
-  before = @sketch
-  @history.add(mark)
-  remember(before)
+  drawing.add(mark)
   show_sketch()
 }
 
