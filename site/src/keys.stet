@@ -1,7 +1,10 @@
 // Keyboard shortcuts.
 import widgets/shortcuts { Command }
 import ./sketch { Tool }
+import ./hand
 import ./studio
+import ./timekeeping
+import ./undoing
 
 pub type Shortcut = pick_up(Tool) | run_or_pause | lamp | portrait | undo | redo
 
@@ -23,11 +26,11 @@ pub fn run(shortcut: Shortcut, event: KeyEvent) {
   if event.repeat and shortcut is not :undo | :redo { return }
 
   match shortcut {
-    :pick_up(tool) => studio.pick_up(tool)
-    :run_or_pause => studio.toggle_running()
+    :pick_up(tool) => hand.pick_up(tool)
+    :run_or_pause => timekeeping.toggle_running()
     :lamp => studio.toggle_lamp()
     :portrait => studio.take_portrait()
-    :undo => studio.undo(is_repeat: event.repeat)
-    :redo => studio.redo()
+    :undo => undoing.undo(is_repeat: event.repeat)
+    :redo => undoing.redo()
   }
 }

@@ -2,6 +2,7 @@
 import ./grid { Spot }
 import ./paper { percent }
 import ./sheet { eraser_radius }
+import ./hand
 import ./studio
 
 // In the paper's pixels.
@@ -11,8 +12,8 @@ const short_step = 4.0
 
 pub view Nib() {
   var spot = studio.sheet.colony.nest
-  live is_down = studio.drawing_hand == :keyboard
-  live radius = if studio.tool == :eraser { eraser_radius } else { nib_radius }
+  live is_down = hand.pressing == :keyboard
+  live radius = if hand.tool == :eraser { eraser_radius } else { nib_radius }
 
   // A key on the view would do this too, but would lose the focus when the nib moves the nest.
   task follow_nest {
@@ -31,7 +32,7 @@ pub view Nib() {
     step = if event.shift { short_step } else { long_step }
     (x, y) = @spot.pixels()
     @spot = Spot.from_pixels(x + across * step, y + down * step)
-    studio.drag(:keyboard, @spot)
+    hand.drag(:keyboard, @spot)
   }
 
   <button
@@ -41,9 +42,9 @@ pub view Nib() {
     style.left="{percent(@spot.pixels().0)}%"
     style.top="{percent(@spot.pixels().1)}%"
     style.width="{percent(2.0 * @radius)}%"
-    on.click={if @is_down { studio.lift(:keyboard) } else { studio.press(:keyboard, @spot) }}
+    on.click={if @is_down { hand.lift(:keyboard) } else { hand.press(:keyboard, @spot) }}
     on.keydown={hear_key(event)}
-    on.blur={studio.lift(:keyboard)}
+    on.blur={hand.lift(:keyboard)}
   ></button>
   <p id="nib-keys">"Arrows move, and Shift slows them. Space presses down or lifts."</p>
 }

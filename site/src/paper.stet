@@ -4,6 +4,7 @@ import ./grid { Spot, pixels_across }
 import ./nib { Nib }
 import ./scene { Scene }
 import ./sheet { eraser_radius }
+import ./hand
 import ./studio
 import ./words
 
@@ -21,19 +22,17 @@ pub view Paper() {
         role="img"
         aria-label="The paper, with the ants on it"
         on.mount={await keep_drawn(element)}
-        on.pointerdown={
-          if event.button == 0 { studio.press(:pointer(event.id), spot_under(event)) }
-        }
+        on.pointerdown={if event.button == 0 { hand.press(:pointer(event.id), spot_under(event)) }}
         on.pointermove={
           @pointer = spot_under(event)
-          studio.drag(:pointer(event.id), spot_under(event))
+          hand.drag(:pointer(event.id), spot_under(event))
         }
-        on.pointerup={studio.lift(:pointer(event.id))}
-        on.pointercancel={studio.lift(:pointer(event.id))}
+        on.pointerup={hand.lift(:pointer(event.id))}
+        on.pointercancel={hand.lift(:pointer(event.id))}
         on.pointerleave={@pointer = none}
       ></canvas>
       <Nib/>
-      if studio.tool == :eraser and @pointer is some(spot) {
+      if hand.tool == :eraser and @pointer is some(spot) {
         (x, y) = spot.pixels()
         <div
           class="eraser"

@@ -1,29 +1,35 @@
 // The controls under the paper, for the colony's time and for the lamp.
 import icons { Icon }
-import ./studio { Speed }
+import ./discarding
+import ./studio
+import ./timekeeping { Speed }
 import ./words { clock }
 
 pub view Playback() {
   live seconds = studio.sheet.seconds()
 
   <div class="row">
-    <button class="play" class.primary={not studio.is_running} on.click={studio.toggle_running()}>
-      if studio.is_running {
+    <button
+      class="play"
+      class.primary={not timekeeping.is_running}
+      on.click={timekeeping.toggle_running()}
+    >
+      if timekeeping.is_running {
         <Icon name={icons.pause}/>
         "Pause"
       } else {
         <Icon name={icons.play}/>
-        if studio.is_released { "Resume" } else { "Release the ants" }
+        if timekeeping.is_released { "Resume" } else { "Release the ants" }
       }
     </button>
-    <button class="ghost" disabled={not studio.is_released} on.click={studio.rewind()}>
+    <button class="ghost" disabled={not timekeeping.is_released} on.click={discarding.rewind()}>
       <Icon name={icons.skip_back}/>
       "Rewind"
     </button>
     <span role="timer" aria-label="Time spent editing">{clock(@seconds)}</span>
     <div class="segmented" role="group" aria-label="Speed">
       for speed in Speed.all {
-        <button aria-pressed={studio.speed == speed} on.click={studio.set_speed(speed)}>
+        <button aria-pressed={timekeeping.speed == speed} on.click={timekeeping.set_speed(speed)}>
           "{speed.times}×"
         </button>
       }

@@ -2,15 +2,16 @@
 import icons { Icon }
 import ./sheet { crumbs_per_pinch }
 import ./sketch { Tool }
-import ./studio
+import ./hand
+import ./undoing
 
 pub view Toolbox() {
   <div class="tools" role="group" aria-label="Tools">
     for tool in Tool.all {
       <button
         class="tool-{tool.name}"
-        aria-pressed={studio.tool == tool}
-        on.click={studio.pick_up(tool)}
+        aria-pressed={hand.tool == tool}
+        on.click={hand.pick_up(tool)}
       >
         match tool {
           :scent => <Icon name={icons.brush}/>
@@ -26,7 +27,7 @@ pub view Toolbox() {
   </div>
   <div class="explanations">
     for tool in Tool.all {
-      <p class="muted" class.chosen={studio.tool == tool}>{explain(tool)}</p>
+      <p class="muted" class.chosen={hand.tool == tool}>{explain(tool)}</p>
     }
   </div>
   <div class="row">
@@ -34,8 +35,8 @@ pub view Toolbox() {
       class="icon small"
       aria-label="Undo"
       data-tip="Undo"
-      disabled={not studio.can_undo}
-      on.click={studio.undo()}
+      disabled={not undoing.can_undo}
+      on.click={undoing.undo()}
       on.keydown={repeat_undo(event)}
     >
       <Icon name={icons.undo_2}/>
@@ -44,12 +45,12 @@ pub view Toolbox() {
       class="icon small"
       aria-label="Redo"
       data-tip="Redo"
-      disabled={not studio.can_redo}
-      on.click={studio.redo()}
+      disabled={not undoing.can_redo}
+      on.click={undoing.redo()}
     >
       <Icon name={icons.redo_2}/>
     </button>
-    if studio.can_undo_after_rewind { <small class="muted">"Rewind to undo a mark."</small> }
+    if undoing.can_undo_after_rewind { <small class="muted">"Rewind to undo a mark."</small> }
   </div>
 }
 
@@ -57,7 +58,7 @@ pub view Toolbox() {
 fn repeat_undo(event: KeyEvent) {
   if event.key == "Enter" and event.repeat {
     event.prevent_default()
-    studio.undo(is_repeat: true)
+    undoing.undo(is_repeat: true)
   }
 }
 

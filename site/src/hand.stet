@@ -1,0 +1,64 @@
+// The tool in the doodler's hand, and the mark that it's making.
+import widgets/toasts
+import ./grid { Spot }
+import ./nest { refusal_to_move }
+import ./sketch { Mark, Tool }
+import ./studio
+import ./words
+
+pub type Hand = pointer(id: Int) | keyboard
+
+// A mark that's still being made, and what's making it. The mark leaves out a slow hand's smallest
+// moves, and the trail has them all.
+data Stroke { hand: Hand, mark: Mark, trail: Mark }
+
+pub var tool = Tool.scent
+var stroke: Stroke? = none
+
+pub live pressing = @stroke?.hand
+
+pub fn pick_up(chosen: Tool) { @tool = chosen }
+
+// While one finger is drawing, any other is ignored, such as the side of a hand.
+pub fn press(hand: Hand, spot: Spot) {
+  if @pressing is some(:pointer(_)) and @pressing != hand { return }
+
+  finish_stroke()
+  if reason_to_refuse(spot) is some(reason) {
+    toasts.show(reason)
+    return
+  }
+
+  mark = Mark { tool: @tool, start: spot }
+  for segment in mark.segments() { studio.apply(mark.tool, segment) }
+  @stroke = Stroke { hand, mark, trail: mark }
+}
+
+fn reason_to_refuse(spot: Spot) -> Text? {
+  match @tool {
+    :cracker => words.explain_refusal(try studio.sheet.crackers.refusal_at(spot))
+    :nest => words.explain_nest_refusal(
+      try refusal_to_move(studio.sheet.colony.nest, spot, studio.sheet.fences)
+    )
+    :scent | :crumbs | :fence | :eraser => none
+  }
+}
+
+pub fn drag(hand: Hand, spot: Spot) {
+  if edit @stroke is some(stroke) and stroke.hand == hand {
+    stroke.trail.points.push(spot)
+    segment = stroke.mark.extend(spot) else return
+    studio.apply(stroke.mark.tool, segment)
+  }
+}
+
+pub fn lift(hand: Hand) {
+  if @pressing == hand { finish_stroke() }
+}
+
+pub fn finish_stroke() {
+  ended = @stroke.take() else return
+  var mark = ended.mark
+  for segment in mark.finish(ended.trail) { studio.apply(mark.tool, segment) }
+  studio.keep_mark(mark)
+}
