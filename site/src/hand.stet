@@ -1,16 +1,16 @@
 // The tool in the doodler's hand, and the mark that it's making.
 import widgets/toasts
+import ./drag { Drag }
 import ./grid { Spot }
 import ./nest { refusal_to_move }
-import ./sketch { Mark, Tool }
+import ./sketch { Tool }
 import ./studio
 import ./words
 
 pub type Hand = pointer(id: Int) | keyboard
 
-// A mark that's still being made, and what's making it. The mark leaves out a slow hand's smallest
-// moves, and the trail has them all.
-data Stroke { hand: Hand, mark: Mark, trail: Mark }
+// A mark that's still being made, and what's making it.
+data Stroke { hand: Hand, drag: Drag }
 
 pub var tool = Tool.scent
 var stroke: Stroke? = none
@@ -29,9 +29,9 @@ pub fn press(hand: Hand, spot: Spot) {
     return
   }
 
-  mark = Mark { tool: @tool, start: spot }
-  for segment in mark.segments() { studio.apply(mark.tool, segment) }
-  @stroke = Stroke { hand, mark, trail: mark }
+  drag = Drag(@tool, spot)
+  for segment in drag.mark.segments() { studio.apply(@tool, segment) }
+  @stroke = Stroke { hand, drag }
 }
 
 fn reason_to_refuse(spot: Spot) -> Text? {
@@ -44,11 +44,10 @@ fn reason_to_refuse(spot: Spot) -> Text? {
   }
 }
 
-pub fn drag(hand: Hand, spot: Spot) {
+pub fn move_to(hand: Hand, spot: Spot) {
   if edit @stroke is some(stroke) and stroke.hand == hand {
-    stroke.trail.points.push(spot)
-    segment = stroke.mark.extend(spot) else return
-    studio.apply(stroke.mark.tool, segment)
+    segment = stroke.drag.extend(spot) else return
+    studio.apply(stroke.drag.mark.tool, segment)
   }
 }
 
@@ -58,7 +57,7 @@ pub fn lift(hand: Hand) {
 
 pub fn finish_stroke() {
   ended = @stroke.take() else return
-  var mark = ended.mark
-  for segment in mark.finish(ended.trail) { studio.apply(mark.tool, segment) }
-  studio.keep_mark(mark)
+  finished = ended.drag.finish()
+  for segment in finished.added { studio.apply(finished.mark.tool, segment) }
+  studio.keep_mark(finished.mark)
 }

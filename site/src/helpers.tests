@@ -1,5 +1,5 @@
+import ./drag { Drag }
 import ./grid { Segment, Spot }
-import ./shapes { through }
 import ./sheet { Sheet }
 import ./sketch { Mark, Sketch, Tool }
 
@@ -42,14 +42,15 @@ pub fn make(edit sheet: Sheet, made: Mark) {
   sheet.find_shelter()
 }
 
-// Drags a fence through the spots and lifts it, as the page does.
+// Drags a fence through the spots of a blank sheet, and lifts it.
 pub fn fenced(spots: [Spot]) -> (Mark, Sheet) {
-  var mark = Mark { tool: :fence, start: spots[0] }, sheet = Sheet(Sketch.blank(), 1, ants: 0)
+  var drag = Drag(:fence, spots[0]), sheet = without_ants([])
   for spot in spots[1..] {
-    if mark.extend(spot) is some(segment) { sheet.apply(:fence, segment) }
+    if drag.extend(spot) is some(segment) { sheet.apply(:fence, segment) }
   }
 
-  for segment in mark.finish(through(:fence, spots)) { sheet.apply(:fence, segment) }
+  finished = drag.finish()
+  for segment in finished.added { sheet.apply(:fence, segment) }
   sheet.find_shelter()
-  (mark, sheet)
+  (finished.mark, sheet)
 }

@@ -32,7 +32,7 @@ pub view Nib() {
     step = if event.shift { short_step } else { long_step }
     (x, y) = @spot.pixels()
     @spot = Spot.from_pixels(x + across * step, y + down * step)
-    hand.drag(:keyboard, @spot)
+    hand.move_to(:keyboard, @spot)
   }
 
   <button

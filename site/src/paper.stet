@@ -25,7 +25,7 @@ pub view Paper() {
         on.pointerdown={if event.button == 0 { hand.press(:pointer(event.id), spot_under(event)) }}
         on.pointermove={
           @pointer = spot_under(event)
-          hand.drag(:pointer(event.id), spot_under(event))
+          hand.move_to(:pointer(event.id), spot_under(event))
         }
         on.pointerup={hand.lift(:pointer(event.id))}
         on.pointercancel={hand.lift(:pointer(event.id))}

@@ -1,30 +1,32 @@
 // Why a ring that was dragged is a pen, whatever its shape, and even if it crosses itself.
+import ./closing { meets }
 import ./fences { Fences }
 import ./grid { Cell, Segment, Spot, cell_count }
-import ./joins { meets }
+import ./polyline { Polyline }
 import ./posts { Post, crossing, leak }
 import ./sheet { Sheet }
-import ./sketch { Mark }
 
-// Whether there's an unbroken fence along every segment of the mark.
-pub spec fn is_fenced(mark: Mark, fences: Fences) -> Bool {
-  every index in 0..=mark.points.size { fences.runs_along(mark.segment_at(index)) }
+// Whether there's an unbroken fence along every segment of the line.
+pub spec fn is_fenced(line: Polyline, fences: Fences) -> Bool {
+  every index in 0..=line.points.size { fences.runs_along(line.segment_at(index)) }
 }
 
 // How many times the ring goes round the cell's center, counterclockwise, once each of its points
 // has been moved to the nearest post. It's 0 outside the ring.
-pub spec fn turns_around(ring: Mark, cell: Cell) -> Int { crossings(ring, ring.points.size, cell) }
+pub spec fn turns_around(ring: Polyline, cell: Cell) -> Int {
+  crossings(ring, ring.points.size, cell)
+}
 
-spec fn crossings(mark: Mark, last: Int, cell: Cell) -> Int {
-  require 0 <= last <= mark.points.size
+spec fn crossings(line: Polyline, last: Int, cell: Cell) -> Int {
+  require 0 <= last <= line.points.size
 
   if last == 0 { return 0 }
-  (start, end) = (Post.nearest(mark.corner(last - 1)), Post.nearest(mark.corner(last)))
-  crossings(mark, last - 1, cell) + crossing(start, end, end, cell)
+  (start, end) = (Post.nearest(line.corner(last - 1)), Post.nearest(line.corner(last)))
+  crossings(line, last - 1, cell) + crossing(start, end, end, cell)
 }
 
 // The other lemmas would say nothing if the count were always 0, so here it is for a plain box.
-pub proof fn boxes_go_once_around(ring: Mark, first: Spot, last: Spot, cell: Cell) {
+pub proof fn boxes_go_once_around(ring: Polyline, first: Spot, last: Spot, cell: Cell) {
   require first.x <= last.x and first.y <= last.y and ring.start == first
   require ring.points == [Spot { ..first, y: last.y }, last, Spot { ..last, y: first.y }, first]
 
@@ -39,7 +41,7 @@ pub proof fn boxes_go_once_around(ring: Mark, first: Spot, last: Spot, cell: Cel
 }
 
 // If a ring goes round one cell and not another, there's a pen that keeps them apart.
-pub proof fn rings_make_pens(ring: Mark, fences: Fences, one: Cell, another: Cell) {
+pub proof fn rings_make_pens(ring: Polyline, fences: Fences, one: Cell, another: Cell) {
   require ring.is_ring() and is_fenced(ring, fences)
   require turns_around(ring, one) != turns_around(ring, another)
   claim fences.separates(one, another)
@@ -55,7 +57,7 @@ pub proof fn rings_make_pens(ring: Mark, fences: Fences, one: Cell, another: Cel
 }
 
 // So whatever is on the other side of a ring from the nest is sheltered.
-pub proof fn rings_give_shelter(ring: Mark, sheet: Sheet, cell: Cell) {
+pub proof fn rings_give_shelter(ring: Polyline, sheet: Sheet, cell: Cell) {
   require ring.is_ring() and is_fenced(ring, sheet.fences) and sheet.shelters_every_pen()
   require turns_around(ring, cell) != turns_around(ring, sheet.colony.nest.cell())
   claim cell.is_in(sheet.is_sheltered)
@@ -63,34 +65,40 @@ pub proof fn rings_give_shelter(ring: Mark, sheet: Sheet, cell: Cell) {
   rings_make_pens(ring, sheet.fences, cell, sheet.colony.nest.cell())
 }
 
-// The same count, for the ring that follows the trail into this segment, and turns off at the join.
-pub spec fn turns_with_join(trail: Mark, pass: Int, join: Segment, cell: Cell) -> Int {
-  require 0 <= pass <= trail.points.size
+// The same count, for the ring that follows the route into this segment, and turns off at the join.
+pub spec fn turns_with_join(route: Polyline, pass: Int, join: Segment, cell: Cell) -> Int {
+  require 0 <= pass <= route.points.size
 
   before = max(pass - 1, 0)
-  (from, to) = (Post.nearest(trail.corner(before)), Post.nearest(trail.corner(pass)))
+  (from, to) = (Post.nearest(route.corner(before)), Post.nearest(route.corner(pass)))
   (turn, start) = (Post.nearest(join.from), Post.nearest(join.to))
-  crossings(trail, before, cell)
+  crossings(route, before, cell)
     + crossing(from, to, turn, cell)
     + crossing(turn, start, start, cell)
 }
 
 // Such a ring shelters whatever is on the other side of it from the nest, wherever its tail goes.
-pub proof fn joins_give_shelter(trail: Mark, pass: Int, join: Segment, sheet: Sheet, cell: Cell) {
-  require 0 <= pass <= trail.points.size and meets(join, trail, pass)
-  require is_fenced(trail, sheet.fences) and sheet.fences.runs_along(join)
+pub proof fn joins_give_shelter(
+  route: Polyline,
+  pass: Int,
+  join: Segment,
+  sheet: Sheet,
+  cell: Cell,
+) {
+  require 0 <= pass <= route.points.size and meets(join, route, pass)
+  require is_fenced(route, sheet.fences) and sheet.fences.runs_along(join)
   require sheet.shelters_every_pen()
 
-  spec turns = turns_with_join(trail, pass, join, cell)
+  spec turns = turns_with_join(route, pass, join, cell)
 
-  require turns != turns_with_join(trail, pass, join, sheet.colony.nest.cell())
+  require turns != turns_with_join(route, pass, join, sheet.colony.nest.cell())
 
   claim cell.is_in(sheet.is_sheltered)
 
   pen = range_list(0, cell_count)
-    .map(index => turns_with_join(trail, pass, join, Cell.at_index(index)) == turns)
+    .map(index => turns_with_join(route, pass, join, Cell.at_index(index)) == turns)
   prove every other: Cell {
-    other.is_in(pen) == (turns_with_join(trail, pass, join, other) == turns)
+    other.is_in(pen) == (turns_with_join(route, pass, join, other) == turns)
   }
 
   prove every a: Cell {
@@ -98,7 +106,7 @@ pub proof fn joins_give_shelter(trail: Mark, pass: Int, join: Segment, sheet: Sh
       if is_open_step(sheet.fences, a, b) { a.is_in(pen) == b.is_in(pen) }
     }
   } by {
-    joins_do_not_leak(trail, pass, join, sheet.fences, a, b)
+    joins_do_not_leak(route, pass, join, sheet.fences, a, b)
   }
 
   prove sheet.fences.surrounds(pen)
@@ -109,21 +117,21 @@ spec fn is_open_step(fences: Fences, a: Cell, b: Cell) -> Bool {
 }
 
 proof fn joins_do_not_leak(
-  trail: Mark,
+  route: Polyline,
   pass: Int,
   join: Segment,
   fences: Fences,
   a: Cell,
   b: Cell,
 ) {
-  require 0 <= pass <= trail.points.size and meets(join, trail, pass)
-  require is_fenced(trail, fences) and fences.runs_along(join)
+  require 0 <= pass <= route.points.size and meets(join, route, pass)
+  require is_fenced(route, fences) and fences.runs_along(join)
   claim if is_open_step(fences, a, b) {
-    turns_with_join(trail, pass, join, a) == turns_with_join(trail, pass, join, b)
+    turns_with_join(route, pass, join, a) == turns_with_join(route, pass, join, b)
   }
 
-  leaks_only_at_its_ends(trail, max(pass - 1, 0), fences)
-  segment = trail.segment_at(pass)
+  leaks_only_at_its_ends(route, max(pass - 1, 0), fences)
+  segment = route.segment_at(pass)
   prove fences.is_unbroken(
     Post.nearest(segment.from),
     Post.nearest(segment.to),
@@ -132,18 +140,18 @@ proof fn joins_do_not_leak(
 }
 
 // Each segment begins where the last one ended, and stops its leak.
-proof fn leaks_only_at_its_ends(mark: Mark, last: Int, fences: Fences) {
-  require 0 <= last <= mark.points.size and is_fenced(mark, fences)
+proof fn leaks_only_at_its_ends(line: Polyline, last: Int, fences: Fences) {
+  require 0 <= last <= line.points.size and is_fenced(line, fences)
   claim every a: Cell {
     every b: Cell {
-      change = crossings(mark, last, b) - crossings(mark, last, a)
+      change = crossings(line, last, b) - crossings(line, last, a)
       if a.row == b.row and a.column + 1 == b.column and fences.allows(a, b) {
         change == 0
       } else if a.column == b.column and a.row + 1 == b.row and fences.allows(a, b) {
-        change == leak(Post.nearest(mark.start), b) - leak(Post.nearest(mark.corner(last)), b)
+        change == leak(Post.nearest(line.start), b) - leak(Post.nearest(line.corner(last)), b)
       }
     }
   }
 
-  if last > 0 { leaks_only_at_its_ends(mark, last - 1, fences) }
+  if last > 0 { leaks_only_at_its_ends(line, last - 1, fences) }
 }

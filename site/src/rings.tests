@@ -1,8 +1,7 @@
 import math { pi, tau }
 import ./grid { Segment }
-import ./helpers { at, fenced }
+import ./helpers { at, fenced, without_ants }
 import ./shapes { around, through }
-import ./sketch { Sketch }
 
 type Corners = List<Spot> where 2 <= it.size <= 6
 
@@ -17,21 +16,15 @@ fn turns_by_angle(sides: [Segment], spot: Spot) -> F64 {
 test "a drag that comes back near its start shelters what it rings, before and after a rewind" (
   corners: Corners,
 ) {
-  blank = Sketch { nest: at(360, 640) }
-  var sheet = Sheet(blank, 1, ants: 0), ring = Mark { tool: :fence, start: at(100, 100) }
-  for spot in [at(500, 120)] + corners + [at(100, 130)] {
-    if ring.extend(spot) is some(segment) { sheet.apply(:fence, segment) }
-  }
-
-  sheet.apply(:fence, ring.close_ring() else panic("the ring should close"))
-  sheet.find_shelter()
-  rewound = Sheet(Sketch { ..blank, marks: [ring] }, 1, ants: 0)
+  (ring, sheet) = fenced([at(100, 100), at(500, 120)] + corners + [at(100, 130)])
+  expect ring.start == at(100, 100) and ring.end() == at(100, 100)
+  rewound = without_ants([ring])
   expect sheet.fences == rewound.fences and sheet.is_sheltered == rewound.is_sheltered
 
   // A fence keeps to the lines between cells, so it may be a few pixels from the drag.
-  sides = ring.segments()
-  if sides.any(side => side.distance_to(blank.nest.cell().center()) < 3.0) { return }
-  turns_at_nest = turns_by_angle(sides, blank.nest.cell().center())
+  (sides, nest) = (ring.segments(), sheet.colony.nest.cell().center())
+  if sides.any(side => side.distance_to(nest) < 3.0) { return }
+  turns_at_nest = turns_by_angle(sides, nest)
   for index in 0..cell_count by 7 {
     spot = Cell.at_index(index).center()
     if sides.any(side => side.distance_to(spot) < 3.0) { continue }
@@ -93,7 +86,7 @@ test "a drag that passes its start shelters what it rings, at any angle and any 
   ring = through(:fence, ring_meant(drag) else return).segments()
 
   (mark, sheet) = fenced(walk(drag, F64(stride)))
-  rewound = Sheet(Sketch { ..Sketch.blank(), marks: [mark] }, 1, ants: 0)
+  rewound = without_ants([mark])
   expect sheet.fences == rewound.fences and sheet.is_sheltered == rewound.is_sheltered
 
   // A join ends on a fence that keeps to the lines between cells, so it may be a few pixels out.

@@ -101,7 +101,7 @@ pub fn Sheet.new(sketch: Sketch, seed: Int, ants: Size = colony_size) -> Sheet {
 pub spec fn has_its_fences(marks: [Mark], fences: Fences) -> Bool {
   every index, mark in marks {
     is_spared = every later in index..marks.size { marks[later].tool != :eraser }
-    if mark.tool == :fence and is_spared { is_fenced(mark, fences) }
+    if mark.tool == :fence and is_spared { is_fenced(mark.line(), fences) }
   }
 }
 
@@ -114,7 +114,7 @@ fn replay(edit sheet: Sheet, mark: Mark) {
   claim sheet.colony.nest == old sheet.colony.nest
   claim identical(sheet.colony.ants, old sheet.colony.ants)
   claim if mark.tool != :eraser { sheet.fences.keeps(old sheet.fences) }
-  claim if mark.tool == :fence { is_fenced(mark, sheet.fences) }
+  claim if mark.tool == :fence { is_fenced(mark.line(), sheet.fences) }
 
   // A new colony is already where the last move left the nest.
   if mark.tool == :nest { return }
@@ -123,7 +123,7 @@ fn replay(edit sheet: Sheet, mark: Mark) {
     invariant sheet.colony.dropped
       == old sheet.colony.dropped + (if mark.tool == :crumbs { crumbs_per_pinch * done } else { 0 })
     invariant if mark.tool == :fence {
-      every index in 0..done { sheet.fences.runs_along(mark.segment_at(index)) }
+      every index in 0..done { sheet.fences.runs_along(mark.line().segment_at(index)) }
     }
 
     sheet.apply(mark.tool, segment)

@@ -4,21 +4,24 @@ import ./shapes { through }
 import ./sheet { Sheet }
 
 test "a drag with crumbs leaves a pile every sixty pixels" {
-  var mark = Mark { tool: :crumbs, start: at(0, 9) }
-  for x in 0..150 { _ = mark.extend(at(x, 9)) }
-  expect mark.segments() == [line(0, 9, 0, 9), line(0, 9, 60, 9), line(60, 9, 120, 9)]
+  var drag = Drag(:crumbs, at(0, 9))
+  for x in 0..150 { _ = drag.extend(at(x, 9)) }
+  expect drag.mark.segments() == [line(0, 9, 0, 9), line(0, 9, 60, 9), line(60, 9, 120, 9)]
 }
 
-fn closing(tool: Tool, points: [Spot]) -> Segment? {
-  var mark = Mark { tool, start: at(0, 0), points }
-  mark.close_ring()
+// What's added to a drag from the paper's corner, when it's lifted.
+fn added_to(tool: Tool, points: [Spot]) -> List<Segment> {
+  var drag = Drag(tool, at(0, 0))
+  for point in points { _ = drag.extend(point) }
+
+  drag.finish().added
 }
 
 test "only a fence that comes back toward its start is closed into a ring" {
-  expect closing(:fence, [at(90, 0), at(90, 90), at(0, 30)]) == line(0, 30, 0, 0)
-  expect closing(:scent, [at(90, 0), at(90, 90), at(0, 30)]) is none
-  expect closing(:fence, [at(90, 0), at(90, 90), at(0, 40)]) is none
-  expect closing(:fence, [at(10, 0), at(20, 0)]) is none
+  expect added_to(:fence, [at(90, 0), at(90, 90), at(0, 30)]) == [line(0, 30, 0, 0)]
+  expect added_to(:scent, [at(90, 0), at(90, 90), at(0, 30)]) == []
+  expect added_to(:fence, [at(90, 0), at(90, 90), at(0, 40)]) == []
+  expect added_to(:fence, [at(10, 0), at(20, 0)]) == []
 }
 
 // Whether the sheltered paper is the box from the top left corner to this one, and nothing else.
@@ -66,11 +69,11 @@ test "a ring beside the edge isn't carried to it, and nor is a press without a d
   expect fenced([at(8, 300)]).1.fences.stakes() == []
 }
 
-type Drag = List<Spot> where 1 <= it.size <= 5
+type Spots = List<Spot> where 1 <= it.size <= 5
 
-test "a finished fence is built again just as it stood" (drag: Drag) {
-  (mark, sheet) = fenced(drag)
-  rewound = Sheet(Sketch { ..Sketch.blank(), marks: [mark] }, 1, ants: 0)
+test "a finished fence is built again just as it stood" (spots: Spots) {
+  (mark, sheet) = fenced(spots)
+  rewound = without_ants([mark])
   expect sheet.fences == rewound.fences and sheet.is_sheltered == rewound.is_sheltered
 }
 
