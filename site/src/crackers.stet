@@ -13,7 +13,7 @@ const ticks_between_turns = ticks_per_second / 2
 // `last_shed` is the tick of its latest crumb, or 0 if it hasn't shed one.
 pub data Cracker { spot: Spot, last_shed: Int = 0 }
 
-pub type Refusal = too_close | none_left
+pub type CrackerRefusal = too_close | none_left
 
 // The limits are written out in the claims, so that a slip in a constant can't change the rule too.
 pub type Crackers { pub readonly all: List<Cracker> = [] }
@@ -29,7 +29,7 @@ pub fn Crackers.new() -> Crackers { Crackers {} }
 pub fn Crackers.spots(self) -> List<Spot> { @all.map(cracker => cracker.spot) }
 
 // Why a cracker can't be put down here, or none if it can.
-pub fn Crackers.refusal_at(self, spot: Spot) -> Refusal? {
+pub fn Crackers.refusal_at(self, spot: Spot) -> CrackerRefusal? {
   spec is_taken = any cracker in @all { cracker.spot.distance_to(spot) < 40.0 }
   claim (result == :too_close) == is_taken
   claim (result == :none_left) == (not is_taken and @all.size == 12)

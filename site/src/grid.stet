@@ -65,6 +65,8 @@ pub fn Spot.pixels(self) -> (F64, F64) {
   (F64(@x) / F64(grains_per_pixel), F64(@y) / F64(grains_per_pixel))
 }
 
+pub fn percent_of_paper(pixels: F64) -> F64 { 100.0 * pixels / F64(pixels_across) }
+
 pub fn Spot.cell(self) -> Cell {
   Cell { column: @x / grains_per_cell, row: @y / grains_per_cell }
 }

@@ -35,11 +35,10 @@ pub fn press(hand: Hand, spot: Spot) {
 }
 
 fn reason_to_refuse(spot: Spot) -> Text? {
+  sheet = studio.sheet
   match @tool {
-    :cracker => words.explain_refusal(try studio.sheet.crackers.refusal_at(spot))
-    :nest => words.explain_nest_refusal(
-      try refusal_to_move(studio.sheet.colony.nest, spot, studio.sheet.fences)
-    )
+    :cracker => words.explain_cracker_refusal(try sheet.crackers.refusal_at(spot))
+    :nest => words.explain_nest_refusal(try refusal_to_move(sheet.colony.nest, spot, sheet.fences))
     :scent | :crumbs | :fence | :eraser => none
   }
 }

@@ -1,6 +1,5 @@
 // The keyboard's way to draw: a nib that shows on the paper while it has the focus.
-import ./grid { Spot }
-import ./paper { percent }
+import ./grid { Spot, percent_of_paper }
 import ./sheet { eraser_radius }
 import ./hand
 import ./studio
@@ -39,9 +38,9 @@ pub view Nib() {
     aria-label="Draw with the keyboard"
     aria-describedby="nib-keys"
     aria-pressed={@is_down}
-    style.left="{percent(@spot.pixels().0)}%"
-    style.top="{percent(@spot.pixels().1)}%"
-    style.width="{percent(2.0 * @radius)}%"
+    style.left="{percent_of_paper(@spot.pixels().0)}%"
+    style.top="{percent_of_paper(@spot.pixels().1)}%"
+    style.width="{percent_of_paper(2.0 * @radius)}%"
     on.click={if @is_down { hand.lift(:keyboard) } else { hand.press(:keyboard, @spot) }}
     on.keydown={hear_key(event)}
     on.blur={hand.lift(:keyboard)}

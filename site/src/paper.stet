@@ -1,6 +1,6 @@
 // The sheet of paper on the page.
 import browser
-import ./grid { Spot, pixels_across }
+import ./grid { Spot, percent_of_paper, pixels_across }
 import ./nib { Nib }
 import ./scene { Scene }
 import ./sheet { eraser_radius }
@@ -36,16 +36,14 @@ pub view Paper() {
         (x, y) = spot.pixels()
         <div
           class="eraser"
-          style.left="{percent(x)}%"
-          style.top="{percent(y)}%"
-          style.width="{percent(2.0 * eraser_radius)}%"
+          style.left="{percent_of_paper(x)}%"
+          style.top="{percent_of_paper(y)}%"
+          style.width="{percent_of_paper(2.0 * eraser_radius)}%"
         ></div>
       }
     </div>
   </div>
 }
-
-pub fn percent(pixels: F64) -> F64 { 100.0 * pixels / F64(pixels_across) }
 
 fn spot_under(event: PointerEvent) -> Spot {
   scale = F64(pixels_across) / event.width

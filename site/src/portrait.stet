@@ -43,10 +43,13 @@ pub fn Portrait.revision(self) -> Revision {
   (drawn, present) = (cells_on_lines(@drawn), cells_on_lines(@scent))
   cut = drawn.count(cell => strongest_around(@scent, cell) < faintest_line)
   added = present.count(cell => @drawn.at(cell) == 0.0)
-  Revision { kept: 100 - percent(cut, drawn.size), added: percent(added, present.size) }
+  Revision {
+    kept: 100 - rounded_percent(cut, drawn.size),
+    added: rounded_percent(added, present.size),
+  }
 }
 
-fn percent(part: Int, whole: Int) -> Int {
+fn rounded_percent(part: Int, whole: Int) -> Int {
   if whole == 0 { 0 } else { (100 * part + whole / 2) / whole }
 }
 

@@ -1,9 +1,9 @@
 // The six tools, and what the chosen one does.
 import icons { Icon }
-import ./sheet { crumbs_per_pinch }
 import ./sketch { Tool }
 import ./hand
 import ./undoing
+import ./words { explain_tool }
 
 pub view Toolbox() {
   <div class="tools" role="group" aria-label="Tools">
@@ -27,7 +27,7 @@ pub view Toolbox() {
   </div>
   <div class="explanations">
     for tool in Tool.all {
-      <p class="muted" class.chosen={hand.tool == tool}>{explain(tool)}</p>
+      <p class="muted" class.chosen={hand.tool == tool}>{explain_tool(tool)}</p>
     }
   </div>
   <div class="row">
@@ -59,18 +59,5 @@ fn repeat_undo(event: KeyEvent) {
   if event.key == "Enter" and event.repeat {
     event.prevent_default()
     undoing.undo(is_repeat: true)
-  }
-}
-
-fn explain(tool: Tool) -> Text {
-  match tool {
-    :scent =>
-      "Drag to draw. The scent dries invisible, and the ants bring your picture back as traffic."
-    :crumbs => "Drop {crumbs_per_pinch} crumbs on a part that matters. The ants refresh the lines that feed them."
-    :cracker =>
-      "Put down a cracker. It sheds two crumbs a second for as long as the ants keep coming."
-    :fence => "Ring a favorite detail, and leave the nest outside. No ant can cross, and what they can't reach never fades."
-    :eraser => "Rub out scent, fences and crackers. Only the ants can clear away crumbs."
-    :nest => "Move the nest. The ants do best when it's on one of your lines."
   }
 }

@@ -27,7 +27,7 @@ test "on a phone, tapping a tool doesn't move the paper" {
 
 // The paper's place at each width, once it's been checked that the tool's explanation is all there.
 fn paper_at_each(tab: BrowserTab, widths: [Int], tool: Tool) -> List<BoundingBox> {
-  explanation = css("p", text: explain(tool))
+  explanation = css("p", text: explain_tool(tool))
   widths.map(width => {
     tab.resize(width, 760)
     (words, above, below) =
@@ -47,7 +47,7 @@ test "by touch or mouse, at any width, each tool is explained whole and the pape
   places = paper_at_each(tab, widths, :scent)
   for tool in Tool.all[1..] {
     tab.click(tool.label)
-    expect tab.texts(css(".toolbox p")) == [explain(tool)]
+    expect tab.texts(css(".toolbox p")) == [explain_tool(tool)]
     expect paper_at_each(tab, widths, tool) == places
   }
 

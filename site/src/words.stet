@@ -1,9 +1,10 @@
-// What the page says about a sheet.
-import ./crackers { Refusal }
+// What the page says about a sheet, its tools and its portraits.
+import ./crackers { CrackerRefusal }
 import ./grid { cell_count }
 import ./nest { NestRefusal }
 import ./portrait { Revision }
-import ./sheet { Sheet }
+import ./sheet { Sheet, crumbs_per_pinch }
+import ./sketch { Tool }
 
 pub fn clock(seconds: Int) -> Text { "{seconds / 60}:{(seconds % 60).zero_pad(2)}" }
 
@@ -51,7 +52,20 @@ pub fn advice(sheet: Sheet, has_lines: Bool) -> Text? {
   if crackers.any(cracker => sheet.is_neglected(cracker)) { neglect_warning } else { none }
 }
 
-pub table explain_refusal(refusal: Refusal) -> Str {
+pub fn explain_tool(tool: Tool) -> Text {
+  match tool {
+    :scent =>
+      "Drag to draw. The scent dries invisible, and the ants bring your picture back as traffic."
+    :crumbs => "Drop {crumbs_per_pinch} crumbs on a part that matters. The ants refresh the lines that feed them."
+    :cracker =>
+      "Put down a cracker. It sheds two crumbs a second for as long as the ants keep coming."
+    :fence => "Ring a favorite detail, and leave the nest outside. No ant can cross, and what they can't reach never fades."
+    :eraser => "Rub out scent, fences and crackers. Only the ants can clear away crumbs."
+    :nest => "Move the nest. The ants do best when it's on one of your lines."
+  }
+}
+
+pub table explain_cracker_refusal(refusal: CrackerRefusal) -> Str {
   :too_close => "There's a cracker there already."
   :none_left => "Twelve crackers is the whole packet. Erase one first."
 }
