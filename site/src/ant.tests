@@ -1,4 +1,5 @@
-import ./helpers { at, line }
+import ./helpers { line }
+import ./shapes { at }
 
 const nothing = Senses { left: 0.0, ahead: 0.0, right: 0.0, home: 0.0 }
 

@@ -27,14 +27,14 @@ test "scent glistens where it's drawn, and then dries invisible" {
 test "each pinch is counted, and the ledger adds up as the ants work" {
   set_time_limit(3m)
   tab = open_page()
-  expect ledger(tab)[3] == 6 * 250
+  expect ledger(tab).dropped == 6 * 250
   draw(tab, "Crumbs", [(230, 640), (240, 640), (430, 640)])
   for _ in 0..5 {
-    in_nest_before = ledger(tab)[2]
+    in_nest_before = ledger(tab).in_nest
     wait(1s)
-    counts = ledger(tab)
-    expect counts[3] == 8 * 250 and counts[..3].sum() == 8 * 250
-    expect counts[0] > 1000 and 0 < counts[1] <= 700 and counts[2] > in_nest_before
+    now = ledger(tab)
+    expect now.dropped == 8 * 250 and now.add_up()
+    expect now.on_ground > 1000 and 0 < now.in_jaws <= 700 and now.in_nest > in_nest_before
   }
 }
 
@@ -89,10 +89,10 @@ test "a second finger is ignored, and an interrupted touch doesn't block the nex
   tab.finger_down(paper, 50.0, 50.0)
   tab.finger_down(paper, 300.0, 50.0, finger: 2)
   tab.finger_move(paper, 500.0, 50.0, finger: 2)
-  expect ledger(tab)[3] == 7 * 250
+  expect ledger(tab).dropped == 7 * 250
   tab.cancel_touch()
   tab.tap(paper)
-  expect ledger(tab)[3] == 8 * 250
+  expect ledger(tab).dropped == 8 * 250
 }
 
 test "the page fits its window, and choosing a tool doesn't move the paper" {

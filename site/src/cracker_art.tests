@@ -1,6 +1,7 @@
 // Crackers, as a doodler meets them on the page.
 import test_tabs { BrowserTab, css, role, wait }
 import ./doodling { color_at, draw, ledger, open_blank_sheet, paper, wait_for_frame }
+import ./helpers { Counts, all_on_ground }
 
 with test_tabs
 
@@ -34,7 +35,7 @@ test "a press puts down one cracker, unless it's too near another or the packet 
   expect tab.is_visible(none_left) and not shows_cracker(tab, 600, 200)
 
   places = [(100, 100), (140, 100), (300, 300)] + row
-  expect places.all(((x, y)) => shows_cracker(tab, x, y)) and ledger(tab) == [0, 0, 0, 0]
+  expect places.all(((x, y)) => shows_cracker(tab, x, y)) and ledger(tab) == Counts {}
   tab.click("Undo")
   for _ in 0..2 {
     wait_for_frame()
@@ -105,12 +106,12 @@ test "a cracker sheds by the colony's clock at any speed, and its heap shows on 
   wait(time)
   tab.click("Pause")
   wait(2s)
-  expect tab.texts(role(:timer)) == ["0:05"] and ledger(tab) == [10, 0, 0, 10]
+  expect tab.texts(role(:timer)) == ["0:05"] and ledger(tab) == all_on_ground(10)
   expect shows_heap(tab, 100, 100)
 
   tab.click("Rewind")
   wait_for_frame()
-  expect shows_cracker(tab, 100, 100) and ledger(tab) == [0, 0, 0, 0]
+  expect shows_cracker(tab, 100, 100) and ledger(tab) == Counts {}
 }
 
 // Only a crumb is this yellow.
@@ -131,12 +132,12 @@ test "the eraser removes a cracker and leaves its heap, and Undo brings the crac
   draw(tab, "Eraser", [(100, 100)])
   expect tab.is_visible("Rub out scent, fences and crackers. Only the ants can clear away crumbs.")
   expect not shows_cracker(tab, 100, 100) and shows_heap(tab, 100, 100)
-  expect ledger(tab) == [10, 0, 0, 10]
+  expect ledger(tab) == all_on_ground(10)
 
   for (button, is_shown) in [("Rewind", false), ("Undo", true), ("Redo", false)] {
     tab.click(button)
     wait_for_frame()
-    expect shows_cracker(tab, 100, 100) == is_shown and ledger(tab) == [0, 0, 0, 0]
+    expect shows_cracker(tab, 100, 100) == is_shown and ledger(tab) == Counts {}
   }
 }
 

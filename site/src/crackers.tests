@@ -1,5 +1,5 @@
-import ./helpers { at, counts, line, make, mark, run, scent_near, without_ants }
-import ./shapes { ring_fence }
+import ./helpers { Counts, all_on_ground, counts, line, make, mark, run, scent_near, without_ants }
+import ./shapes { at, ring_fence }
 import ./sheet { Sheet }
 import ./sketch { Mark, Sketch }
 
@@ -22,10 +22,11 @@ test "the gap between crackers is measured in a straight line" {
 
 test "a cracker comes with no crumbs, and sheds two a second until it has a heap of 50" {
   var sheet = without_ants([mark(:cracker, [(360, 300)])])
-  expect counts(sheet) == [0, 0, 0, 0]
+  expect counts(sheet.colony) == Counts {}
   for (seconds, shed) in [(10, 20), (25, 50), (60, 50)] {
     run(edit sheet, seconds - sheet.seconds())
-    expect counts(sheet) == [shed, 0, 0, shed] and sheet.colony.heap_at(at(360, 300)) == shed
+    expect counts(sheet.colony) == all_on_ground(shed)
+      and sheet.colony.heap_at(at(360, 300)) == shed
   }
 }
 
@@ -46,10 +47,10 @@ test "a cracker sheds nothing while it's sheltered, and doesn't make that up" {
   run(edit sheet, 5)
   make(edit sheet, ring_fence(200.0, 200.0, 60.0, 60.0))
   run(edit sheet, 10)
-  expect counts(sheet) == [10, 0, 0, 10]
+  expect counts(sheet.colony) == all_on_ground(10)
   sheet.apply(:eraser, line(260, 200, 260, 200))
   run(edit sheet, 5)
-  expect counts(sheet) == [20, 0, 0, 20]
+  expect counts(sheet.colony) == all_on_ground(20)
 }
 
 test "a cracker keeps its line alive for five minutes, and never has to skip a turn" {
@@ -57,7 +58,7 @@ test "a cracker keeps its line alive for five minutes, and never has to skip a t
   marks = [mark(:scent, [(360, 640), (360, 340)]), mark(:cracker, [(360, 340)])]
   var sheet = Sheet(Sketch { ..Sketch.blank(), marks }, each(1, 2, 3))
   run(edit sheet, 300)
-  expect sheet.colony.dropped == 600 and counts(sheet)[..3].sum() == 600
+  expect sheet.colony.dropped == 600 and counts(sheet.colony).add_up()
   expect scent_near(sheet, 360, 490) >= 0.3
 }
 
@@ -75,13 +76,13 @@ test "an erased cracker leaves its heap, which a new one on the same spot doesn'
   make(edit sheet, marks[2])
   expect sheet.crackers.spots() == []
   run(edit sheet, 10)
-  expect counts(sheet) == [20, 0, 0, 20]
+  expect counts(sheet.colony) == all_on_ground(20)
 
   make(edit sheet, marks[3])
   run(edit sheet, 40)
-  expect counts(sheet) == [70, 0, 0, 70]
+  expect counts(sheet.colony) == all_on_ground(70)
   rewound = without_ants(marks)
-  expect rewound.crackers.spots() == [at(360, 300)] and counts(rewound) == [0, 0, 0, 0]
+  expect rewound.crackers.spots() == [at(360, 300)] and counts(rewound.colony) == Counts {}
 }
 
 test "the eraser removes the crackers that it passes between two points of its drag" {
@@ -131,7 +132,7 @@ test "crackers agree with a plain model, and a new colony gets those that are le
     expect sheet.crackers.spots() == model.map(it => at(it.x, 300))
     expect model.all(it => sheet.colony.heap_at(at(it.x, 300)) == it.heap)
     total = loose + model.sum(it => it.heap)
-    expect counts(sheet) == [total, 0, 0, total]
+    expect counts(sheet.colony) == all_on_ground(total)
   }
 
   expect without_ants(marks).crackers.spots() == sheet.crackers.spots()

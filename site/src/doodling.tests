@@ -1,7 +1,11 @@
 // Steps for page tests. Positions are in the paper's own pixels, whatever its size on the screen.
 import test_tabs { BrowserTab, TestColor, css, open_blank_tab, wait }
+import ./helpers { Counts }
 
 pub const paper = css("#paper")
+
+// The cat's, when the page opens on it.
+pub const opening_counts = Counts { on_ground: 1305, in_jaws: 177, in_nest: 18, dropped: 1500 }
 
 // Few frames keep a long wait quick, and the colony's pace doesn't depend on them.
 pub fn open_page() -> BrowserTab {
@@ -45,9 +49,13 @@ pub fn looks_fenced(tab: BrowserTab, x: Int, y: Int) -> Bool {
   color.g > max(color.r, color.b)
 }
 
-// The crumbs on the ground, in jaws, in the nest and dropped.
-pub fn ledger(tab: BrowserTab) -> List<Int> {
-  tab.texts(css("#ledger dd")).map(text => text.replace(",", "").to_int() else panic("not a count"))
+pub fn ledger(tab: BrowserTab) -> Counts {
+  figures = tab.texts(css("#ledger dd")).map(text => text.replace(",", "").to_int())
+  [some(on_ground), some(in_jaws), some(in_nest), some(dropped)] = figures else {
+    panic("the ledger should have four counts")
+  }
+
+  Counts { on_ground, in_jaws, in_nest, dropped }
 }
 
 pub fn open_blank_sheet() -> BrowserTab {

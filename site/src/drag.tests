@@ -1,6 +1,6 @@
 import ./grid { Cell }
-import ./helpers { at, fenced, line, mark, without_ants }
-import ./shapes { through }
+import ./helpers { fenced, line, mark, without_ants }
+import ./shapes { at, through }
 import ./sheet { Sheet }
 
 test "a drag with crumbs leaves a pile every sixty pixels" {

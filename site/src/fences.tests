@@ -1,4 +1,5 @@
-import ./helpers { at, line }
+import ./helpers { line }
+import ./shapes { at }
 
 fn ring(corners: [Spot]) -> Fences {
   var fences = Fences()

@@ -1,26 +1,37 @@
+// What the tests share, apart from steps on the page. Positions are in the paper's pixels.
+import ./colony { Colony }
 import ./drag { Drag }
 import ./grid { Segment, Spot }
+import ./shapes { at, through }
 import ./sheet { Sheet }
 import ./sketch { Mark, Sketch, Tool }
-
-pub fn at(x: Int, y: Int) -> Spot { Spot.from_pixels(F64(x), F64(y)) }
 
 pub fn line(from_x: Int, from_y: Int, to_x: Int, to_y: Int) -> Segment {
   Segment { from: at(from_x, from_y), to: at(to_x, to_y) }
 }
 
 pub fn mark(tool: Tool, corners: [(Int, Int)]) -> Mark {
-  spots = corners.map(((x, y)) => at(x, y))
-  Mark { tool, start: spots[0], points: spots[1..] }
+  through(tool, corners.map(((x, y)) => at(x, y)))
 }
 
 pub fn run(edit sheet: Sheet, seconds: Int) {
   for _ in 0..seconds * 60 { sheet.tick() }
 }
 
-// The crumbs on the ground, in jaws, in the nest and dropped.
-pub fn counts(sheet: Sheet) -> List<Int> {
-  [sheet.colony.on_ground(), sheet.colony.in_jaws(), sheet.colony.in_nest, sheet.colony.dropped]
+// Where the crumbs are, in a colony or on the page's ledger.
+pub data Counts { on_ground: Int = 0, in_jaws: Int = 0, in_nest: Int = 0, dropped: Int = 0 }
+
+pub fn Counts.add_up(self) -> Bool { @on_ground + @in_jaws + @in_nest == @dropped }
+
+pub fn all_on_ground(dropped: Int) -> Counts { Counts { on_ground: dropped, dropped } }
+
+pub fn counts(colony: Colony) -> Counts {
+  Counts {
+    on_ground: colony.on_ground(),
+    in_jaws: colony.in_jaws(),
+    in_nest: colony.in_nest,
+    dropped: colony.dropped,
+  }
 }
 
 pub fn without_ants(marks: [Mark]) -> Sheet {

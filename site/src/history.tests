@@ -1,5 +1,5 @@
-import ./helpers { at }
 import ./samples { Sample }
+import ./shapes { at }
 
 type Step = draw | undo | hold_undo | redo | reopen
 

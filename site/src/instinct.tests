@@ -1,4 +1,5 @@
-import ./helpers { at, line }
+import ./helpers { line }
+import ./shapes { at }
 
 // The proof assumes that a blind turn doesn't panic, and nothing else runs one.
 test "an ant that touches no pile takes its blind turn, all the way out and home again" {

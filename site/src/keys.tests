@@ -24,14 +24,14 @@ test "each shortcut does what the help says" {
 
   draw(tab, "Crumbs", [(100, 100)])
   tab.press("ctrl+z")
-  expect ledger(tab)[3] == 0
+  expect ledger(tab).dropped == 0
   tab.press("ctrl+shift+z")
   tab.press("p")
   wait(1s)
 
   // The ants are out now, so there's nothing that can be undone.
   for key in ["ctrl+z", "l", "t"] { tab.press(key) }
-  expect ledger(tab)[3] == 250 and tab.is_checked("Show scent")
+  expect ledger(tab).dropped == 250 and tab.is_checked("Show scent")
 
   // A title's letters aren't shortcuts.
   tab.click("Save strip")
@@ -86,5 +86,5 @@ test "holding Undo's keys goes on undoing" {
   tab.key_down("ctrl")
   hold(tab, "z", 1)
   tab.key_up("ctrl")
-  expect ledger(tab)[3] == 250
+  expect ledger(tab).dropped == 250
 }

@@ -1,4 +1,5 @@
-import ./helpers { at, line }
+import ./helpers { line }
+import ./shapes { at }
 
 test "a line is strongest along its middle, however often it's painted" {
   var layer = Layer()

@@ -1,6 +1,7 @@
 // The Nest tool, as a doodler meets it on the page.
 import test_tabs { BrowserTab, css, role, wait }
 import ./doodling { color_at, draw, ledger, looks_fenced, open_blank_sheet, wait_for_frame }
+import ./helpers { Counts }
 
 with test_tabs
 
@@ -88,7 +89,7 @@ test "the nib moves the nest and keeps the focus, and goes wherever else the nes
   draw(tab, "Nest", [(200, 200)])
   tab.press_in("Release the ants", "shift+tab")
   for key in ["right", "right", "right", "space", "space"] { tab.press(key) }
-  expect shows_nest(tab, 248, 200) and ledger(tab) == [0, 0, 0, 0]
+  expect shows_nest(tab, 248, 200) and ledger(tab) == Counts {}
 }
 
 // Which of the nest's two places has a mound, in a picture whose paper starts here and is this
@@ -127,5 +128,5 @@ test "a portrait keeps the nest of its moment, and the original and Rewind have 
   tab.click("Rewind")
   tab.click("Discard")
   expect shows_nest(tab, 360, 500) and not shows_nest(tab, 360, 640)
-  expect ledger(tab) == [0, 0, 0, 0]
+  expect ledger(tab) == Counts {}
 }

@@ -1,6 +1,6 @@
-import ./helpers { at, counts, line, make, mark, run }
+import ./helpers { Counts, counts, line, make, mark, run, without_ants }
 import ./portrait { Portrait }
-import ./shapes { ring_fence }
+import ./shapes { at, ring_fence }
 import ./sheet { Sheet }
 import ./sketch { Sketch }
 
@@ -58,9 +58,9 @@ test "a move changes no count, and later crumbs are handed in at the new place" 
   set_time_limit(5m)
   var sheet = Sheet(line_to_cracker(), each(1, 2, 3))
   run(edit sheet, 60)
-  before = counts(sheet)
+  before = counts(sheet.colony)
   make(edit sheet, mark(:nest, [(560, 340)]))
-  expect counts(sheet) == before and before[3] == 120
+  expect counts(sheet.colony) == before and before.dropped == 120
 
   var handed_in = 0
   for _ in 0..30 * 60 {
@@ -74,14 +74,14 @@ test "a move changes no count, and later crumbs are handed in at the new place" 
     }
   }
 
-  expect handed_in >= 30 and sheet.colony.in_nest == before[2] + handed_in
+  expect handed_in >= 30 and sheet.colony.in_nest == before.in_nest + handed_in
 }
 
 test "a new colony starts where the nest was last put" {
   drawing = line_to_cracker().marks
   marks = [mark(:nest, [(100, 100)]), drawing[0], mark(:nest, [(360, 500)]), drawing[1]]
   sheet = Sheet(Sketch { ..Sketch.blank(), marks }, 1)
-  expect sheet.colony.nest == at(360, 500) and counts(sheet) == [0, 0, 0, 0]
+  expect sheet.colony.nest == at(360, 500) and counts(sheet.colony) == Counts {}
   expect sheet.colony.ants.count(ant => ant.spot == at(360, 500) and not ant.is_outside()) == 700
 }
 
@@ -109,8 +109,8 @@ test "the nest isn't moved into or out of a pen, even one whose drag hasn't ende
 
 test "shelter goes by the nest's new place" {
   marks = [mark(:nest, [(200, 200)]), ring_fence(360.0, 620.0, 80.0, 80.0)]
-  var sheet = Sheet(Sketch.blank(), 1, ants: 0)
+  var sheet = without_ants([])
   for made in marks { make(edit sheet, made) }
   expect sheet.shelters(at(360, 640)) and not sheet.shelters(at(200, 200))
-  expect Sheet(Sketch { ..Sketch.blank(), marks }, 1, ants: 0).is_sheltered == sheet.is_sheltered
+  expect without_ants(marks).is_sheltered == sheet.is_sheltered
 }

@@ -1,5 +1,6 @@
 import test_tabs { BrowserTab, css, wait }
 import ./doodling { draw, ledger, looks_wet, move_to, open_blank_sheet, paper, wait_for_frame }
+import ./helpers { all_on_ground }
 import ./sketch { Tool }
 
 with test_tabs
@@ -12,7 +13,7 @@ test "crumbs can be dropped with only a keyboard" {
   tab = open_blank_sheet()
   tab_to_paper(tab)
   for key in ["c", "space", "space"] { tab.press(key) }
-  expect ledger(tab) == [250, 0, 0, 250]
+  expect ledger(tab) == all_on_ground(250)
 }
 
 test "each tool makes the same mark from the keyboard as it does from the pointer" {
@@ -53,9 +54,9 @@ test "the nib lifts when it loses the focus, and gives way to the pointer" {
   move_to(tab, 100, 100)
   tab.pointer_down()
   tab.pointer_up()
-  expect ledger(tab)[3] == 500
+  expect ledger(tab).dropped == 500
   tab.click("Undo")
-  expect ledger(tab)[3] == 250
+  expect ledger(tab).dropped == 250
 }
 
 test "a nib at the edge doesn't shift the paper, and its unfinished mark isn't lost unasked" {

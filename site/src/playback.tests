@@ -1,5 +1,6 @@
 import test_tabs { open_blank_tab, role, wait }
 import ./doodling { color_at, draw, ledger, open_page, wait_for_frame }
+import ./helpers { all_on_ground }
 
 with test_tabs
 
@@ -13,12 +14,12 @@ test "the colony's clock follows the speed, and stands still while it's paused" 
   expect tab.texts(role(:timer)) == ["0:26"]
 
   tab.click("Pause")
-  counts = ledger(tab)
+  paused = ledger(tab)
   wait(3s)
-  expect tab.texts(role(:timer)) == ["0:26"] and ledger(tab) == counts
+  expect tab.texts(role(:timer)) == ["0:26"] and ledger(tab) == paused
   tab.click("Resume")
   wait(1s)
-  expect ledger(tab) != counts
+  expect ledger(tab) != paused
 }
 
 test "rewinding puts back every crumb, including those dropped along the way" {
@@ -27,7 +28,7 @@ test "rewinding puts back every crumb, including those dropped along the way" {
   draw(tab, "Crumbs", [(230, 640)])
   tab.click("Rewind")
   wait(2s)
-  expect ledger(tab) == [1750, 0, 0, 1750] and tab.texts(role(:timer)) == ["0:00"]
+  expect ledger(tab) == all_on_ground(1750) and tab.texts(role(:timer)) == ["0:00"]
   expect tab.is_visible("Release the ants") and tab.is_disabled("Rewind")
 }
 

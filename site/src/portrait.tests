@@ -1,5 +1,6 @@
-import ./helpers { at, line }
+import ./helpers { line }
 import ./inking { ink, portrait_size }
+import ./shapes { at }
 
 fn lines_at(heights: [Int]) -> Layer {
   var layer = Layer()

@@ -1,7 +1,7 @@
 import math { pi, tau }
 import ./grid { Segment }
-import ./helpers { at, fenced, without_ants }
-import ./shapes { around, through }
+import ./helpers { fenced, without_ants }
+import ./shapes { around, at, through }
 
 type Corners = List<Spot> where 2 <= it.size <= 6
 

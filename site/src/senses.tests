@@ -1,6 +1,7 @@
 import math { pi }
 import ./grid { Segment }
-import ./helpers { at, line }
+import ./helpers { line }
+import ./shapes { at }
 
 test "an ant that faces east smells a line to the south on its right" {
   var scent = Layer()

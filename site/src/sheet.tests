@@ -1,5 +1,6 @@
 import ./grid { Spot }
-import ./helpers { at, line, mark, run, scent_near }
+import ./helpers { line, mark, run, scent_near }
+import ./shapes { at }
 import ./sketch { Mark }
 
 // A small colony keeps these tests quick.
@@ -68,12 +69,12 @@ test "a slanting fence that's built over the traffic keeps every ant on its own 
   run(edit sheet, 10)
   sheet.apply(:fence, line(each(0, 240, 500), 0, 200, 720))
   sheet.find_shelter()
-  sides = sheet.colony.ants.map(ant => sheet.is_sheltered[ant.spot.cell().index()])
+  sides = sheet.colony.ants.map(ant => sheet.shelters(ant.spot))
   expect sides.has(true) and sides.has(false)
 
   for _ in 0..20 {
     run(edit sheet, 1)
-    expect sheet.colony.ants.map(ant => sheet.is_sheltered[ant.spot.cell().index()]) == sides
+    expect sheet.colony.ants.map(ant => sheet.shelters(ant.spot)) == sides
   }
 }
 
@@ -92,22 +93,18 @@ test "no tool but the eraser takes a fence down" (tool: Tool) {
     == if tool == :eraser { List.filled_by(8, step => at(200, 286 + 4 * step)) } else { [] }
 }
 
-fn is_sheltered_at(sheet: Sheet, x: Int, y: Int) -> Bool {
-  sheet.is_sheltered[at(x, y).cell().index()]
-}
-
 test "a ring round the nest shelters all the paper outside it" {
   sheet = sheet_with([mark(:fence, [(80, 380), (120, 380), (120, 420), (80, 420), (80, 380)])])
   expect sheet.is_sheltered.count(it => not it) == 10 * 10
-  expect is_sheltered_at(sheet, 0, 0) and not is_sheltered_at(sheet, 81, 381)
+  expect sheet.shelters(at(0, 0)) and not sheet.shelters(at(81, 381))
 }
 
 test "a pen loses its shelter as soon as the eraser opens it, and another keeps its own" {
   var sheet = sheet_with([fenced_square(), mark(:fence, [(600, 0), (600, 720)])])
   sheet.apply(:eraser, line(150, 300, 170, 300))
-  expect is_sheltered_at(sheet, 300, 300)
+  expect sheet.shelters(at(300, 300))
   sheet.apply(:eraser, line(170, 300, 182, 300))
-  expect not is_sheltered_at(sheet, 300, 300) and is_sheltered_at(sheet, 700, 300)
+  expect not sheet.shelters(at(300, 300)) and sheet.shelters(at(700, 300))
 }
 
 test "crumbs, crackers, scent and fences that no ant has come near make no difference to any ant" {

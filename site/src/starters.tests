@@ -1,5 +1,6 @@
 import test_tabs { css, wait }
 import ./doodling { draw, ledger, looks_wet, move_to, open_blank_sheet, open_page, wait_for_frame }
+import ./helpers { Counts, all_on_ground }
 
 with test_tabs
 
@@ -7,7 +8,7 @@ test "a blank sheet talks the doodler through a first drawing" {
   set_time_limit(3m)
   tab = open_blank_sheet()
   advice = css("#advice")
-  expect ledger(tab) == [0, 0, 0, 0] and tab.has_text(advice, "Draw anything")
+  expect ledger(tab) == Counts {} and tab.has_text(advice, "Draw anything")
   for tool in ["Scent", "Eraser"] { draw(tab, tool, [(100, 300)]) }
   expect tab.has_text(advice, "Draw anything")
   draw(tab, "Scent", [(360, 640), (360, 500)])
@@ -23,7 +24,7 @@ test "a blank sheet talks the doodler through a first drawing" {
   expect tab.count(css("#advice p")) == 0
   tab.click("5×")
   wait(5s)
-  expect tab.has_text(advice, "The crumbs have run out") and ledger(tab)[0] == 0
+  expect tab.has_text(advice, "The crumbs have run out") and ledger(tab).on_ground == 0
 }
 
 test "marks can be undone and redone, but not while the ants are out" {
@@ -34,7 +35,7 @@ test "marks can be undone and redone, but not while the ants are out" {
   draw(tab, "Scent", [(100, 202), (300, 202)])
   tab.click("Undo")
   wait_for_frame()
-  expect not looks_wet(tab, 200, 202) and ledger(tab) == [250, 0, 0, 250]
+  expect not looks_wet(tab, 200, 202) and ledger(tab) == all_on_ground(250)
   tab.click("Redo")
   wait_for_frame()
   expect looks_wet(tab, 200, 202)
@@ -43,24 +44,24 @@ test "marks can be undone and redone, but not while the ants are out" {
   expect tab.is_disabled("Undo")
   tab.click("Rewind")
   for _ in 0..2 { tab.click("Undo") }
-  expect ledger(tab) == [0, 0, 0, 0]
+  expect ledger(tab) == Counts {}
 }
 
 test "the page asks before it discards a doodler's own drawing, and not before a sample" {
   set_time_limit(3m)
   tab = open_page()
   tab.click("Castle")
-  expect ledger(tab)[3] == 0 and tab.is_visible("Pause")
+  expect ledger(tab).dropped == 0 and tab.is_visible("Pause")
 
   // By the time that the pinch is down, each of the five crackers has shed two crumbs.
   wait(750ms)
   draw(tab, "Crumbs", [(50, 50)])
   tab.click("Draw your own")
   tab.click("Keep")
-  expect ledger(tab)[3] == 250 + 5 * 2
+  expect ledger(tab).dropped == 250 + 5 * 2
   tab.click("Draw your own")
   tab.click("Discard")
-  expect ledger(tab)[3] == 0 and tab.is_disabled("Undo")
+  expect ledger(tab).dropped == 0 and tab.is_disabled("Undo")
 }
 
 test "rewinding in the middle of a drag keeps what's been drawn, and ends the drag" {
@@ -72,7 +73,7 @@ test "rewinding in the middle of a drag keeps what's been drawn, and ends the dr
   tab.press_in("Rewind", "enter")
   move_to(tab, 300, 50)
   tab.pointer_up()
-  expect ledger(tab) == [1750, 0, 0, 1750]
+  expect ledger(tab) == all_on_ground(1750)
 }
 
 test "a drawing is still there after a reload, until it's discarded" {
@@ -83,13 +84,13 @@ test "a drawing is still there after a reload, until it's discarded" {
   tab.click("Undo")
   tab.reload()
   wait_for_frame()
-  expect looks_wet(tab, 200, 202) and ledger(tab) == [250, 0, 0, 250]
+  expect looks_wet(tab, 200, 202) and ledger(tab) == all_on_ground(250)
   expect tab.is_visible("Release the ants")
 
   tab.click("Castle")
   tab.click("Discard")
   tab.reload()
-  expect ledger(tab)[3] == 6 * 250
+  expect ledger(tab).dropped == 6 * 250
 }
 
 test "a saved drawing that's off the paper is ignored" {
@@ -98,5 +99,5 @@ test "a saved drawing that's off the paper is ignored" {
   marks = `[{"tool":"crumbs","start":{"x":-1,"y":9},"points":[]}]`
   tab.store(:local, "sketch", `{"nest":{"x":9,"y":9},"marks":` + marks + `}`)
   tab.reload()
-  expect ledger(tab)[3] == 6 * 250
+  expect ledger(tab).dropped == 6 * 250
 }

@@ -1,5 +1,6 @@
 import test_tabs { open_blank_tab, wait }
 import ./doodling { draw, ledger, open_blank_sheet, open_page }
+import ./helpers { all_on_ground }
 
 with test_tabs
 
@@ -11,7 +12,7 @@ test "discarding a drawing in one tab leaves the drawing in another" {
   first.click("Draw your own")
   first.click("Discard")
   second.reload()
-  expect ledger(second)[3] == 500
+  expect ledger(second).dropped == 500
 }
 
 // A pinch of crumbs, as the page's first version saved it.
@@ -45,14 +46,16 @@ test "two tabs that change one drawing at the same time each keep their version"
   first.close()
   second.reload()
   for dropped in [750, 500, 750] {
-    expect ledger(second)[3] == dropped and second.is_enabled("Undo") and second.is_disabled("Redo")
+    expect ledger(second).dropped == dropped
+      and second.is_enabled("Undo")
+      and second.is_disabled("Redo")
     second.click(open_other)
   }
 
   second.click("Draw your own")
   second.click("Discard")
   second.click(open_other)
-  expect ledger(second)[3] == 750 and not second.is_visible(open_other)
+  expect ledger(second).dropped == 750 and not second.is_visible(open_other)
 }
 
 test "a drawing that the page's first version saved is opened" {
@@ -60,7 +63,7 @@ test "a drawing that the page's first version saved is opened" {
   tab = open_blank_tab()
   tab.store(:local, "sketch", other_drawing)
   tab.visit("/")
-  expect ledger(tab) == [250, 0, 0, 250]
+  expect ledger(tab) == all_on_ground(250)
 }
 
 test "the page asks before another drawing replaces an unsaved portrait" {
@@ -71,7 +74,7 @@ test "the page asks before another drawing replaces an unsaved portrait" {
   for (answer, dropped) in [("Keep", 1500), ("Discard", 250)] {
     tab.click(open_other)
     tab.click(answer)
-    expect ledger(tab)[3] == dropped
+    expect ledger(tab).dropped == dropped
   }
 }
 
@@ -100,5 +103,5 @@ test "the browser asks before a reload loses a drawing that it had no room for" 
   tab.set_storage_full(true)
   draw(tab, "Crumbs", [(100, 300)])
   tab.reload()
-  expect tab.browser_messages() == ["Leave site?"] and ledger(tab)[3] == 250
+  expect tab.browser_messages() == ["Leave site?"] and ledger(tab).dropped == 250
 }

@@ -1,6 +1,6 @@
 // A whole colony, on a road that has a fence in its way.
-import ./helpers { at, mark }
-import ./shapes { pinches, ring_fence }
+import ./helpers { mark }
+import ./shapes { at, pinches, ring_fence }
 import ./sheet { Sheet }
 import ./sketch { Mark, Sketch }
 

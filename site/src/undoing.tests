@@ -1,6 +1,7 @@
 // Undo, on drawings that were opened as well as those that were just drawn.
 import test_tabs { BrowserTab }
 import ./doodling { draw, hold, ledger, looks_wet, open_blank_sheet, open_page, wait_for_frame }
+import ./helpers { all_on_ground }
 
 with test_tabs
 
@@ -8,7 +9,7 @@ const hint = "Rewind to undo a mark."
 
 fn has_line_and(tab: BrowserTab, dropped: Int) -> Bool {
   wait_for_frame()
-  looks_wet(tab, 200, 202) and ledger(tab) == [dropped, 0, 0, dropped]
+  looks_wet(tab, 200, 202) and ledger(tab) == all_on_ground(dropped)
 }
 
 test "a mark from before a reload can be undone, once the ants are back in the nest" {
@@ -21,7 +22,7 @@ test "a mark from before a reload can be undone, once the ants are back in the n
 
   tab.click("Release the ants")
   tab.press("ctrl+z")
-  expect tab.is_disabled("Undo") and tab.is_visible(hint) and ledger(tab)[3] == 250
+  expect tab.is_disabled("Undo") and tab.is_visible(hint) and ledger(tab).dropped == 250
 
   tab.click("Rewind")
   for (button, dropped) in [("Undo", 0), ("Redo", 250), ("Undo", 0)] {
@@ -39,10 +40,10 @@ test "120 marks are all taken back by 120 Undos" {
   tab.press_in("Release the ants", "shift+tab")
   tab.press("c")
   for _ in 0..2 * 120 { tab.press("space") }
-  expect ledger(tab)[3] == 120 * 250
+  expect ledger(tab).dropped == 120 * 250
 
   for _ in 0..120 { tab.press("ctrl+z") }
-  expect ledger(tab)[3] == 0 and tab.is_disabled("Undo")
+  expect ledger(tab).dropped == 0 and tab.is_disabled("Undo")
 }
 
 test "a held Undo stops short of the marks from before a reload, which take a press each" {
@@ -51,14 +52,14 @@ test "a held Undo stops short of the marks from before a reload, which take a pr
   for y in [100, 200, 300] { draw(tab, "Crumbs", [(100, y)]) }
   tab.reload()
   for y in [400, 500] { draw(tab, "Crumbs", [(100, y)]) }
-  expect ledger(tab)[3] == 1250
+  expect ledger(tab).dropped == 1250
 
   // A held Enter presses a button again and again.
   is_by_button = each(false, true)
   if is_by_button { tab.focus("Undo") } else { tab.key_down("ctrl") }
   for dropped in [750, 500] {
     hold(tab, if is_by_button { "enter" } else { "z" }, 6)
-    expect ledger(tab)[3] == dropped
+    expect ledger(tab).dropped == dropped
   }
 }
 
@@ -70,9 +71,9 @@ test "Undo stops at a sample's own marks, and Rewind is suggested only while the
   expect tab.is_visible(hint)
 
   tab.reload()
-  expect ledger(tab)[3] == 1750
+  expect ledger(tab).dropped == 1750
   tab.click("Undo")
-  expect ledger(tab)[3] == 1500 and tab.is_disabled("Undo")
+  expect ledger(tab).dropped == 1500 and tab.is_disabled("Undo")
   tab.click("Release the ants")
   expect not tab.is_visible(hint)
 }
@@ -85,5 +86,5 @@ test "another of the doodler's drawings can be undone, a press at a time" {
   second.click("Open another of your drawings")
   second.key_down("ctrl")
   hold(second, "z", 4)
-  expect ledger(second)[3] == 500
+  expect ledger(second).dropped == 500
 }

@@ -1,6 +1,6 @@
 // What the page does when the browser has a drawing that it can't read.
 import test_tabs { BrowserTab, open_blank_tab, wait }
-import ./doodling { draw, ledger, wait_for_frame }
+import ./doodling { draw, ledger, opening_counts, wait_for_frame }
 
 with test_tabs
 
@@ -32,14 +32,14 @@ fn is_in_storage(tab: BrowserTab, text: Str) -> Bool {
 test "the drawings beside an unreadable one open, and all of them outlast later saves" {
   set_time_limit(5m)
   tab = open_with(shelf_of([drawing("crumbs", 1), drawing("crumbs", 3), drawing("honey", 1)]))
-  expect ledger(tab)[3] == 750 and tab.is_visible(warning)
+  expect ledger(tab).dropped == 750 and tab.is_visible(warning)
 
   draw(tab, "Crumbs", [(300, 300)])
   tab.reload()
-  expect ledger(tab)[3] == 1000 and not tab.is_visible(warning)
+  expect ledger(tab).dropped == 1000 and not tab.is_visible(warning)
   for dropped in [250, 1000] {
     tab.click(open_other)
-    expect ledger(tab)[3] == dropped
+    expect ledger(tab).dropped == dropped
   }
 
   expect is_in_storage(tab, drawing("honey", 1)) and not tab.is_visible(warning)
@@ -49,10 +49,10 @@ test "if nothing stored can be read, the page says so, keeps the text and opens 
   set_time_limit(5m)
   text = each(`{broken`, drawing("honey", 1))
   tab = open_with(each(text, shelf_of([text])))
-  expect ledger(tab)[3] == 1500 and tab.is_visible(warning)
+  expect ledger(tab).dropped == 1500 and tab.is_visible(warning)
   draw(tab, "Crumbs", [(100, 100)])
   tab.reload()
-  expect ledger(tab)[3] == 1750 and is_in_storage(tab, text) and not tab.is_visible(warning)
+  expect ledger(tab).dropped == 1750 and is_in_storage(tab, text) and not tab.is_visible(warning)
 }
 
 test "each unreadable drawing that another tab stores is reported once, when this one is in view" {
@@ -86,18 +86,18 @@ test "a save keeps unreadable text that its tab hadn't heard of, and any that wa
   }
 
   tab.reload()
-  expect ledger(tab)[3] == 1000 and texts.all(text => is_in_storage(tab, text))
+  expect ledger(tab).dropped == 1000 and texts.all(text => is_in_storage(tab, text))
 }
 
 test "discarding the last readable drawing leaves the unreadable one, word for word" {
   set_time_limit(3m)
   tab = open_with(shelf_of([drawing("crumbs", 1), drawing("honey", 1)]))
-  expect ledger(tab)[3] == 250 and tab.is_visible(warning)
+  expect ledger(tab).dropped == 250 and tab.is_visible(warning)
   tab.click("Draw your own")
   expect tab.is_visible("Discard this drawing and its portraits?")
   tab.click("Discard")
   expect tab.stored(:local, "sketch") == shelf_of([drawing("honey", 1)])
 
   tab.reload()
-  expect ledger(tab) == [1305, 177, 18, 1500] and not tab.is_visible(warning)
+  expect ledger(tab) == opening_counts and not tab.is_visible(warning)
 }

@@ -1,4 +1,5 @@
-import ./helpers { at, line, mark, run }
+import ./helpers { line, mark, run }
+import ./shapes { at }
 import ./sketch { Sketch }
 
 test "a line that has had a minute to fade is invisible, until it's fenced off" {

@@ -1,6 +1,7 @@
 // When the page asks before it loses a drawing or a portrait.
 import test_tabs { BrowserTab, css, role, wait }
-import ../doodling { draw, ledger, open_page }
+import ../doodling { draw, ledger, open_page, opening_counts }
+import ../helpers { all_on_ground }
 
 with test_tabs
 
@@ -24,10 +25,10 @@ test "an automatic portrait is asked about only if it's of the doodler's work, u
   tab.click("Rewind")
   expect tab.is_visible(question)
   for control in ["Keep", "Remove the portrait at 0:30", "Rewind"] { tab.click(control) }
-  expect not tab.is_visible(question) and ledger(tab) == [1750, 0, 0, 1750]
+  expect not tab.is_visible(question) and ledger(tab) == all_on_ground(1750)
 
   tab.click("Undo")
-  expect ledger(tab) == [1500, 0, 0, 1500] and tab.is_disabled("Undo")
+  expect ledger(tab) == all_on_ground(1500) and tab.is_disabled("Undo")
   tab.reload()
-  expect ledger(tab) == [1305, 177, 18, 1500]
+  expect ledger(tab) == opening_counts
 }

@@ -1,6 +1,6 @@
 // When portraits are taken, and what they show.
 import test_tabs { css, open_blank_tab, role, wait }
-import ../doodling { draw, ledger, open_blank_sheet }
+import ../doodling { draw, ledger, open_blank_sheet, opening_counts }
 
 with test_tabs
 
@@ -13,7 +13,7 @@ test "with less motion, the cat opens paused at 0:14, and its portraits are the 
   tab.set_reduced_motion(true)
   tab.visit("/")
   wait(1s)
-  expect tab.texts(role(:timer)) == ["0:14"] and ledger(tab) == [1305, 177, 18, 1500]
+  expect tab.texts(role(:timer)) == ["0:14"] and ledger(tab) == opening_counts
 
   tab.click("5×")
   tab.click("Resume")

@@ -14,13 +14,13 @@ test "a held Undo doesn't repeat onto older marks that were redone, and a click 
   for key in ["ctrl", "shift"] { tab.key_down(key) }
   hold(tab, "z", 4)
   tab.key_up("shift")
-  expect ledger(tab)[3] == 750
+  expect ledger(tab).dropped == 750
   hold(tab, "z", 4)
   tab.key_up("ctrl")
-  expect ledger(tab)[3] == 500 and tab.is_enabled("Redo")
+  expect ledger(tab).dropped == 500 and tab.is_enabled("Redo")
 
   draw(tab, "Fence", [(400, 300)])
   expect [398, 400, 402].all(x => not looks_fenced(tab, x, 300)) and tab.is_disabled("Redo")
   tab.click("Undo")
-  expect ledger(tab)[3] == 500
+  expect ledger(tab).dropped == 500
 }
