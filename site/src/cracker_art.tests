@@ -1,6 +1,8 @@
 // Crackers, as a doodler meets them on the page.
 import test_tabs { BrowserTab, css, role, wait }
-import ./doodling { color_at, draw, ledger, open_blank_sheet, paper, wait_for_frame }
+import ./doodling {
+  color_at, draw, full_size, ledger, open_blank_sheet, paper, tab_to_paper, wait_for_frame,
+}
 import ./helpers { Counts, all_on_ground }
 
 with test_tabs
@@ -16,10 +18,7 @@ fn shows_cracker(tab: BrowserTab, x: Int, y: Int) -> Bool {
 
 test "a press puts down one cracker, unless it's too near another or the packet is empty" {
   set_time_limit(5m)
-  tab = open_blank_sheet()
-
-  // At this size, the screen has one pixel for each of the paper's.
-  tab.resize(1600, 844)
+  tab = open_blank_sheet(window: full_size)
   draw(tab, "Cracker", [(100, 100)])
   expect not tab.is_visible(too_close)
   draw(tab, "Cracker", [(139, 100)])
@@ -63,7 +62,7 @@ test "the Cracker tool comes after Crumbs, says what it does, and works from the
   tab = open_blank_sheet()
   expect tab.texts(css(".tools button"))
     == ["Scent", "Crumbs", "Cracker", "Fence", "Eraser", "Nest"]
-  tab.press_in("Release the ants", "shift+tab")
+  tab_to_paper(tab)
   for key in ["k", "up", "up", "up", "up", "space", "left", "left", "left", "space"] {
     tab.press(key)
   }
@@ -148,8 +147,7 @@ fn shows_flag(tab: BrowserTab, x: Int, y: Int) -> Bool {
 
 test "a neglected cracker is flagged, even in a corner, and the advice says what to do" {
   set_time_limit(5m)
-  tab = open_blank_sheet()
-  tab.resize(1280, 720)
+  tab = open_blank_sheet(window: (1280, 720))
   draw(tab, "Scent", [(360, 640), (360, 700)])
   for place in [(2, 100), (717, 2)] { draw(tab, "Cracker", [place]) }
   advice = css("#advice p")

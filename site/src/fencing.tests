@@ -1,11 +1,9 @@
 // What the page makes of a fence that ends near the paper's edge, runs on past its start, or rings
 // the nest.
-import json
 import math { tau }
-import test_tabs { BrowserTab, css, open_blank_tab, wait }
-import ./doodling { draw, looks_fenced, open_blank_sheet, wait_for_frame }
-import ./helpers { mark }
-import ./sketch { Sketch }
+import test_tabs { BrowserTab, css, wait }
+import ./doodling { draw, looks_fenced, open_blank_sheet, open_page, wait_for_frame }
+import ./stored_text { drawing_text, fence_text }
 
 with test_tabs
 
@@ -42,10 +40,7 @@ test "a fence that starts 20 pixels from the edge shelters nothing" {
 
 test "a saved fence that stops short of the edge opens as it was" {
   set_time_limit(3m)
-  tab = open_blank_tab()
-  fence = `{"tool":"fence","start":{"x":48,"y":4800},"points":[{"x":11392,"y":4800}]}`
-  tab.store(:local, "sketch", `{"nest":{"x":5760,"y":10240},"marks":[` + fence + "]}")
-  tab.visit("/")
+  tab = open_page(stored: drawing_text([fence_text([(3, 300), (712, 300)])]))
   expect not shelters_top(tab) and looks_fenced(tab, 362, 300) and not looks_fenced(tab, 718, 300)
 }
 
@@ -77,10 +72,8 @@ test "a ring that runs on past its start keeps the line inside it, and is one ma
 
 test "a saved ring that was left open opens as it was" {
   set_time_limit(3m)
-  tab = open_blank_tab()
-  ring = mark(:fence, [(180, 200), (280, 200), (280, 400), (80, 400), (80, 196), (220, 196)])
-  tab.store(:local, "sketch", json.encode(Sketch { ..Sketch.blank(), marks: [ring] }))
-  tab.visit("/")
+  corners = [(180, 200), (280, 200), (280, 400), (80, 400), (80, 196), (220, 196)]
+  tab = open_page(stored: drawing_text([fence_text(corners)]))
   wait_for_frame()
   expect looks_fenced(tab, 280, 302) and not looks_fenced(tab, 180, 350)
 }

@@ -1,14 +1,9 @@
-import test_tabs { BrowserTab, TestColor, css, role, wait }
-import ./doodling { draw, open_blank_sheet, open_page, wait_for_frame }
+import test_tabs { css, wait }
+import ./doodling { color_at, draw, open_blank_sheet, open_page, wait_for_frame }
 
 with test_tabs
 
 const captions = css("#portraits b")
-
-fn portrait_color(tab: BrowserTab, label: Str, x: Int, y: Int) -> TestColor {
-  scale = tab.bounding_box(role(:img, label)).width / 720.0
-  tab.color_at(role(:img, label), F64(x) * scale, F64(y) * scale)
-}
 
 test "portraits are taken on time, and show a neglected line cut and a fenced one kept" {
   set_time_limit(3m)
@@ -25,9 +20,9 @@ test "portraits are taken on time, and show a neglected line cut and a fenced on
   expect tab.texts(css(".coming")) == ["Due at 2:00", "Due at 3:00"]
   expect tab.texts(css("#portraits small"))[2..] == ["100% kept · 0% new", "50% kept · 0% new"]
   expect tab.texts(css("#remark")) == ["“Kill your darlings.”"]
-  expect portrait_color(tab, "The original drawing", 350, 402).b < 60
-  expect portrait_color(tab, "The drawing at 1:30", 350, 202).b < 60
-  expect portrait_color(tab, "The drawing at 1:30", 350, 402).r == 184
+  expect color_at(tab, 350, 402, :portrait("The original drawing")).b < 60
+  expect color_at(tab, 350, 202, :portrait("The drawing at 1:30")).b < 60
+  expect color_at(tab, 350, 402, :portrait("The drawing at 1:30")).r == 184
 }
 
 test "one moment gets one portrait, and a full strip takes another once one is removed" {
@@ -68,7 +63,7 @@ test "a portrait keeps a cracker that's erased later, and the original has the p
   set_time_limit(3m)
   tab = open_blank_sheet()
   draw(tab, "Cracker", [(200, 200)])
-  expect portrait_color(tab, "The original drawing", 200, 200).b < 120
+  expect color_at(tab, 200, 200, :portrait("The original drawing")).b < 120
   tab.click("5×")
   tab.click("Release the ants")
   wait(2s)
@@ -76,8 +71,8 @@ test "a portrait keeps a cracker that's erased later, and the original has the p
   draw(tab, "Eraser", [(200, 200)])
   draw(tab, "Cracker", [(500, 200)])
 
-  expect portrait_color(tab, "The drawing at 0:10", 200, 200).b < 120
-  expect portrait_color(tab, "The drawing at 0:10", 500, 200).b == 242
-  expect portrait_color(tab, "The original drawing", 200, 200).b == 242
-  expect portrait_color(tab, "The original drawing", 500, 200).b < 120
+  expect color_at(tab, 200, 200, :portrait("The drawing at 0:10")).b < 120
+  expect color_at(tab, 500, 200, :portrait("The drawing at 0:10")).b == 242
+  expect color_at(tab, 200, 200, :portrait("The original drawing")).b == 242
+  expect color_at(tab, 500, 200, :portrait("The original drawing")).b < 120
 }

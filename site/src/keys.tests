@@ -42,8 +42,7 @@ test "each shortcut does what the help says" {
 
 test "the help opens at its top on a phone" {
   set_time_limit(3m)
-  tab = open_blank_sheet()
-  tab.resize(360, 640)
+  tab = open_blank_sheet(window: (360, 640))
   tab.click("How it works")
   wait(1s)
   expect tab.bounding_box(css("dialog h2")).y > tab.bounding_box(css("dialog")).y

@@ -1,19 +1,15 @@
 // The Nest tool, as a doodler meets it on the page.
-import test_tabs { BrowserTab, css, role, wait }
-import ./doodling { color_at, draw, ledger, looks_fenced, open_blank_sheet, wait_for_frame }
+import test_tabs { BrowserTab, wait }
+import ./doodling {
+  Picture, color_at, draw, full_size, ledger, looks_fenced, open_blank_sheet, tab_to_paper,
+  wait_for_frame,
+}
 import ./helpers { Counts }
 
 with test_tabs
 
 const no_room = "The nest needs more room than that."
 const fenced_off = "The nest can't cross a fence. Erase a gap first."
-
-// At this size, the screen has one pixel for each of the paper's.
-fn open_full_size() -> BrowserTab {
-  tab = open_blank_sheet()
-  tab.resize(1600, 844)
-  tab
-}
 
 // Only the nest's hole is this dark all across.
 fn shows_nest(tab: BrowserTab, x: Int, y: Int) -> Bool {
@@ -27,7 +23,7 @@ fn is_bare(tab: BrowserTab, x: Int, y: Int) -> Bool {
 
 test "a press moves the nest, and Undo, Redo and a reload treat that as a mark" {
   set_time_limit(3m)
-  tab = open_full_size()
+  tab = open_blank_sheet(window: full_size)
   draw(tab, "Nest", [(200, 300)])
   expect tab.is_visible("Move the nest. The ants do best when it's on one of your lines.")
   expect shows_nest(tab, 200, 300) and is_bare(tab, 360, 640)
@@ -45,7 +41,7 @@ test "a press moves the nest, and Undo, Redo and a reload treat that as a mark" 
 
 test "a press near the edge is refused and isn't a mark, and a drag does no more than its press" {
   set_time_limit(3m)
-  tab = open_full_size()
+  tab = open_blank_sheet(window: full_size)
   draw(tab, "Nest", [each((29, 300), (300, 691)), (300, 300)])
   expect tab.is_visible(no_room) and tab.is_disabled("Undo") and shows_nest(tab, 360, 640)
 
@@ -62,7 +58,7 @@ test "a press near the edge is refused and isn't a mark, and a drag does no more
 
 test "the nest isn't moved into a ring until a gap is erased" {
   set_time_limit(3m)
-  tab = open_full_size()
+  tab = open_blank_sheet(window: full_size)
   draw(tab, "Fence", [(200, 200), (400, 200), (400, 400), (200, 400), (200, 200)])
   saved = tab.stored(:local, "sketch")
   draw(tab, "Nest", [(300, 300)])
@@ -76,8 +72,8 @@ test "the nest isn't moved into a ring until a gap is erased" {
 
 test "the nib moves the nest and keeps the focus, and goes wherever else the nest is put" {
   set_time_limit(3m)
-  tab = open_full_size()
-  tab.press_in("Release the ants", "shift+tab")
+  tab = open_blank_sheet(window: full_size)
+  tab_to_paper(tab)
   for key in ["n", "up", "up", "up", "up", "space", "left", "left", "left", "space"] {
     tab.press(key)
   }
@@ -87,25 +83,19 @@ test "the nib moves the nest and keeps the focus, and goes wherever else the nes
   expect shows_nest(tab, 312, 576)
 
   draw(tab, "Nest", [(200, 200)])
-  tab.press_in("Release the ants", "shift+tab")
+  tab_to_paper(tab)
   for key in ["right", "right", "right", "space", "space"] { tab.press(key) }
   expect shows_nest(tab, 248, 200) and ledger(tab) == Counts {}
 }
 
-// Which of the nest's two places has a mound, in a picture whose paper starts here and is this
-// wide.
-fn nests_in(tab: BrowserTab, label: Str, left: F64, top: F64, width: F64) -> List<Int> {
-  [640, 500].filter(y => {
-    // This is on the mound, just beside the line.
-    color =
-      tab.color_at(role(:img, label), left + 375.0 / 720.0 * width, top + F64(y) / 720.0 * width)
-    color.b < 180
-  })
+// Which of the nest's two places has a mound. The color is taken from just beside the line.
+fn nests_in(tab: BrowserTab, picture: Picture) -> List<Int> {
+  [640, 500].filter(y => color_at(tab, 375, y, picture).b < 180)
 }
 
 test "a portrait keeps the nest of its moment, and the original and Rewind have the present one" {
   set_time_limit(5m)
-  tab = open_full_size()
+  tab = open_blank_sheet(window: full_size)
   draw(tab, "Scent", [(360, 640), (360, 340)])
   draw(tab, "Cracker", [(360, 340)])
   tab.click("5×")
@@ -115,14 +105,11 @@ test "a portrait keeps the nest of its moment, and the original and Rewind have 
   draw(tab, "Nest", [(360, 500)])
   tab.click("Pause")
 
-  width = tab.bounding_box(role(:img, "The original drawing")).width
-  expect nests_in(tab, "The drawing at 0:10", 0.0, 0.0, width) == [640]
-  expect nests_in(tab, "The original drawing", 0.0, 0.0, width) == [500]
+  expect nests_in(tab, :portrait("The drawing at 0:10")) == [640]
+  expect nests_in(tab, :portrait("The original drawing")) == [500]
 
   tab.click("Save strip")
-  scale = tab.bounding_box(css("#strip")).height / 662.0
-  expect nests_in(tab, "The strip", 476.0 * scale, 130.0 * scale, 420.0 * scale) == [640]
-  expect nests_in(tab, "The strip", 28.0 * scale, 130.0 * scale, 420.0 * scale) == [500]
+  expect nests_in(tab, :strip(1)) == [640] and nests_in(tab, :strip(0)) == [500]
   tab.click("Cancel")
 
   tab.click("Rewind")

@@ -1,12 +1,12 @@
 import test_tabs { BrowserTab, css, wait }
-import ./doodling { draw, ledger, looks_wet, move_to, open_blank_sheet, paper, wait_for_frame }
+import ./doodling {
+  draw, full_size, ledger, looks_wet, move_to, open_blank_sheet, paper, tab_to_paper,
+  wait_for_frame,
+}
 import ./helpers { all_on_ground }
 import ./sketch { Tool }
 
 with test_tabs
-
-// The paper comes just before the play button.
-fn tab_to_paper(tab: BrowserTab) { tab.press_in("Release the ants", "shift+tab") }
 
 test "crumbs can be dropped with only a keyboard" {
   set_time_limit(3m)
@@ -18,10 +18,7 @@ test "crumbs can be dropped with only a keyboard" {
 
 test "each tool makes the same mark from the keyboard as it does from the pointer" {
   set_time_limit(5m)
-  tab = open_blank_sheet()
-
-  // At this size, the screen has one pixel for each of the paper's.
-  tab.resize(1600, 844)
+  tab = open_blank_sheet(window: full_size)
   for tool in Tool.all {
     before = tab.stored(:local, "sketch")
     tab.click(tool.label)

@@ -1,4 +1,4 @@
-import test_tabs { open_blank_tab, role, wait }
+import test_tabs { role, wait }
 import ./doodling { color_at, draw, ledger, open_page, wait_for_frame }
 import ./helpers { all_on_ground }
 
@@ -44,8 +44,6 @@ test "the lamp shows where the scent is, even while the colony is paused" {
 
 test "the page opens paused for someone who prefers less motion" {
   set_time_limit(3m)
-  tab = open_blank_tab()
-  tab.set_reduced_motion(true)
-  tab.visit("/")
+  tab = open_page(wants_less_motion: true)
   expect tab.is_visible("Resume")
 }

@@ -1,13 +1,7 @@
-import test_tabs { BrowserTab, TestColor, css, wait }
-import ./doodling { draw, open_blank_sheet, open_page }
+import test_tabs { wait }
+import ./doodling { color_at, draw, open_blank_sheet, open_page }
 
 with test_tabs
-
-// The position is in the saved picture's pixels.
-fn strip_color(tab: BrowserTab, x: Int, y: Int) -> TestColor {
-  scale = tab.bounding_box(css("#strip")).height / 662.0
-  tab.color_at(css("#strip"), F64(x) * scale, F64(y) * scale)
-}
 
 test "the saved strip has the original and then each portrait" {
   set_time_limit(3m)
@@ -18,8 +12,8 @@ test "the saved strip has the original and then each portrait" {
   // This line comes after the portrait, so only the original has it.
   draw(tab, "Scent", [(560, 60), (680, 60)])
   tab.click("Save strip")
-  expect strip_color(tab, 28 + 350, 130 + 35).b < 60
-  expect strip_color(tab, 476 + 350, 130 + 35).b == 242
+  expect color_at(tab, 600, 60, :strip(0)).b < 60
+  expect color_at(tab, 600, 60, :strip(1)).b == 242
 
   tab.click("Download")
   wait(1s)
@@ -47,8 +41,8 @@ test "a portrait is saved as it was taken, though the ants work on and a line is
 
   draw(tab, "Eraser", [(180, 560)])
   tab.click("Save strip")
-  expect strip_color(tab, 28 + 105, 130 + 327).b == 242
-  expect strip_color(tab, 476 + 105, 130 + 327).b < 60
+  expect color_at(tab, 180, 561, :strip(0)).b == 242
+  expect color_at(tab, 180, 561, :strip(1)).b < 60
 }
 
 test "the strip shows each cracker in the pictures of its own time" {
@@ -63,10 +57,10 @@ test "the strip shows each cracker in the pictures of its own time" {
   draw(tab, "Cracker", [(480, 240)])
 
   tab.click("Save strip")
-  expect strip_color(tab, 28 + 140, 130 + 140).b == 242
-  expect strip_color(tab, 28 + 280, 130 + 140).b < 120
-  expect strip_color(tab, 476 + 140, 130 + 140).b < 120
-  expect strip_color(tab, 476 + 280, 130 + 140).b == 242
+  expect color_at(tab, 240, 240, :strip(0)).b == 242
+  expect color_at(tab, 480, 240, :strip(0)).b < 120
+  expect color_at(tab, 240, 240, :strip(1)).b < 120
+  expect color_at(tab, 480, 240, :strip(1)).b == 242
 }
 
 test "a title is printed on the strip, and a blank one gives the default" {

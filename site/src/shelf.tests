@@ -1,4 +1,5 @@
 import ./helpers { mark }
+import ./stored_text { shelf_text }
 
 // Each has something wrong with it that a drawing of this version can't have.
 table Damage    | text: Str {
@@ -35,7 +36,7 @@ test "whatever is damaged, the other drawings open, and no save loses a drawing 
   entries: List<Entry>,
   saves: List<(Pinches, Pinches?)>,
 ) {
-  var stored = `{"stet_version":2,"sketches":[` + entries.map(it => it.text()).join(",") + "]}"
+  var stored = shelf_text(entries.map(it => it.text()))
   var expected = entries.filter_map(it => if it is :whole(pinches) { some(pinches) } else { none })
   expect opened(stored).sketches == expected.map(it => pinched(it))
 

@@ -1,6 +1,7 @@
 import test_tabs { css, wait }
 import ./doodling { draw, ledger, looks_wet, move_to, open_blank_sheet, open_page, wait_for_frame }
 import ./helpers { Counts, all_on_ground }
+import ./stored_text { drawing_text, mark_text }
 
 with test_tabs
 
@@ -96,8 +97,7 @@ test "a drawing is still there after a reload, until it's discarded" {
 test "a saved drawing that's off the paper is ignored" {
   set_time_limit(3m)
   tab = open_page()
-  marks = `[{"tool":"crumbs","start":{"x":-1,"y":9},"points":[]}]`
-  tab.store(:local, "sketch", `{"nest":{"x":9,"y":9},"marks":` + marks + `}`)
+  tab.store(:local, "sketch", drawing_text([mark_text("crumbs", (-1, 9))], nest: (9, 9)))
   tab.reload()
   expect ledger(tab).dropped == 6 * 250
 }

@@ -1,6 +1,7 @@
-import test_tabs { open_blank_tab, wait }
+import test_tabs { wait }
 import ./doodling { draw, ledger, open_blank_sheet, open_page }
 import ./helpers { all_on_ground }
+import ./stored_text { drawing_text, mark_text }
 
 with test_tabs
 
@@ -16,8 +17,7 @@ test "discarding a drawing in one tab leaves the drawing in another" {
 }
 
 // A pinch of crumbs, as the page's first version saved it.
-const other_drawing =
-  `{"nest":{"x":9,"y":9},"marks":[{"tool":"crumbs","start":{"x":4321,"y":9},"points":[]}]}`
+const other_drawing = drawing_text([mark_text("crumbs", (4321, 9))], nest: (9, 9))
 
 test "nothing that's done in a tab removes a drawing that another has saved" {
   set_time_limit(5m)
@@ -26,7 +26,7 @@ test "nothing that's done in a tab removes a drawing that another has saved" {
   for step in ["Scent", "Undo", "Redo", "Release the ants", "Rewind", "Castle", "Discard", "Cat"] {
     tab.store(:local, "sketch", other_drawing, is_heard: is_heard)
     if step == "Scent" { draw(tab, step, [(100, 100)]) } else { tab.click(step) }
-    expect tab.stored(:local, "sketch")?.contains(`{"x":4321,"y":9}`) == true
+    expect tab.stored(:local, "sketch")?.contains(other_drawing) == true
   }
 }
 
@@ -60,9 +60,7 @@ test "two tabs that change one drawing at the same time each keep their version"
 
 test "a drawing that the page's first version saved is opened" {
   set_time_limit(3m)
-  tab = open_blank_tab()
-  tab.store(:local, "sketch", other_drawing)
-  tab.visit("/")
+  tab = open_page(stored: other_drawing)
   expect ledger(tab) == all_on_ground(250)
 }
 

@@ -1,20 +1,11 @@
-import test_tabs { BoundingBox, BrowserTab, css, open_blank_tab }
-import ./doodling { draw, paper }
+import test_tabs { BoundingBox, BrowserTab, css }
+import ./doodling { draw, open_blank_sheet, paper }
 
 with test_tabs
 
-fn open_blank_sheet_on(has_touch: Bool) -> BrowserTab {
-  tab = open_blank_tab()
-  if has_touch { tab.add_touch_screen() }
-  tab.set_frame_rate(4)
-  tab.visit("/")
-  tab.click("Draw your own")
-  tab
-}
-
 test "on a phone, tapping a tool doesn't move the paper" {
   set_time_limit(5m)
-  tab = open_blank_sheet_on(true)
+  tab = open_blank_sheet(has_touch: true)
   for width in [320, 360, 370, 375, 390, 405, 412, 430] {
     tab.resize(width, 760)
     place = tab.bounding_box(paper)
@@ -40,7 +31,7 @@ fn paper_at_each(tab: BrowserTab, widths: [Int], tool: Tool) -> List<BoundingBox
 
 test "by touch or mouse, at any width, each tool is explained whole and the paper stays still" {
   set_time_limit(10m)
-  tab = open_blank_sheet_on(each(true, false))
+  tab = open_blank_sheet(has_touch: each(true, false))
 
   // The toolbox stops growing at about 700, and moves beside the paper at 1088.
   widths = List.filled_by(20, step => 320 + 20 * step) + [1087, 1088, 1600]

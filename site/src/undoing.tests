@@ -1,6 +1,8 @@
 // Undo, on drawings that were opened as well as those that were just drawn.
 import test_tabs { BrowserTab }
-import ./doodling { draw, hold, ledger, looks_wet, open_blank_sheet, open_page, wait_for_frame }
+import ./doodling {
+  draw, hold, ledger, looks_wet, open_blank_sheet, open_page, tab_to_paper, wait_for_frame,
+}
 import ./helpers { all_on_ground }
 
 with test_tabs
@@ -37,7 +39,7 @@ test "a mark from before a reload can be undone, once the ants are back in the n
 test "120 marks are all taken back by 120 Undos" {
   set_time_limit(10m)
   tab = open_blank_sheet()
-  tab.press_in("Release the ants", "shift+tab")
+  tab_to_paper(tab)
   tab.press("c")
   for _ in 0..2 * 120 { tab.press("space") }
   expect ledger(tab).dropped == 120 * 250

@@ -1,6 +1,7 @@
 // What the page makes of a drag with Fence, and what it shelters.
 import test_tabs { BrowserTab }
-import ../doodling { draw, looks_fenced, open_blank_sheet, wait_for_frame }
+import ../doodling { draw, full_size, looks_fenced, open_blank_sheet, wait_for_frame }
+import ../stored_text { drawing_text, fence_text, shelf_text }
 
 with test_tabs
 
@@ -11,22 +12,18 @@ fn shelters_ring_and_margin(tab: BrowserTab) -> Bool {
 
 test "a ring with a join, and with both ends carried to the edge, is stored as one mark" {
   set_time_limit(3m)
-  tab = open_blank_sheet()
-  tab.resize(1600, 844)
+  tab = open_blank_sheet(window: full_size)
   draw(tab, "Fence", [(8, 300), (8, 400), (100, 400), (100, 320), (20, 320), (20, 8)])
   expect shelters_ring_and_margin(tab)
 
-  points = [
-    (8, 300), (0, 300), (8, 300), (8, 400), (100, 400), (100, 320), (20, 320), (20, 8), (20, 0),
-  ].map(((x, y)) => `{"x":` + "{16 * x}" + `,"y":` + "{16 * y}" + "}")
-  expect tab.stored(:local, "sketch")
-    == `{"stet_version":2,"sketches":[{"nest":{"x":5760,"y":10240},"marks":[{"tool":"fence",`
-      + `"start":{"x":320,"y":4800},"points":[`
-      + points.join(",")
-      + "]}]}]}"
+  corners = [
+    (20, 300), (8, 300), (0, 300), (8, 300), (8, 400), (100, 400), (100, 320), (20, 320), (20, 8),
+    (20, 0),
+  ]
+  expect tab.stored(:local, "sketch") == shelf_text([drawing_text([fence_text(corners)])])
 
   tab.reload()
   expect shelters_ring_and_margin(tab)
   tab.click("Undo")
-  expect tab.stored(:local, "sketch") == `{"stet_version":2,"sketches":[]}`
+  expect tab.stored(:local, "sketch") == shelf_text([])
 }

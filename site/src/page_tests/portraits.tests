@@ -1,6 +1,6 @@
 // When portraits are taken, and what they show.
-import test_tabs { css, open_blank_tab, role, wait }
-import ../doodling { draw, ledger, open_blank_sheet, opening_counts }
+import test_tabs { css, role, wait }
+import ../doodling { draw, ledger, open_blank_sheet, open_page, opening_counts }
 
 with test_tabs
 
@@ -8,10 +8,7 @@ const captions = css("#portraits b")
 
 test "with less motion, the cat opens paused at 0:14, and its portraits are the same on every run" {
   set_time_limit(5m)
-  tab = open_blank_tab()
-  tab.set_frame_rate(4)
-  tab.set_reduced_motion(true)
-  tab.visit("/")
+  tab = open_page(wants_less_motion: true)
   wait(1s)
   expect tab.texts(role(:timer)) == ["0:14"] and ledger(tab) == opening_counts
 
