@@ -1,9 +1,9 @@
 // Crackers, as a doodler meets them on the page.
 import test_tabs { BrowserTab, css, role, wait }
-import ./doodling {
+import ./helpers { Counts, all_on_ground }
+import ./page_tests/doodling {
   color_at, draw, full_size, ledger, open_blank_sheet, paper, tab_to_paper, wait_for_frame,
 }
-import ./helpers { Counts, all_on_ground }
 
 with test_tabs
 

@@ -2,7 +2,7 @@
 // the nest.
 import math { tau }
 import test_tabs { BrowserTab, css, wait }
-import ./doodling { draw, looks_fenced, open_blank_sheet, open_page, wait_for_frame }
+import ./page_tests/doodling { draw, looks_fenced, open_blank_sheet, open_page, wait_for_frame }
 import ./stored_text { drawing_text, fence_text }
 
 with test_tabs

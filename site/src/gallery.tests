@@ -1,5 +1,5 @@
 import test_tabs { css, wait }
-import ./doodling { color_at, draw, open_blank_sheet, open_page, wait_for_frame }
+import ./page_tests/doodling { color_at, draw, open_blank_sheet, open_page, wait_for_frame }
 
 with test_tabs
 

@@ -1,5 +1,5 @@
 import test_tabs { BrowserTab, css, wait }
-import ./doodling { draw, hold, ledger, open_blank_sheet, open_page, wait_for_frame }
+import ./page_tests/doodling { draw, hold, ledger, open_blank_sheet, open_page, wait_for_frame }
 
 with test_tabs
 

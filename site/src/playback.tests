@@ -1,6 +1,6 @@
 import test_tabs { role, wait }
-import ./doodling { color_at, draw, ledger, open_page, wait_for_frame }
 import ./helpers { all_on_ground }
+import ./page_tests/doodling { draw, ledger, open_page }
 
 with test_tabs
 
@@ -30,16 +30,6 @@ test "rewinding puts back every crumb, including those dropped along the way" {
   wait(2s)
   expect ledger(tab) == all_on_ground(1750) and tab.texts(role(:timer)) == ["0:00"]
   expect tab.is_visible("Release the ants") and tab.is_disabled("Rewind")
-}
-
-test "the lamp shows where the scent is, even while the colony is paused" {
-  set_time_limit(3m)
-  tab = open_page()
-  tab.click("Rewind")
-  wait_for_frame()
-  tab.click("Show scent")
-  wait_for_frame()
-  expect color_at(tab, 180, 560).b > 230 and color_at(tab, 330, 500).b == 108
 }
 
 test "the page opens paused for someone who prefers less motion" {

@@ -1,5 +1,5 @@
 import test_tabs { wait }
-import ./doodling { color_at, draw, open_blank_sheet, open_page }
+import ./page_tests/doodling { color_at, draw, open_blank_sheet, open_page }
 
 with test_tabs
 

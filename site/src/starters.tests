@@ -1,6 +1,8 @@
 import test_tabs { css, wait }
-import ./doodling { draw, ledger, looks_wet, move_to, open_blank_sheet, open_page, wait_for_frame }
 import ./helpers { Counts, all_on_ground }
+import ./page_tests/doodling {
+  draw, ledger, looks_wet, open_blank_sheet, open_page, wait_for_frame,
+}
 import ./stored_text { drawing_text, mark_text }
 
 with test_tabs
@@ -63,18 +65,6 @@ test "the page asks before it discards a doodler's own drawing, and not before a
   tab.click("Draw your own")
   tab.click("Discard")
   expect ledger(tab).dropped == 0 and tab.is_disabled("Undo")
-}
-
-test "rewinding in the middle of a drag keeps what's been drawn, and ends the drag" {
-  set_time_limit(3m)
-  tab = open_page()
-  tab.click("Crumbs")
-  move_to(tab, 50, 50)
-  tab.pointer_down()
-  tab.press_in("Rewind", "enter")
-  move_to(tab, 300, 50)
-  tab.pointer_up()
-  expect ledger(tab) == all_on_ground(1750)
 }
 
 test "a drawing is still there after a reload, until it's discarded" {

@@ -1,6 +1,6 @@
 import test_tabs { wait }
-import ./doodling { draw, ledger, open_blank_sheet, open_page }
 import ./helpers { all_on_ground }
+import ./page_tests/doodling { draw, ledger, open_blank_sheet, open_page }
 import ./stored_text { drawing_text, mark_text }
 
 with test_tabs

@@ -1,5 +1,5 @@
 import test_tabs { BoundingBox, BrowserTab, css }
-import ./doodling { draw, open_blank_sheet, paper }
+import ./page_tests/doodling { draw, open_blank_sheet, paper }
 
 with test_tabs
 

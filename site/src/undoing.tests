@@ -1,9 +1,9 @@
 // Undo, on drawings that were opened as well as those that were just drawn.
 import test_tabs { BrowserTab }
-import ./doodling {
+import ./helpers { all_on_ground }
+import ./page_tests/doodling {
   draw, hold, ledger, looks_wet, open_blank_sheet, open_page, tab_to_paper, wait_for_frame,
 }
-import ./helpers { all_on_ground }
 
 with test_tabs
 

@@ -1,6 +1,6 @@
 // What the page does when the browser has a drawing that it can't read.
 import test_tabs { BrowserTab, wait }
-import ./doodling { draw, ledger, open_page, opening_counts, wait_for_frame }
+import ./page_tests/doodling { draw, ledger, open_page, opening_counts, wait_for_frame }
 import ./stored_text { drawing_text, mark_text, shelf_text }
 
 with test_tabs

@@ -1,7 +1,7 @@
 // When the page asks before it loses a drawing or a portrait.
 import test_tabs { BrowserTab, css, role, wait }
-import ../doodling { draw, ledger, open_page, opening_counts }
 import ../helpers { all_on_ground }
+import ./doodling { draw, ledger, open_page, opening_counts }
 
 with test_tabs
 

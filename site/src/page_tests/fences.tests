@@ -1,7 +1,7 @@
 // What the page makes of a drag with Fence, and what it shelters.
 import test_tabs { BrowserTab }
-import ../doodling { draw, full_size, looks_fenced, open_blank_sheet, wait_for_frame }
 import ../stored_text { drawing_text, fence_text, shelf_text }
+import ./doodling { draw, full_size, looks_fenced, open_blank_sheet, wait_for_frame }
 
 with test_tabs
 

@@ -1,6 +1,6 @@
 // The colony's clock, Rewind and the lamp.
 import test_tabs { css, role, wait }
-import ../doodling { open_blank_sheet }
+import ./doodling { open_blank_sheet }
 
 with test_tabs
 

@@ -1,6 +1,6 @@
 // When portraits are taken, and what they show.
 import test_tabs { css, role, wait }
-import ../doodling { draw, ledger, open_blank_sheet, open_page, opening_counts }
+import ./doodling { draw, ledger, open_blank_sheet, open_page, opening_counts }
 
 with test_tabs
 

@@ -1,6 +1,6 @@
 // Undo and Redo, on drawings that were opened as well as those that were just drawn.
 import test_tabs
-import ../doodling { draw, hold, ledger, looks_fenced, open_blank_sheet }
+import ./doodling { draw, hold, ledger, looks_fenced, open_blank_sheet }
 
 with test_tabs
 

@@ -1,6 +1,6 @@
 // Steps for page tests. Positions are in the paper's own pixels, whatever its size on the screen.
 import test_tabs { BrowserTab, TestColor, css, open_blank_tab, role, wait }
-import ./helpers { Counts }
+import ../helpers { Counts }
 
 pub const paper = css("#paper")
 

@@ -1,10 +1,10 @@
-// The Nest tool, as a doodler meets it on the page.
+// The Nest tool.
 import test_tabs { BrowserTab, wait }
+import ../helpers { Counts }
 import ./doodling {
   Picture, color_at, draw, full_size, ledger, looks_fenced, open_blank_sheet, tab_to_paper,
   wait_for_frame,
 }
-import ./helpers { Counts }
 
 with test_tabs
 
