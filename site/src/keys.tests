@@ -40,14 +40,6 @@ test "each shortcut does what the help says" {
   expect tab.is_checked("Show scent") and tab.is_visible("Pause")
 }
 
-test "the help opens at its top on a phone" {
-  set_time_limit(3m)
-  tab = open_blank_sheet(window: (360, 640))
-  tab.click("How it works")
-  wait(1s)
-  expect tab.bounding_box(css("dialog h2")).y > tab.bounding_box(css("dialog")).y
-}
-
 test "holding the portrait's key takes one portrait" {
   set_time_limit(3m)
   tab = open_page()

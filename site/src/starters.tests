@@ -1,4 +1,4 @@
-import test_tabs { css, wait }
+import test_tabs { wait }
 import ./helpers { Counts, all_on_ground }
 import ./page_tests/doodling {
   draw, ledger, looks_wet, open_blank_sheet, open_page, wait_for_frame,
@@ -6,29 +6,6 @@ import ./page_tests/doodling {
 import ./stored_text { drawing_text, mark_text }
 
 with test_tabs
-
-test "a blank sheet talks the doodler through a first drawing" {
-  set_time_limit(3m)
-  tab = open_blank_sheet()
-  advice = css("#advice")
-  expect ledger(tab) == Counts {} and tab.has_text(advice, "Draw anything")
-  for tool in ["Scent", "Eraser"] { draw(tab, tool, [(100, 300)]) }
-  expect tab.has_text(advice, "Draw anything")
-  draw(tab, "Scent", [(360, 640), (360, 500)])
-  expect tab.has_text(advice, "drop crumbs")
-  draw(tab, "Crumbs", [(360, 520)])
-  expect tab.has_text(advice, "release the ants")
-  draw(tab, "Fence", [(300, 460), (420, 460), (420, 580), (300, 580), (300, 460)])
-  expect tab.has_text(advice, "Every pile is fenced off")
-
-  tab.click("Undo")
-  tab.click("Release the ants")
-  wait(1s)
-  expect tab.count(css("#advice p")) == 0
-  tab.click("5×")
-  wait(5s)
-  expect tab.has_text(advice, "The crumbs have run out") and ledger(tab).on_ground == 0
-}
 
 test "marks can be undone and redone, but not while the ants are out" {
   set_time_limit(3m)

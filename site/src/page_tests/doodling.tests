@@ -112,3 +112,8 @@ pub fn hold(tab: BrowserTab, key: Str, repeats: Int) {
 
   tab.key_up(key)
 }
+
+// Only a neglected cracker's flag has a white mark between two red sides.
+pub fn shows_flag(tab: BrowserTab, x: Int, y: Int) -> Bool {
+  color_at(tab, x, y - 3).g > 230 and [x - 7, x + 7].all(side => color_at(tab, side, y - 3).g == 50)
+}

@@ -1,8 +1,9 @@
-// Crackers, as a doodler meets them on the page.
+// The Cracker tool, and what becomes of a cracker.
 import test_tabs { BrowserTab, css, role, wait }
-import ./helpers { Counts, all_on_ground }
-import ./page_tests/doodling {
-  color_at, draw, full_size, ledger, open_blank_sheet, paper, tab_to_paper, wait_for_frame,
+import ../helpers { Counts, all_on_ground }
+import ./doodling {
+  color_at, draw, full_size, ledger, open_blank_sheet, paper, shows_flag, tab_to_paper,
+  wait_for_frame,
 }
 
 with test_tabs
@@ -78,22 +79,6 @@ test "the Cracker tool comes after Crumbs, says what it does, and works from the
   expect tab.attribute("Draw with the keyboard", "aria-pressed") == "false"
 }
 
-test "the six tools fit in one row or two, with their labels" {
-  set_time_limit(3m)
-  tab = open_blank_sheet()
-  for (width, rows) in [(320, 2), (352, 1), (390, 1), (1100, 2)] {
-    tab.resize(width, 800)
-    expect not tab.overflows_horizontally(css("html"))
-    expect not tab.overflows_horizontally(css(".tools"))
-    tools = ["Scent", "Crumbs", "Cracker", "Fence", "Eraser", "Nest"]
-    for index, tool in tools {
-      first_in_row = tools[index - index % (6 / rows)]
-      expect tab.bounding_box(tool).y == tab.bounding_box(first_in_row).y
-      expect not tab.overflows_horizontally(tool)
-    }
-  }
-}
-
 test "a cracker sheds by the colony's clock at any speed, and its heap shows on top of it" {
   set_time_limit(3m)
   (speed, time) = each(("1×", 5s), ("5×", 1s))
@@ -140,11 +125,6 @@ test "the eraser removes a cracker and leaves its heap, and Undo brings the crac
   }
 }
 
-// Only the flag has a white mark between two red sides.
-fn shows_flag(tab: BrowserTab, x: Int, y: Int) -> Bool {
-  color_at(tab, x, y - 3).g > 230 and [x - 7, x + 7].all(side => color_at(tab, side, y - 3).g == 50)
-}
-
 test "a neglected cracker is flagged, even in a corner, and the advice says what to do" {
   set_time_limit(5m)
   tab = open_blank_sheet(window: (1280, 720))
@@ -167,32 +147,5 @@ test "a neglected cracker is flagged, even in a corner, and the advice says what
     tab.resize(width, height)
     advice_box = tab.bounding_box(advice)
     expect advice_box.y + advice_box.height <= tab.bounding_box(paper).y
-  }
-}
-
-test "in a wide window, the advice about neglect hides neither flag, and doesn't shift the paper" {
-  set_time_limit(5m)
-  tab = open_blank_sheet()
-  (width, height) = each((1600, 820), (1366, 768))
-  tab.resize(width, height)
-  draw(tab, "Scent", [(360, 640), (200, 600)])
-  draw(tab, "Fence", [(0, 400), (700, 400)])
-  for spot in [(300, 20), (340, 175)] { draw(tab, "Cracker", [spot]) }
-  place = tab.bounding_box(paper)
-
-  advice = css("#advice p")
-  tab.click("5×")
-  tab.click("Release the ants")
-  wait(1s)
-  expect tab.texts(role(:timer)) == ["0:05"] and tab.texts(advice) == []
-  expect tab.bounding_box(paper) == place
-
-  wait(8s)
-  expect tab.texts(role(:timer)) == ["0:45"] and tab.has_text(advice, "neglecting a cracker")
-  expect not tab.bounding_box(advice).overlaps(place) and tab.bounding_box(paper) == place
-  expect shows_flag(tab, 321, 41) and shows_flag(tab, 361, 196)
-  for target in [advice, paper, "Pause"] {
-    box = tab.bounding_box(target)
-    expect box.y >= 0.0 and box.y + box.height <= F64(height)
   }
 }

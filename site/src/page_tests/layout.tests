@@ -1,7 +1,49 @@
-import test_tabs { BoundingBox, BrowserTab, css }
-import ./page_tests/doodling { draw, open_blank_sheet, paper }
+// Where things are in windows of any size, and that the paper stays still.
+import test_tabs { BoundingBox, BrowserTab, css, wait }
+import ../sketch { Tool }
+import ../words { explain_tool }
+import ./doodling { draw, open_blank_sheet, open_page, paper }
 
 with test_tabs
+
+test "the six tools fit in one row or two, with their labels" {
+  set_time_limit(3m)
+  tab = open_blank_sheet()
+  for (width, rows) in [(320, 2), (352, 1), (390, 1), (1100, 2)] {
+    tab.resize(width, 800)
+    expect not tab.overflows_horizontally(css("html"))
+    expect not tab.overflows_horizontally(css(".tools"))
+    tools = ["Scent", "Crumbs", "Cracker", "Fence", "Eraser", "Nest"]
+    for index, tool in tools {
+      first_in_row = tools[index - index % (6 / rows)]
+      expect tab.bounding_box(tool).y == tab.bounding_box(first_in_row).y
+      expect not tab.overflows_horizontally(tool)
+    }
+  }
+}
+
+test "the help opens at its top on a phone" {
+  set_time_limit(3m)
+  tab = open_blank_sheet(window: (360, 640))
+  tab.click("How it works")
+  wait(1s)
+  expect tab.bounding_box(css("dialog h2")).y > tab.bounding_box(css("dialog")).y
+}
+
+test "the page fits its window, and choosing a tool doesn't move the paper" {
+  set_time_limit(3m)
+  tab = open_page()
+  tab.click("Pause")
+  for width in [340, 390, 820, 1100, 1600] {
+    tab.resize(width, 800)
+    expect not tab.overflows_horizontally(css("html"))
+    place = tab.bounding_box(paper)
+    for tool in ["Crumbs", "Cracker", "Fence", "Eraser", "Nest", "Scent"] {
+      tab.click(tool)
+      expect tab.bounding_box(paper) == place
+    }
+  }
+}
 
 test "on a phone, tapping a tool doesn't move the paper" {
   set_time_limit(5m)
