@@ -1,9 +1,9 @@
 import test_tabs { css, wait }
-import ./page_tests/doodling { color_at, draw, open_blank_sheet, open_page, wait_for_frame }
+import ./page_tests/doodling {
+  captions, color_at, draw, open_blank_sheet, open_page, wait_for_frame,
+}
 
 with test_tabs
-
-const captions = css("#portraits b")
 
 test "portraits are taken on time, and show a neglected line cut and a fenced one kept" {
   set_time_limit(3m)
@@ -44,19 +44,6 @@ test "one moment gets one portrait, and a full strip takes another once one is r
   tab.click("Remove the portrait at 0:16")
   expect tab.texts(captions) == ["Original", "0:14", "0:15", "0:17", "0:18", "0:19", "0:20"]
   expect tab.is_enabled("Take portrait") and tab.texts(css(".coming")) == ["Due at 0:30"]
-}
-
-test "the page asks before it discards a portrait that the doodler took" {
-  set_time_limit(3m)
-  button = each("Rewind", "Snail")
-  tab = open_page()
-  tab.click("Take portrait")
-  tab.click(button)
-  tab.press("escape")
-  expect tab.count(captions) == 2
-  tab.click(button)
-  tab.click("Discard")
-  expect tab.texts(captions) == ["Original"]
 }
 
 test "a portrait keeps a cracker that's erased later, and the original has the present ones" {

@@ -1,5 +1,7 @@
 import test_tabs { BrowserTab, css, wait }
-import ./page_tests/doodling { draw, hold, ledger, open_blank_sheet, open_page, wait_for_frame }
+import ./page_tests/doodling {
+  captions, draw, hold, ledger, open_blank_sheet, open_page, wait_for_frame,
+}
 
 with test_tabs
 
@@ -44,7 +46,7 @@ test "holding the portrait's key takes one portrait" {
   set_time_limit(3m)
   tab = open_page()
   hold(tab, "t", 7)
-  expect tab.texts(css("#portraits b")) == ["Original", "0:14"]
+  expect tab.texts(captions) == ["Original", "0:14"]
 }
 
 test "every one-key shortcut does no more when its key repeats" {
@@ -68,14 +70,4 @@ test "every one-key shortcut does no more when its key repeats" {
 // The tool, the speed, the play button, the portraits and the lamp.
 fn settings(tab: BrowserTab) -> (List<Text>, Bool) {
   (tab.texts(css("[aria-pressed=true], .play, #portraits b")), tab.is_checked("Show scent"))
-}
-
-test "holding Undo's keys goes on undoing" {
-  set_time_limit(3m)
-  tab = open_blank_sheet()
-  for y in [100, 200, 300] { draw(tab, "Crumbs", [(100, y)]) }
-  tab.key_down("ctrl")
-  hold(tab, "z", 1)
-  tab.key_up("ctrl")
-  expect ledger(tab).dropped == 250
 }

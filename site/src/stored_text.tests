@@ -21,3 +21,6 @@ pub fn fence_text(corners: [(Int, Int)]) -> Text {
 }
 
 fn spot_text(spot: (Int, Int)) -> Text { "\{\"x\":{spot.0},\"y\":{spot.1}}" }
+
+// A pinch of crumbs that no test drops, in a drawing whose nest no sample has.
+pub const other_drawing = drawing_text([mark_text("crumbs", (4321, 9))], nest: (9, 9))

@@ -3,6 +3,8 @@ import test_tabs { BrowserTab, TestColor, css, open_blank_tab, role, wait }
 import ../helpers { Counts }
 
 pub const paper = css("#paper")
+pub const captions = css("#portraits b")
+pub const open_other = "Open another of your drawings"
 
 // The cat's, when the page opens on it.
 pub const opening_counts = Counts { on_ground: 1305, in_jaws: 177, in_nest: 18, dropped: 1500 }

@@ -2,7 +2,7 @@
 import test_tabs { BrowserTab, css, wait }
 import ../stored_text { drawing_text, fence_text, shelf_text }
 import ./doodling {
-  draw, full_size, looks_fenced, move_to, open_blank_sheet, open_page, wait_for_frame,
+  captions, draw, full_size, looks_fenced, move_to, open_blank_sheet, open_page, wait_for_frame,
 }
 
 with test_tabs
@@ -75,7 +75,7 @@ test "a ring that runs on past its start keeps the line inside it, and is one ma
   tab.click("5×")
   tab.click("Release the ants")
   wait(19s)
-  expect tab.texts(css("#portraits b")).last() == "1:30"
+  expect tab.texts(captions).last() == "1:30"
   expect tab.texts(css("#portraits small")).last()?.starts_with("100% kept") == true
 }
 

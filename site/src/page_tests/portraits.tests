@@ -1,10 +1,8 @@
 // When portraits are taken, and what they show.
 import test_tabs { css, role, wait }
-import ./doodling { draw, ledger, open_blank_sheet, open_page, opening_counts }
+import ./doodling { captions, draw, ledger, open_blank_sheet, open_page, opening_counts }
 
 with test_tabs
-
-const captions = css("#portraits b")
 
 test "with less motion, the cat opens paused at 0:14, and its portraits are the same on every run" {
   set_time_limit(5m)

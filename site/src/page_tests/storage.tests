@@ -1,12 +1,93 @@
-// What the page does when the browser has a drawing that it can't read.
+// The drawings that the browser keeps: after a reload, between tabs, and when one can't be read.
 import test_tabs { BrowserTab, wait }
-import ./page_tests/doodling { draw, ledger, open_page, opening_counts, wait_for_frame }
-import ./stored_text { drawing_text, mark_text, shelf_text }
+import ../helpers { all_on_ground }
+import ../stored_text { drawing_text, mark_text, other_drawing, shelf_text }
+import ./doodling {
+  draw, ledger, looks_wet, open_blank_sheet, open_other, open_page, opening_counts, wait_for_frame,
+}
 
 with test_tabs
 
+test "a drawing is still there after a reload, until it's discarded" {
+  set_time_limit(3m)
+  tab = open_blank_sheet()
+  draw(tab, "Scent", [(100, 202), (300, 202)])
+  for y in [300, 400] { draw(tab, "Crumbs", [(100, y)]) }
+  tab.click("Undo")
+  tab.reload()
+  wait_for_frame()
+  expect looks_wet(tab, 200, 202) and ledger(tab) == all_on_ground(250)
+  expect tab.is_visible("Release the ants")
+
+  tab.click("Castle")
+  tab.click("Discard")
+  tab.reload()
+  expect ledger(tab).dropped == 6 * 250
+}
+
+test "a drawing that the page's first version saved is opened" {
+  set_time_limit(3m)
+  tab = open_page(stored: other_drawing)
+  expect ledger(tab) == all_on_ground(250)
+}
+
+test "discarding a drawing in one tab leaves the drawing in another" {
+  set_time_limit(5m)
+  (first, second) = (open_blank_sheet(), open_blank_sheet())
+  draw(first, "Crumbs", [(100, 100)])
+  draw(second, "Crumbs", [(100, 300), (200, 300)])
+  first.click("Draw your own")
+  first.click("Discard")
+  second.reload()
+  expect ledger(second).dropped == 500
+}
+
+test "nothing that's done in a tab removes a drawing that another has saved" {
+  set_time_limit(5m)
+  is_heard = each(true, false)
+  tab = open_blank_sheet()
+  for step in ["Scent", "Undo", "Redo", "Release the ants", "Rewind", "Castle", "Discard", "Cat"] {
+    tab.store(:local, "sketch", other_drawing, is_heard: is_heard)
+    if step == "Scent" { draw(tab, step, [(100, 100)]) } else { tab.click(step) }
+    expect tab.stored(:local, "sketch")?.contains(other_drawing) == true
+  }
+}
+
+test "two tabs that change one drawing at the same time each keep their version" {
+  set_time_limit(5m)
+  first = open_blank_sheet()
+  draw(first, "Crumbs", [(100, 100)])
+  draw(first, "Scent", [(100, 200)])
+  first.click("Undo")
+  expect not first.is_visible(open_other)
+
+  second = open_page()
+  draw(first, "Crumbs", [(100, 300)])
+  draw(second, "Crumbs", [(100, 400), (200, 400)])
+  first.close()
+  second.reload()
+  for dropped in [750, 500, 750] {
+    expect ledger(second).dropped == dropped
+      and second.is_enabled("Undo")
+      and second.is_disabled("Redo")
+    second.click(open_other)
+  }
+
+  second.click("Draw your own")
+  second.click("Discard")
+  second.click(open_other)
+  expect ledger(second).dropped == 750 and not second.is_visible(open_other)
+}
+
+test "a saved drawing that's off the paper is ignored" {
+  set_time_limit(3m)
+  tab = open_page()
+  tab.store(:local, "sketch", drawing_text([mark_text("crumbs", (-1, 9))], nest: (9, 9)))
+  tab.reload()
+  expect ledger(tab).dropped == 6 * 250
+}
+
 const warning = "A saved drawing couldn't be opened."
-const open_other = "Open another of your drawings"
 
 // A drawing of presses with one tool, as it's stored.
 fn presses_of(tool: Str, count: Int) -> Text {
