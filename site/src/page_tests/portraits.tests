@@ -1,22 +1,66 @@
 // When portraits are taken, and what they show.
 import test_tabs { css, role, wait }
-import ./doodling { captions, draw, ledger, open_blank_sheet, open_page, opening_counts }
+import ./doodling { captions, color_at, draw, open_blank_sheet, open_page, wait_for_frame }
 
 with test_tabs
 
-test "with less motion, the cat opens paused at 0:14, and its portraits are the same on every run" {
-  set_time_limit(5m)
-  tab = open_page(wants_less_motion: true)
-  wait(1s)
-  expect tab.texts(role(:timer)) == ["0:14"] and ledger(tab) == opening_counts
-
+test "portraits are taken on time, and show a neglected line cut and a fenced one kept" {
+  set_time_limit(3m)
+  tab = open_blank_sheet()
+  draw(tab, "Scent", [(202, 202), (502, 202)])
+  draw(tab, "Scent", [(202, 402), (502, 402)])
+  draw(tab, "Fence", [(150, 150), (550, 150), (550, 250), (150, 250), (150, 150)])
+  expect tab.is_disabled("Take portrait")
   tab.click("5×")
-  tab.click("Resume")
-  wait(16s)
+  tab.click("Release the ants")
+  wait(19s)
+
   expect tab.texts(captions) == ["Original", "0:30", "1:00", "1:30"]
-  expect tab.texts(css("#portraits small"))[1..]
-    == ["100% kept · 3% new", "100% kept · 14% new", "84% kept · 16% new"]
-  expect tab.texts(css("#remark")) == ["“Trimmed for length.”"]
+  expect tab.texts(css(".coming")) == ["Due at 2:00", "Due at 3:00"]
+  expect tab.texts(css("#portraits small"))[2..] == ["100% kept · 0% new", "50% kept · 0% new"]
+  expect tab.texts(css("#remark")) == ["“Kill your darlings.”"]
+  expect color_at(tab, 350, 402, :portrait("The original drawing")).b < 60
+  expect color_at(tab, 350, 202, :portrait("The drawing at 1:30")).b < 60
+  expect color_at(tab, 350, 402, :portrait("The drawing at 1:30")).r == 184
+}
+
+test "one moment gets one portrait, and a full strip takes another once one is removed" {
+  set_time_limit(3m)
+  tab = open_page()
+  tab.click("Pause")
+  tab.click("Take portrait")
+  expect tab.texts(captions) == ["Original", "0:14"] and tab.is_disabled("Take portrait")
+
+  tab.click("Resume")
+  wait(500ms)
+  for _ in 0..6 {
+    wait(1s)
+    tab.click("Take portrait")
+  }
+
+  wait_for_frame()
+  expect tab.is_disabled("Take portrait") and tab.count(css(".coming")) == 0
+  tab.click("Remove the portrait at 0:16")
+  expect tab.texts(captions) == ["Original", "0:14", "0:15", "0:17", "0:18", "0:19", "0:20"]
+  expect tab.is_enabled("Take portrait") and tab.texts(css(".coming")) == ["Due at 0:30"]
+}
+
+test "a portrait keeps a cracker that's erased later, and the original has the present ones" {
+  set_time_limit(3m)
+  tab = open_blank_sheet()
+  draw(tab, "Cracker", [(200, 200)])
+  expect color_at(tab, 200, 200, :portrait("The original drawing")).b < 120
+  tab.click("5×")
+  tab.click("Release the ants")
+  wait(2s)
+  tab.click("Take portrait")
+  draw(tab, "Eraser", [(200, 200)])
+  draw(tab, "Cracker", [(500, 200)])
+
+  expect color_at(tab, 200, 200, :portrait("The drawing at 0:10")).b < 120
+  expect color_at(tab, 500, 200, :portrait("The drawing at 0:10")).b == 242
+  expect color_at(tab, 200, 200, :portrait("The original drawing")).b == 242
+  expect color_at(tab, 500, 200, :portrait("The original drawing")).b < 120
 }
 
 test "a full strip gets no portrait at 0:30, and is saved with all eight pictures" {

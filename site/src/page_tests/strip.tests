@@ -1,5 +1,6 @@
+// Saving the strip.
 import test_tabs { wait }
-import ./page_tests/doodling { color_at, draw, open_blank_sheet, open_page }
+import ./doodling { color_at, draw, open_blank_sheet, open_page }
 
 with test_tabs
 

@@ -1,7 +1,7 @@
+// The keyboard shortcuts.
 import test_tabs { BrowserTab, css, wait }
-import ./page_tests/doodling {
-  captions, draw, hold, ledger, open_blank_sheet, open_page, wait_for_frame,
-}
+import ../keys { commands }
+import ./doodling { captions, draw, hold, ledger, open_blank_sheet, open_page, wait_for_frame }
 
 with test_tabs
 
