@@ -1,5 +1,5 @@
 // Steps for page tests. Positions are in the paper's own pixels, whatever its size on the screen.
-import test_tabs { BrowserTab, TestColor, css, open_blank_tab, role, wait }
+import test_tabs { BoundingBox, BrowserTab, TestColor, css, open_blank_tab, role, wait }
 import ../helpers { Counts }
 
 pub const paper = css("#paper")
@@ -33,6 +33,14 @@ pub fn open_blank_sheet(window: (Int, Int)? = none, has_touch: Bool = false) -> 
   if window is some((width, height)) { tab.resize(width, height) }
 
   tab
+}
+
+// Where the paper is on the screen, in each of these windows.
+pub fn paper_places(tab: BrowserTab, windows: [(Int, Int)]) -> List<BoundingBox> {
+  windows.map(((width, height)) => {
+    tab.resize(width, height)
+    tab.bounding_box(paper)
+  })
 }
 
 // A portrait goes by its label, and the strip's frames are counted from the original, which is 0.

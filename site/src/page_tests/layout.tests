@@ -1,8 +1,8 @@
 // Where things are in windows of any size, and that the paper stays still.
-import test_tabs { BoundingBox, BrowserTab, css, wait }
+import test_tabs { BrowserTab, css, wait }
 import ../sketch { Tool }
 import ../words { explain_tool }
-import ./doodling { draw, open_blank_sheet, open_page, paper }
+import ./doodling { draw, open_blank_sheet, open_page, paper, paper_places }
 
 with test_tabs
 
@@ -30,64 +30,56 @@ test "the help opens at its top on a phone" {
   expect tab.bounding_box(css("dialog h2")).y > tab.bounding_box(css("dialog")).y
 }
 
-test "the page fits its window, and choosing a tool doesn't move the paper" {
-  set_time_limit(3m)
-  tab = open_page()
-  tab.click("Pause")
-  for width in [340, 390, 820, 1100, 1600] {
-    tab.resize(width, 800)
+// The toolbox stops growing at about 700, and moves beside the paper at 1088.
+const widths = List.filled_by(20, step => 320 + 20 * step) + [1087, 1088, 1600]
+const phone_widths = [370, 375, 390, 405, 412, 430]
+
+const windows = (widths + phone_widths).map(width => (width, 760))
+  + [340, 390, 820, 1100, 1600].map(width => (width, 800))
+
+// Only this tool is explained, and all of its words are between the tools and Undo.
+fn expect_explained(tab: BrowserTab, tool: Tool, width: Int) {
+  expect tab.texts(css(".toolbox p")) == [explain_tool(tool)]
+  words = tab.bounding_box(css("p", text: explain_tool(tool)))
+  (above, below) = (tab.bounding_box("Nest"), tab.bounding_box("Undo"))
+  expect above.y + above.height <= words.y and words.y + words.height <= below.y
+  expect 0.0 <= words.x and words.x + words.width <= F64(width)
+}
+
+table Setup               | has_touch: Bool | taps: Bool | is_blank: Bool {
+  mouse                   | false           | false      | true
+  mouse_on_the_cat        | false           | false      | false
+  mouse_on_a_touch_screen | true            | false      | true
+  finger                  | true            | true       | true
+}
+
+test "in any window, the page fits, and choosing a tool explains it without moving the paper" {
+  set_time_limit(15m)
+  setup = Setup.all[each(0..Setup.all.size)]
+  tab = open_page(has_touch: setup.has_touch)
+  tab.click(if setup.is_blank { "Draw your own" } else { "Pause" })
+  for (width, height) in windows {
+    tab.resize(width, height)
     expect not tab.overflows_horizontally(css("html"))
     place = tab.bounding_box(paper)
-    for tool in ["Crumbs", "Cracker", "Fence", "Eraser", "Nest", "Scent"] {
-      tab.click(tool)
+    for tool in Tool.all.reversed() {
+      if setup.taps { tab.tap(tool.label) } else { tab.click(tool.label) }
       expect tab.bounding_box(paper) == place
+      expect_explained(tab, tool, width)
     }
   }
 }
 
-test "on a phone, tapping a tool doesn't move the paper" {
+test "the hint beside Undo doesn't move the paper" {
   set_time_limit(5m)
-  tab = open_blank_sheet(has_touch: true)
-  for width in [320, 360, 370, 375, 390, 405, 412, 430] {
-    tab.resize(width, 760)
-    place = tab.bounding_box(paper)
-    for tool in Tool.all {
-      tab.tap(tool.label)
-      expect tab.bounding_box(paper) == place
-    }
-  }
-}
-
-// The paper's place at each width, once it's been checked that the tool's explanation is all there.
-fn paper_at_each(tab: BrowserTab, widths: [Int], tool: Tool) -> List<BoundingBox> {
-  explanation = css("p", text: explain_tool(tool))
-  widths.map(width => {
-    tab.resize(width, 760)
-    (words, above, below) =
-      (tab.bounding_box(explanation), tab.bounding_box("Nest"), tab.bounding_box("Undo"))
-    expect above.y + above.height <= words.y and words.y + words.height <= below.y
-    expect 0.0 <= words.x and words.x + words.width <= F64(width)
-    tab.bounding_box(paper)
-  })
-}
-
-test "by touch or mouse, at any width, each tool is explained whole and the paper stays still" {
-  set_time_limit(10m)
   tab = open_blank_sheet(has_touch: each(true, false))
-
-  // The toolbox stops growing at about 700, and moves beside the paper at 1088.
-  widths = List.filled_by(20, step => 320 + 20 * step) + [1087, 1088, 1600]
-  places = paper_at_each(tab, widths, :scent)
-  for tool in Tool.all[1..] {
-    tab.click(tool.label)
-    expect tab.texts(css(".toolbox p")) == [explain_tool(tool)]
-    expect paper_at_each(tab, widths, tool) == places
-  }
-
-  // Nor does the hint beside Undo move it.
+  places = paper_places(tab, windows)
   draw(tab, "Crumbs", [(100, 100)])
-  tab.click("Release the ants")
+  for control in ["Release the ants", "Nest"] { tab.click(control) }
   expect tab.is_visible("Rewind to undo a mark.")
-  tab.click("Nest")
-  expect paper_at_each(tab, widths, :nest) == places
+  for index, (width, height) in windows {
+    tab.resize(width, height)
+    expect tab.bounding_box(paper) == places[index]
+    expect_explained(tab, :nest, width)
+  }
 }
