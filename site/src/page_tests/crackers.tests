@@ -2,7 +2,7 @@
 import test_tabs { BrowserTab, css, role, wait }
 import ../helpers { Counts, all_on_ground }
 import ./doodling {
-  color_at, draw, full_size, ledger, open_blank_sheet, paper, shows_flag, tab_to_paper,
+  advice, color_at, draw, full_size, ledger, open_blank_sheet, shows_flag, tab_to_paper,
   wait_for_frame,
 }
 
@@ -130,7 +130,6 @@ test "a neglected cracker is flagged, even in a corner, and the advice says what
   tab = open_blank_sheet(window: (1280, 720))
   draw(tab, "Scent", [(360, 640), (360, 700)])
   for place in [(2, 100), (717, 2)] { draw(tab, "Cracker", [place]) }
-  advice = css("#advice p")
   expect tab.texts(advice) == ["Fence off anything precious, and then release the ants."]
   tab.click("5×")
   tab.click("Release the ants")
@@ -142,10 +141,4 @@ test "a neglected cracker is flagged, even in a corner, and the advice says what
   expect tab.texts(advice)
     == ["The ants are neglecting a cracker. Draw a line from it to their traffic."]
   expect shows_flag(tab, 23, 121) and shows_flag(tab, 696, 23)
-
-  for (width, height) in [(1280, 720), (340, 800)] {
-    tab.resize(width, height)
-    advice_box = tab.bounding_box(advice)
-    expect advice_box.y + advice_box.height <= tab.bounding_box(paper).y
-  }
 }

@@ -3,6 +3,7 @@ import test_tabs { BoundingBox, BrowserTab, TestColor, css, open_blank_tab, role
 import ../helpers { Counts }
 
 pub const paper = css("#paper")
+pub const advice = css("#advice p")
 pub const captions = css("#portraits b")
 pub const open_other = "Open another of your drawings"
 

@@ -2,7 +2,8 @@
 import test_tabs { BrowserTab, css, wait }
 import ../stored_text { drawing_text, fence_text, shelf_text }
 import ./doodling {
-  captions, draw, full_size, looks_fenced, move_to, open_blank_sheet, open_page, wait_for_frame,
+  advice, captions, draw, full_size, looks_fenced, move_to, open_blank_sheet, open_page,
+  wait_for_frame,
 }
 
 with test_tabs
@@ -96,7 +97,7 @@ test "a fence from edge to edge shelters what's beyond it, and is one mark" {
   set_time_limit(5m)
   tab = open_blank_sheet()
   draw(tab, "Fence", [(3, 300), (712, 300)])
-  expect shelters_top(tab) and tab.has_text(css("#advice"), "Draw anything")
+  expect shelters_top(tab) and tab.has_text(advice, "Draw anything")
 
   tab.click("Undo")
   expect not shelters_top(tab) and tab.is_disabled("Undo")
