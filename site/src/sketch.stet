@@ -37,8 +37,18 @@ pub fn Sketch.latest_nest(self) -> Spot {
   @marks.last_where(mark => mark.tool == :nest)?.start else @nest
 }
 
-pub fn Mark.end(self) -> Spot { @points.last() else @start }
-pub fn Mark.line(self) -> Polyline { Polyline { start: @start, points: @points } }
+pub fn Mark.line(self) -> Polyline {
+  claim result.start == @start and result.points == @points
+
+  Polyline { start: @start, points: @points }
+}
+
+pub fn Mark.end(self) -> Spot {
+  claim result == @line().corner(@points.size)
+
+  @points.last() else @start
+}
+
 pub fn Mark.segments(self) -> List<Segment> { @line().segments() }
 
 // These two make the mark a segment longer, and return that segment.
