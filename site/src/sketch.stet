@@ -49,7 +49,12 @@ pub fn Mark.end(self) -> Spot {
   @points.last() else @start
 }
 
-pub fn Mark.segments(self) -> List<Segment> { @line().segments() }
+pub fn Mark.segments(self) -> List<Segment> {
+  claim result.size == @points.size + 1
+  claim every index, segment in result { segment == @line().segment_at(index) }
+
+  @line().segments()
+}
 
 // These two make the mark a segment longer, and return that segment.
 pub fn Mark.go_on_to(edit self, to: Spot) -> Segment {
